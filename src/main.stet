@@ -1,0 +1,40 @@
+// Reads the command line, and runs the server. README.md says how to use it.
+import cli
+import io
+import net
+import serving
+import system
+import server/saved_state
+import ./server
+import ./state { database }
+
+// Sends lists of ear tags to sorting gates, within a radio's hourly airtime allowance.
+data Options {
+  port: net.Port = 1700,  // the server's UDP port, on this machine
+  command: Command,
+}
+
+Options is cli.Cli { command as "COMMAND" }
+
+type Command =
+  | serve(Serve)  // run the server
+
+data Serve {
+  data: cli.File?,  // the folder to save in (data by default)
+}
+
+fn serve(port: net.Port, folder: Path) -> u8 {
+  system.private_file_modes()
+  _serving = serving.begin()
+  with saved_state.Store = database.open_in(folder) {
+    was_told_to_stop = database.upkeep().run(() => server.run(port))
+    if was_told_to_stop { 0 } else { io.report(1, "the socket failed") }
+  }
+}
+
+fn main() -> u8 {
+  Options { port, command } = cli.read<Options>("paddock") catch e { return cli.report(e) }
+  match command {
+    :serve(options) => serve(port, options.data?.path() else "data")
+  }
+}
