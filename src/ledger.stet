@@ -1,0 +1,68 @@
+// The airtime that still counts against the allowance. Every transmission is booked here first.
+import bytes { Bytes }
+import ./frames { GateId }
+import ./radio { Airtime, Time, hour }
+
+// A booking is saved before its frame is sent, so the frame may start up to this much later.
+pub const max_delay = 10_000
+
+// Milliseconds in each hour. With less than 3 seconds, the sturdiest speed couldn't be used.
+pub type Allowance = Int where 3_000 <= it <= hour
+
+pub data Booking { gate: GateId, start: Time, airtime: Airtime }
+
+// A booking counts in full until an hour after the latest that its frame can have ended.
+pub fn Booking.expires(self) -> Int { @start + max_delay + @airtime + hour }
+
+pub type Ledger { pub readonly bookings: List<Booking> = [], pub readonly idle_from: Int = 0 }
+
+pub Ledger is Bytes
+
+pub fn Ledger.spent(self, now: Time) -> Int {
+  @bookings.sum(booking => if now < booking.expires() { booking.airtime } else { 0 })
+}
+
+// Returns false if the radio would still be busy, or the allowance has no room.
+pub fn Ledger.book(edit self, booking: Booking, allowance: Allowance) -> Bool {
+  claim result
+    == (booking.start >= old @idle_from
+      and (old self).spent(booking.start) + booking.airtime <= allowance)
+  claim if not result { identical(self, old self) }
+
+  if booking.start < @idle_from { return false }
+  if @spent(booking.start) + booking.airtime > allowance { return false }
+  @bookings.retain(earlier => booking.start < earlier.expires())
+  @bookings.push(booking)
+  @idle_from = booking.start + booking.airtime
+  true
+}
+
+// ## The rolling hour
+
+// Counts the whole of each frame that could be on the air at any point of the hour after `from`.
+spec fn airtime_in_hour(bookings: [Booking], from: Int) -> Int {
+  bookings.sum(booking => {
+    if booking.start < from + 3_600_000 and from < booking.start + max_delay + booking.airtime {
+      booking.airtime
+    } else {
+      0
+    }
+  })
+}
+
+// Whatever is asked for, in whatever order, what's granted fits the allowance in every hour.
+pub fn no_hour_is_over(requests: [Booking], allowance: Allowance, from: Int) -> ProofOnly<Bool> {
+  claim result
+
+  var ledger = Ledger {}, granted = List<Booking>()
+  for request in requests {
+    invariant airtime_in_hour(granted, from) <= allowance
+    invariant if ledger.idle_from < from + hour {
+      airtime_in_hour(granted, from) == airtime_in_hour(ledger.bookings, from)
+    }
+
+    if ledger.book(request, allowance) { granted.push(request) }
+  }
+
+  proof_only(airtime_in_hour(granted, from) <= allowance)
+}
