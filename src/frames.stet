@@ -1,4 +1,5 @@
 // What goes over the air. README.md gives the layouts.
+import ./tags { Tag, tag_limit }
 
 pub const max_list_size = 100_000
 
@@ -8,7 +9,32 @@ pub type TagCount = Int where 0 <= it <= max_list_size
 // A gate's call, and its acknowledgment too: "I hold the first `held` tags of this list."
 pub data Report { gate: GateId, list: u32, held: TagCount }
 
-const report_size = 8
+// Some of a list's `total` tags, which start at `offset`. A fragment says where its tags belong,
+// and has no number of its own, so the next one may be any size.
+pub data Fragment { gate: GateId, list: u32, total: TagCount, offset: TagCount, tags: List<Tag> }
+
+pub const report_size = 8
+const header_size = 11
+const tag_size = 6
+
+// The most tags that fit in one of the radio's frames.
+pub const max_fragment_tags = 40
+
+pub type FragmentTags = Int where 1 <= it <= max_fragment_tags
+
+pub fn fragment_size(tags: FragmentTags) -> Int { header_size + tag_size * tags }
+
+// Where the next fragment would start.
+pub fn Fragment.end(self) -> Int { @offset + @tags.size }
+
+// Cuts out `size` tags, or as many as are left.
+pub fn cut(gate: GateId, list: u32, tags: [Tag], offset: TagCount, size: Size) -> Fragment {
+  require offset <= tags.size <= max_list_size
+
+  Fragment { gate, list, total: tags.size, offset, tags: tags[offset..].first_items(size) }
+}
+
+// ## Bytes
 
 fn put_count(edit bytes: List<u8>, count: TagCount) {
   bytes.push(u8(count / 65_536))
@@ -32,8 +58,68 @@ pub fn decode_report(bytes: [u8]) -> Report? {
   Report { gate: bytes[0], list: try bytes.be32(1), held: try count_at(bytes, 5) }
 }
 
-pub proof fn a_report_reads_back(report: Report) { claim decode_report(report.encode()) == report }
+// The number in the six bytes where a fragment's tag at `index` belongs.
+spec fn number_at(bytes: [u8], index: Int) -> Int {
+  at = header_size + tag_size * index
+  (bytes.be16(at) else 0) * (1 << 32) + (bytes.be32(at + 2) else 0)
+}
 
-expect Report { gate: 7, list: 258, held: 65_539 }.encode() == [7, 0, 0, 1, 2, 1, 0, 3]
-expect decode_report([7, 0, 0, 1, 2, 255, 0, 3]) is none
-expect decode_report([7, 0, 0, 1, 2, 0, 0]) is none
+pub fn Fragment.encode(self) -> List<u8> {
+  claim result.size == header_size + tag_size * @tags.size
+  claim result[0] == @gate and result.be32(1) == @list
+  claim count_at(result, 5) == @total and count_at(result, 8) == @offset
+  claim every index, tag in @tags { number_at(result, index) == tag }
+
+  var bytes: List<u8> = [@gate]
+  bytes.put_be32(@list)
+  put_count(edit bytes, @total)
+  put_count(edit bytes, @offset)
+  spec header = bytes
+  for done, tag in @tags {
+    invariant bytes.size == header_size + tag_size * done and bytes[..header_size] == header
+    invariant every index in 0..done { number_at(bytes, index) == @tags[index] }
+
+    bytes.put_be16(u16(tag / (1 << 32)))
+    bytes.put_be32(u32(tag % (1 << 32)))
+  }
+
+  bytes
+}
+
+fn decode_tags(bytes: [u8], count: Size) -> List<Tag>? {
+  require bytes.size == header_size + tag_size * count
+  claim if result is some(tags) {
+    tags.size == count and every index, tag in tags { number_at(bytes, index) == tag }
+  } else {
+    any index in 0..count { number_at(bytes, index) >= tag_limit }
+  }
+
+  var tags = List<Tag>()
+  for done in 0..count {
+    invariant tags.size == done and every index, tag in tags { number_at(bytes, index) == tag }
+
+    at = header_size + tag_size * done
+    number = Int(try bytes.be16(at)) * (1 << 32) + try bytes.be32(at + 2)
+    prove number == number_at(bytes, done)
+    tags.push(try Tag.of(number))
+  }
+
+  tags
+}
+
+pub fn decode_fragment(bytes: [u8]) -> Fragment? {
+  if bytes.size < header_size or (bytes.size - header_size) % tag_size != 0 { return none }
+  Fragment {
+    gate: bytes[0],
+    list: try bytes.be32(1),
+    total: try count_at(bytes, 5),
+    offset: try count_at(bytes, 8),
+    tags: try decode_tags(bytes, (bytes.size - header_size) / tag_size),
+  }
+}
+
+pub proof fn a_fragment_reads_back(fragment: Fragment) {
+  claim decode_fragment(fragment.encode()) == fragment
+}
+
+pub proof fn a_report_reads_back(report: Report) { claim decode_report(report.encode()) == report }

@@ -1,0 +1,66 @@
+// Puts a list together from its fragments. A gate does this with what it hears, and the server does
+// with what the office uploads.
+import ./frames { Fragment, GateId, TagCount }
+import ./tags { Tag }
+
+pub type Assembly {
+  pub readonly list: u32 = 0,
+  pub readonly total: TagCount = 0,
+  pub readonly tags: List<Tag> = [],
+} where tags.size <= total
+
+pub fn Assembly.is_complete(self) -> Bool { 0 < @total == @tags.size }
+
+// Adds whichever of the fragment's tags come next, and ignores one that would leave a gap. The
+// start of a different list replaces what's held.
+pub fn Assembly.accept(edit self, fragment: Fragment) {
+  // A fragment that carries on from what's held is never wasted.
+  claim if fragment.list == old @list
+      and fragment.total == old @total
+      and fragment.offset <= old @tags.size
+      and fragment.end() <= fragment.total {
+    @tags.size == max(old @tags.size, fragment.end())
+  }
+
+  if fragment.end() > fragment.total { return }
+  if fragment.list != @list or fragment.total != @total {
+    if fragment.offset > 0 { return }
+    self = Assembly { list: fragment.list, total: fragment.total }
+  }
+
+  if fragment.offset <= @tags.size < fragment.end() {
+    @tags.extend(fragment.tags[@tags.size - fragment.offset..])
+  }
+}
+
+// ## No tag is skipped or repeated
+
+// What reaches a gate: a piece of the list, of any size and from anywhere in it, or something else.
+pub type Arrival = piece(offset: TagCount, size: Size) | other(Fragment)
+
+// Whatever pieces of a list come over the air, in whatever order and among whatever other lists, a
+// gate that has that list holds the start of it, and all of it once it's complete.
+pub fn list_arrives_intact(gate: GateId, list: u32, tags: [Tag], arrivals: [Arrival]) -> Bool {
+  require 0 < tags.size <= frames.max_list_size
+  claim result
+
+  var held = Assembly {}
+  for arrival in arrivals {
+    invariant if held.list == list and held.total > 0 {
+      held.total == tags.size and held.tags == tags[..held.tags.size]
+    }
+
+    match arrival {
+      :piece(offset, size) => if offset <= tags.size {
+        sent = frames.cut(gate, list, tags, offset, size)
+        proof frames.a_fragment_reads_back(sent)
+        held.accept(frames.decode_fragment(sent.encode()) else return false)
+      }
+      :other(fragment) => if fragment.list != list { held.accept(fragment) }
+    }
+  }
+
+  held.list != list
+    or (held.tags == tags.first_items(held.tags.size)
+      and (not held.is_complete() or held.tags == tags))
+}

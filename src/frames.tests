@@ -1,0 +1,21 @@
+import ./radio
+
+expect Report { gate: 7, list: 258, held: 65_539 }.encode() == [7, 0, 0, 1, 2, 1, 0, 3]
+expect decode_report([7, 0, 0, 1, 2, 255, 0, 3]) is none
+expect decode_report([7, 0, 0, 1, 2, 0, 0]) is none
+
+expect cut(7, 258, [1, 2, 0x0a0b_0c0d_0e0f], 2, 40).encode()
+  == [7, 0, 0, 1, 2, 0, 0, 3, 0, 0, 2, 10, 11, 12, 13, 14, 15]
+
+expect fragment_size(max_fragment_tags) <= radio.max_frame_size
+expect fragment_size(max_fragment_tags) + tag_size > radio.max_frame_size
+
+test "a changed byte is refused, or read as it stands" (fragment: Fragment, at: Size, byte: u8) {
+  var bytes = fragment.encode()
+  bytes[at % bytes.size] = byte
+  if decode_fragment(bytes) is some(changed) { expect changed.encode() == bytes }
+}
+
+test "a fragment that's cut off inside a tag or its header isn't read" {
+  expect decode_fragment(cut(7, 1, [1, 2], 0, 2).encode()[..each(0, 10, 12, 22)]) is none
+}
