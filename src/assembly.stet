@@ -9,6 +9,8 @@ pub type Assembly {
   pub readonly tags: List<Tag> = [],
 } where tags.size <= total
 
+pub fn Assembly.new() -> Assembly { Assembly {} }
+
 pub fn Assembly.is_complete(self) -> Bool { 0 < @total == @tags.size }
 
 // Adds whichever of the fragment's tags come next, and ignores one that would leave a gap. The

@@ -2,10 +2,13 @@
 import net
 import tasks
 import server/rules
-import ./protocol
+import ./frames { Fragment }
+import ./protocol { Receipt }
 import ./radio { Time }
 import ./state { database }
 import ./status
+import ./tags { first_repeat }
+import ./uploads { Uploading }
 
 const max_requests_at_once = 256
 
@@ -18,6 +21,25 @@ fn Server.now(self) -> Time { @resumed_from + (Clock.monotonic() - @started).ms(
 // If a reply is lost, the sender asks again.
 fn Server.reply(self, to: net.Peer, text: Str) { _ = Udp.reply(@socket, to, text) }
 
+fn accept_upload(piece: Fragment) -> Receipt {
+  tags = match Uploading.accept(piece) {
+    :partial(count) => return :held(count)
+    :whole(whole) => whole
+  }
+
+  if first_repeat(tags) is some(tag) { return :repeated(tag) }
+  number = u32(Random.below(1 << 32))
+  database.change(
+    rules.no_caller(),
+    (state, _) => state.set_list(piece.gate, tags, number),
+  ) catch e {
+    Log.line("couldn't save gate {piece.gate}'s list: {e}")
+    return :unsure
+  }
+
+  :saved
+}
+
 fn Server.handle(self, datagram: Datagram) {
   // Anything else gets no reply, so that two servers can't keep each other talking.
   request = protocol.parse_request(datagram.bytes) else return
@@ -27,6 +49,7 @@ fn Server.handle(self, datagram: Datagram) {
         Log.line("couldn't save gate {report.gate}'s report: {e}")
       }
     }
+    :upload(piece) => @reply(datagram.sender, accept_upload(piece).line(piece.list))
     :status => @reply(datagram.sender, status.report(database.state(), @now()))
   }
 }
@@ -60,5 +83,7 @@ pub fn run(port: net.Port) -> Bool {
   }
 
   Console.line("listening on 127.0.0.1:{port}")
-  tasks.cancel_when(() => server.answer_requests(), () => { _ = Signal.wait_for_term() })
+  with Uploading = uploads.new() {
+    tasks.cancel_when(() => server.answer_requests(), () => { _ = Signal.wait_for_term() })
+  }
 }

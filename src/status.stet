@@ -1,12 +1,23 @@
 // The report that STATUS answers with.
+import ./frames { GateId }
 import ./radio { Time }
 import ./state { State }
 
-pub fn report(state: State, now: Time) -> Text {
-  var text = "gate state\n"
-  for row in state.gates.all() {
-    text.add("{row.key()} {if row.value().is_active(now) { "active" } else { "silent" }}\n")
+fn gate_line(state: State, id: GateId, now: Time) -> Text {
+  presence = match state.gates.get(id) {
+    none => "unheard"
+    some(gate) => if gate.is_active(now) { "active" } else { "silent" }
   }
+
+  tags = state.deliveries.get(id).map(delivery => "{delivery.held}/{delivery.total}") else "-"
+  "{id} {presence} {tags}\n"
+}
+
+pub fn report(state: State, now: Time) -> Text {
+  var text = "gate state tags\n"
+  var ids = (state.gates.all().keys() + state.deliveries.all().keys()).sorted()
+  ids.dedup()
+  for id in ids { text.add(gate_line(state, id, now)) }
 
   text
 }

@@ -19,6 +19,17 @@ pub fn parse_tag(text: Str) -> Tag? {
 
 pub fn tag_text(tag: Tag) -> Text { (tag / serials).zero_pad(3) + (tag % serials).zero_pad(12) }
 
+pub fn first_repeat(tags: [Tag]) -> Tag? {
+  var seen = Set<Tag>()
+  for tag in tags {
+    if not seen.add(tag) { return tag }
+  }
+
+  none
+}
+
+expect first_repeat([3, 1, 2]) is none and first_repeat([3, 1, 2, 1, 3]) == 1
+
 expect parse_tag("982 000123456789") == 982 * serials + 123_456_789
 expect parse_tag("999274877906943") == 1_000 * serials - 1
 expect parse_tag(each("982274877906944", "98200012345678", "9820001234567890", "")) is none
