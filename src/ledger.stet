@@ -18,8 +18,34 @@ pub type Ledger { pub readonly bookings: List<Booking> = [], pub readonly idle_f
 
 pub Ledger is Bytes
 
+pub fn Ledger.new() -> Ledger { Ledger {} }
+
 pub fn Ledger.spent(self, now: Time) -> Int {
   @bookings.sum(booking => if now < booking.expires() { booking.airtime } else { 0 })
+}
+
+pub spec fn Ledger.spent_by(self, gate: GateId, now: Time) -> Int {
+  @bookings.sum(it => if it.gate == gate and now < it.expires() { it.airtime } else { 0 })
+}
+
+// Returns what each gate has spent, by its id.
+pub fn Ledger.spending(self, now: Time) -> [Int; 256] {
+  claim every gate: GateId { result[gate] == @spent_by(gate, now) }
+
+  var totals = [0; 256]
+  for done, booking in @bookings {
+    invariant every gate: GateId {
+      totals[gate] == @bookings[..done].sum(it => if it.gate == gate and now < it.expires() {
+        it.airtime
+      } else {
+        0
+      })
+    }
+
+    if now < booking.expires() { totals[booking.gate] += booking.airtime }
+  }
+
+  totals
 }
 
 // Returns false if the radio would still be busy, or the allowance has no room.
@@ -28,6 +54,17 @@ pub fn Ledger.book(edit self, booking: Booking, allowance: Allowance) -> Bool {
     == (booking.start >= old @idle_from
       and (old self).spent(booking.start) + booking.airtime <= allowance)
   claim if not result { identical(self, old self) }
+  claim if result {
+    @spent(booking.start) == (old self).spent(booking.start) + booking.airtime
+  }
+
+  claim if result {
+    every gate: GateId {
+      @spent_by(gate, booking.start)
+        == (old self).spent_by(gate, booking.start)
+          + if gate == booking.gate { booking.airtime } else { 0 }
+    }
+  }
 
   if booking.start < @idle_from { return false }
   if @spent(booking.start) + booking.airtime > allowance { return false }

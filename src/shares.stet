@@ -1,0 +1,128 @@
+// Divides the airtime that's left among the active gates. Each has the rest of its own share
+// reserved, and whatever remains after that is spare, for any of them.
+//
+// A gate that has only just become active may find that its share was spent while it was silent.
+// Reserves are filled in order of seniority, so it's the newcomer that waits.
+import ./frames { GateId }
+import ./ledger { Allowance, Booking, Ledger }
+import ./radio { Airtime, Time }
+
+// `active` starts with the gate that has been active for longest. A gate's place in it is its rank.
+pub data Terms { allowance: Allowance, share: Size, active: List<GateId> }
+  where every i in 0..active.size {
+    every j in 0..i { active[i] != active[j] }
+  }
+
+// Silent gates are counted too. Otherwise one that fell silent would enlarge the senior gates'
+// shares, and those would then be filled from what had been reserved for the others.
+pub fn share_of(allowance: Allowance, known_gates: Size) -> Size {
+  claim 2 * result * known_gates <= allowance
+
+  allowance / (2 * max(known_gates, 1))
+}
+
+spec fn unspent(ledger: Ledger, terms: Terms, gate: GateId, now: Time) -> Int {
+  max(terms.share - ledger.spent_by(gate, now), 0)
+}
+
+// The unspent shares of the gates that are ahead of this rank.
+spec fn owed_ahead(ledger: Ledger, terms: Terms, rank: Int, now: Time) -> Int {
+  terms.active.first_items(max(rank, 0)).sum(gate => unspent(ledger, terms, gate, now))
+}
+
+// The rest of a gate's share, as far as the allowance covers it after its seniors' shares.
+spec fn reserve(ledger: Ledger, terms: Terms, rank: Int, now: Time) -> Int {
+  gate = terms.active.get(rank) else return 0
+  left = terms.allowance - ledger.spent(now) - owed_ahead(ledger, terms, rank, now)
+  min(unspent(ledger, terms, gate, now), max(left, 0))
+}
+
+pub data Budget { reserved: List<Int>, spare: Int }
+
+pub fn budget(ledger: Ledger, terms: Terms, now: Time) -> Budget {
+  claim result.reserved.size == terms.active.size
+  claim every rank, amount in result.reserved { amount == reserve(ledger, terms, rank, now) }
+  claim result.spare == max(
+    terms.allowance - ledger.spent(now) - owed_ahead(ledger, terms, terms.active.size, now),
+    0,
+  )
+
+  spending = ledger.spending(now)
+  var left = max(terms.allowance - ledger.spent(now), 0), reserved = List<Int>()
+  for rank, gate in terms.active {
+    invariant reserved.size == rank
+    invariant every senior, amount in reserved { amount == reserve(ledger, terms, senior, now) }
+    invariant left
+      == max(terms.allowance - ledger.spent(now) - owed_ahead(ledger, terms, rank, now), 0)
+
+    amount = min(max(terms.share - spending[gate], 0), left)
+    reserved.push(amount)
+    left -= amount
+  }
+
+  Budget { reserved, spare: left }
+}
+
+// Books a frame for the gate of this rank, if its own reserve and the spare airtime cover it.
+pub fn spend(edit ledger: Ledger, terms: Terms, rank: Size, airtime: Airtime, now: Time) -> Bool {
+  require rank < terms.active.size
+
+  // No gate takes any of another's reserve.
+  claim every other in 0..terms.active.size {
+    other == rank or reserve(ledger, terms, other, now) >= reserve(old ledger, terms, other, now)
+  }
+
+  // A gate can always use its own, once the radio is free.
+  claim if now >= old ledger.idle_from and airtime <= reserve(old ledger, terms, rank, now) {
+    result
+  }
+
+  available = budget(ledger, terms, now)
+  if airtime > available.reserved[rank] + available.spare { return false }
+  ledger.book(Booking { gate: terms.active[rank], start: now, airtime }, terms.allowance)
+}
+
+// Nor does a reserve shrink as time passes.
+pub proof fn reserves_last(ledger: Ledger, terms: Terms, rank: Size, now: Time, later: Time) {
+  require now <= later
+  claim reserve(ledger, terms, rank, later) >= reserve(ledger, terms, rank, now)
+
+  if rank < terms.active.size {
+    seniors_gain_only_their_own(ledger, terms, rank, now, later)
+    prove freed(ledger, terms.active[..rank], now, later) <= ledger.spent(now) - ledger.spent(later)
+    prove ledger.spent_by(terms.active[rank], later) <= ledger.spent_by(terms.active[rank], now)
+  }
+}
+
+// The airtime that comes back from these gates' bookings between two times.
+spec fn freed(ledger: Ledger, gates: [GateId], now: Time, later: Time) -> Int {
+  ledger.bookings.sum(it => if gates.has(it.gate) and now < it.expires() <= later {
+    it.airtime
+  } else {
+    0
+  })
+}
+
+proof fn seniors_gain_only_their_own(
+  ledger: Ledger,
+  terms: Terms,
+  rank: Size,
+  now: Time,
+  later: Time,
+) {
+  require now <= later and rank <= terms.active.size
+  claim owed_ahead(ledger, terms, rank, later) - owed_ahead(ledger, terms, rank, now)
+    <= freed(ledger, terms.active[..rank], now, later)
+
+  if rank > 0 {
+    seniors_gain_only_their_own(ledger, terms, rank - 1, now, later)
+    gate = terms.active[rank - 1]
+    prove not terms.active[..rank - 1].has(gate)
+    prove terms.active[..rank] == terms.active[..rank - 1] + [gate]
+    prove ledger.spent_by(gate, later) <= ledger.spent_by(gate, now)
+    prove freed(ledger, terms.active[..rank], now, later)
+      == freed(ledger, terms.active[..rank - 1], now, later)
+        + ledger.spent_by(gate, now)
+        - ledger.spent_by(gate, later)
+  }
+}
