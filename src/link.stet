@@ -1,0 +1,113 @@
+// Chooses a gate's speed and fragment size from its losses.
+//
+// The gate's conditions are unknown, so this weighs many guesses at them by how well each explains
+// the latest attempts. It then takes the setting that should deliver the most tags for its airtime.
+import bytes { Bytes }
+import ./frames { FragmentTags }
+import ./radio { Airtime, Speed }
+
+const remembered_attempts = 64
+const fading = 0.95  // What an attempt counts for, compared with the one after it.
+const attempts_between_probes = 12
+
+pub data Setting { speed: Speed, tags: FragmentTags }
+
+pub fn Setting.airtime(self) -> Airtime { radio.airtime(@speed, frames.fragment_size(@tags)) }
+
+// Returns the largest fragment that's no larger than this one, and takes no longer than `limit`.
+pub fn Setting.trimmed(self, limit: Int) -> Setting? {
+  claim if result is some(setting) { setting.airtime() <= limit and setting.tags <= @tags }
+
+  for tags in reverse 1..=@tags {
+    setting = Setting { speed: @speed, tags }
+    if setting.airtime() <= limit { return setting }
+  }
+
+  none
+}
+
+pub data Attempt { setting: Setting, was_acknowledged: Bool }
+
+// ## Guesses
+
+// - `noise`: the rate of errors in each byte at the fastest speed.
+// - `clear`: the chance that nothing else, which no setting could help with, spoils an attempt.
+data Guess { noise: F64, clear: F64, weight: F64 }
+
+const noise_steps: [F64; 6] = [1.0, 8.0, 64.0, 512.0, 4_096.0, 32_768.0]  // By speed.
+
+// Errors can also hit the acknowledgment, and the radio's own header on each of the two frames.
+const exposed_bytes = frames.report_size + 2 * 8
+
+// From a gate that never loses a fragment at sf7, to one that rarely gets one at sf12.
+const first_guesses: List<Guess> = [(0.98, 0.7), (0.85, 0.2), (0.65, 0.07), (0.4, 0.03)].flat_map(
+  ((clear, weight)) => {
+    List.filled_by(29, step => Guess { noise: 1e-5 * F64(2).powi(step), clear, weight })
+  }
+)
+
+fn Guess.chance(self, setting: Setting) -> F64 {
+  size = F64(frames.fragment_size(setting.tags) + exposed_bytes)
+  @clear * (-size * @noise / noise_steps[Int(setting.speed)]).exp()
+}
+
+fn weigh_guesses(attempts: [Attempt]) -> List<Guess> {
+  first_guesses.map(guess => {
+    var evidence = 0.0
+    for attempt in attempts {
+      // Even a hopeless setting may get lucky, so one success doesn't rule a guess out for good.
+      chance = guess.chance(attempt.setting) + 1e-4
+      evidence =
+        fading * evidence + (if attempt.was_acknowledged { chance } else { 1.0 - chance }).ln()
+    }
+
+    Guess { ..guess, weight: guess.weight * evidence.exp() }
+  })
+}
+
+fn expected_chance(guesses: [Guess], setting: Setting) -> F64 {
+  var chance = 0.0, weight = 0.0
+  for guess in guesses {
+    chance += guess.weight * guess.chance(setting)
+    weight += guess.weight
+  }
+
+  chance / weight
+}
+
+// ## A gate's link
+
+fn best_setting(attempts: [Attempt]) -> Setting {
+  guesses = weigh_guesses(attempts)
+  settings = Speed.all.flat_map(speed => {
+    List.filled_by(frames.max_fragment_tags, i => Setting { speed, tags: i + 1 })
+  })
+
+  settings.max_by(it => expected_chance(guesses, it) * F64(it.tags) / F64(it.airtime()))
+    else panic("there are settings to choose from")
+}
+
+pub type Link { pub readonly attempts: List<Attempt>, pub readonly best: Setting }
+
+pub Link is Bytes
+
+pub fn Link.new() -> Link { Link { attempts: [], best: best_setting([]) } }
+
+pub fn Link.record(edit self, attempt: Attempt) {
+  @attempts = @attempts.last_items(remembered_attempts - 1) + [attempt]
+  @best = best_setting(@attempts)
+}
+
+// The best setting, or now and then the next faster speed. Only trying that shows whether the
+// signal has improved, or whether the losses at this speed have nothing to do with the signal.
+pub fn Link.next_setting(self) -> Setting {
+  faster = Speed.all.get(Int(@best.speed) - 1) else return @best
+  is_probe_due = @attempts.size >= attempts_between_probes
+    and @attempts.last_items(attempts_between_probes).all(it => it.setting.speed != faster)
+  if is_probe_due { Setting { ..@best, speed: faster } } else { @best }
+}
+
+// The chance that a fragment will be acknowledged.
+pub fn Link.chance(self, setting: Setting) -> F64 {
+  expected_chance(weigh_guesses(@attempts), setting)
+}

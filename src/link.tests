@@ -1,0 +1,71 @@
+import ./tags { Tag }
+import ./yards { Kilometres, Yard }
+
+fn try_setting(edit yard: Yard, setting: Setting) -> Attempt {
+  frame = frames.cut(1, 5, List.filled_by<Tag>(40, i => i), 0, setting.tags).encode()
+  Attempt { setting, was_acknowledged: yard.listen(setting.speed, frame) is not none }
+}
+
+fn tags_a_minute(attempts: [Attempt]) -> Int {
+  delivered = attempts.sum(it => if it.was_acknowledged { it.setting.tags } else { 0 })
+  60_000 * delivered / attempts.sum(it => it.setting.airtime())
+}
+
+fn adapt(edit link: Link, edit yard: Yard, count: Size) -> List<Attempt> {
+  List.filled_by(count, _ => {
+    attempt = try_setting(edit yard, link.next_setting())
+    link.record(attempt)
+    attempt
+  })
+}
+
+// What the best fixed setting delivers, found by trying them on the simulated air.
+fn best_in_hindsight(distance: Kilometres) -> Int {
+  var yard = Yard(1, distance, seed: 2), best = 0
+  for speed in Speed.all {
+    for tags in 4..=40 by 6 {
+      attempts = List.filled_by(300, _ => try_setting(edit yard, Setting { speed, tags }))
+      best = max(best, tags_a_minute(attempts))
+    }
+  }
+
+  best
+}
+
+test "at any distance, it delivers at least 80% of what the best fixed setting would" {
+  distance: Kilometres = each(1.0, 6.0, 7.5, 9.0, 11.0, 14.0, 17.0, 20.0, 23.0, 26.0)
+  var link = Link(), yard = Yard(1, distance, seed: 1)
+  expect 100 * tags_a_minute(adapt(edit link, edit yard, 300)) >= 80 * best_in_hindsight(distance)
+}
+
+test "it slows down and shrinks fragments as the signal fades, and recovers when that clears" {
+  var link = Link(), yard = Yard(1, 2.0, seed: 1)
+  _ = adapt(edit link, edit yard, 100)
+  expect link.best == Setting { speed: :sf7, tags: 38 }  // 38 tags fill their last symbols best.
+
+  yard.distance = 26.0
+  _ = adapt(edit link, edit yard, 60)
+  expect link.best.speed == :sf12 and link.best.tags < 20
+
+  yard.distance = 2.0
+  _ = adapt(edit link, edit yard, 60)
+  expect link.best == Setting { speed: :sf7, tags: 38 }
+}
+
+test "losses that no setting would cure don't drive a near gate to a slow speed" {
+  var link = Link(), attempts = List<Attempt>()
+  for count in 0..200 {
+    attempts.push(Attempt { setting: link.next_setting(), was_acknowledged: count % 3 != 0 })
+    link.record(attempts[count])
+  }
+
+  expect tags_a_minute(attempts) >= 3_400  // The fastest setting would deliver 4,000.
+}
+
+test "whatever has happened, a chance is above 0 and below 1" (attempts: [Attempt], next: Setting) {
+  link = Link { attempts: attempts.last_items(remembered_attempts), best: next }
+  expect 0.0 < link.chance(next) < 1.0
+}
+
+expect Setting { speed: :sf12, tags: 40 }.trimmed(2_794) == Setting { speed: :sf12, tags: 9 }
+expect Setting { speed: :sf12, tags: 40 }.trimmed(1_000) is none
