@@ -72,6 +72,12 @@ pub fn spend(edit ledger: Ledger, terms: Terms, rank: Size, airtime: Airtime, no
     other == rank or reserve(ledger, terms, other, now) >= reserve(old ledger, terms, other, now)
   }
 
+  claim if result {
+    ledger.spent(now) == (old ledger).spent(now) + airtime and ledger.spent(now) <= terms.allowance
+  } else {
+    identical(ledger, old ledger)
+  }
+
   // A gate can always use its own, once the radio is free.
   claim if now >= old ledger.idle_from and airtime <= reserve(old ledger, terms, rank, now) {
     result

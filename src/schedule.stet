@@ -1,0 +1,57 @@
+// Decides which gate's fragment goes next, and books its airtime.
+import ./ledger { Ledger }
+import ./link { Setting }
+import ./radio { Time }
+import ./shares { Terms }
+
+// An active gate that's ready for a fragment, and the setting that it would like.
+pub data Candidate { rank: Size, setting: Setting }
+
+// Shrinks a fragment that could never be booked while the other gates keep their reserves.
+pub fn within_allowance(setting: Setting, terms: Terms) -> Setting {
+  setting.trimmed(terms.allowance / 2) else panic("one tag fits in half of any allowance")
+}
+
+// Books a fragment for the gate that has had the least airtime, among those that can afford one.
+//
+// Only the first in line may use spare airtime. Otherwise a near gate's short frames would use it
+// up as it came back, and there would never be enough for a distant gate's long one.
+pub fn book_turn(
+  edit ledger: Ledger,
+  terms: Terms,
+  candidates: [Candidate],
+  now: Time,
+) -> Candidate? {
+  claim if result is none { identical(ledger, old ledger) }
+
+  // What's booked is the airtime of the setting that's returned.
+  claim if result is some(turn) {
+    ledger.spent(now) == (old ledger).spent(now) + turn.setting.airtime()
+      and ledger.spent(now) <= terms.allowance
+  }
+
+  budget = shares.budget(ledger, terms, now)
+  spending = ledger.spending(now)
+  line = candidates.sorted_by(candidate => spending[terms.active[candidate.rank]])
+  for place, Candidate { rank, setting: best } in line {
+    invariant identical(ledger, old ledger)
+
+    limit = budget.reserved[rank] + if place == 0 { budget.spare } else { 0 }
+    wanted = within_allowance(best, terms)
+
+    // A fragment isn't shrunk to fit what's left, since small ones waste airtime on headers. It's
+    // only shrunk to the size of a whole share, which the gate couldn't use otherwise.
+    setting = if wanted.airtime() <= limit {
+      wanted
+    } else {
+      wanted.trimmed(terms.share) else continue
+    }
+
+    if setting.airtime() <= limit
+        and shares.spend(edit ledger, terms, rank, setting.airtime(), now) {
+      return Candidate { rank, setting }
+    }
+  }
+
+  none
+}
