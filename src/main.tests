@@ -6,6 +6,7 @@ import server/scenarios {
 }
 import ./frames { GateId, Report, TagCount }
 import ./protocol { Request }
+import ./station { flock }
 import ./tags { Tag }
 
 with scenarios
@@ -26,8 +27,6 @@ fn send(client: Str, text: Str, limit: Duration = 100ms) -> Text {
 fn call(gate: GateId, list: u32 = 0, held: TagCount = 0) -> Text {
   send("gateway", Request.heard(Report { gate, list, held }).line())
 }
-
-fn flock(size: Size, first: Tag = 0) -> List<Tag> { List.filled_by<Tag>(size, i => first + 7 * i) }
 
 fn upload(gate: GateId, tags: [Tag], offset: TagCount = 0, size: Size = 1_000) -> Text {
   send("office", Request.upload(frames.cut(gate, 1, tags, offset, size)).line(), 5s)

@@ -2,20 +2,28 @@
 import server/saved_state
 import server/store
 import ./delivery { Delivery }
-import ./frames { GateId, Report }
+import ./frames { GateId, Report, TagCount }
+import ./ledger { Allowance, Ledger }
+import ./link { Attempt, Link, Setting }
 import ./radio { Time }
+import ./schedule { Candidate }
+import ./shares { Terms }
 import ./tags { Tag }
 
 // How long a gate stays active after it was last heard.
 pub const active_for = 15 * radio.minute
 
-pub data Gate { heard_at: Time, active_since: Time }
+// After this many unanswered fragments in a row, a gate gets no more until it's heard again.
+const max_misses = 5
+
+pub data Gate { heard_at: Time, active_since: Time, misses: Size = 0, link: Link = Link() }
 
 // A list's tags are kept apart from its Delivery, which is saved again at each acknowledgment.
 data TagList { number: u32, tags: List<Tag> }
 
 pub type State {
   pub readonly now: Time = 0,  // The radio's clock resumes from here after a restart.
+  pub readonly ledger: Ledger = Ledger(),
   pub readonly gates: store.Table<GateId, Gate> = store.Table(),
   pub readonly deliveries: store.Table<GateId, Delivery> = store.Table(),
   lists: store.Table<GateId, TagList> = store.Table(),
@@ -24,6 +32,8 @@ pub type State {
 pub State is store.Tables
 
 pub const database = saved_state.Database<State>.new()
+
+pub fn State.new() -> State { State {} }
 
 pub State is saved_state.Stored {
   fn rules(before: State, after: State, edit tx: saved_state.Tx) {
@@ -45,6 +55,7 @@ pub fn State.hear(edit self, report: Report, now: Time) {
   var gate = @gates.get(report.gate) else Gate { heard_at: now, active_since: now }
   if not gate.is_active(now) { gate.active_since = now }
   gate.heard_at = now
+  gate.misses = 0
   @gates.put(report.gate, gate)
   _ = @deliveries.update(report.gate, delivery => delivery.hear(report))
 }
@@ -59,4 +70,83 @@ pub fn State.set_list(edit self, gate: GateId, tags: [Tag], first_number: u32) {
   number = previous.map(list => list.number +% 1) else first_number
   @lists.put(gate, TagList { number, tags })
   @deliveries.put(gate, Delivery(number, tags.size))
+}
+
+// ## Transmitting
+
+pub fn State.terms(self, allowance: Allowance, now: Time) -> Terms {
+  claim result.allowance == allowance
+
+  active = @gates.all().to_list().filter(((_, gate)) => gate.is_active(now))
+  Terms {
+    allowance,
+    share: shares.share_of(allowance, @gates.size()),
+    active: active.sorted_by(((_, gate)) => gate.active_since).map(((id, _)) => id),
+  }
+}
+
+// Returns none if the gate needs nothing, or has stopped answering.
+fn State.wanted_setting(self, id: GateId) -> Setting? {
+  gate = try @gates.get(id)
+  left = (try @deliveries.get(id)).tags_left()
+  if left == 0 or gate.misses >= max_misses { return none }
+  setting = gate.link.next_setting()
+  Setting { ..setting, tags: min(setting.tags, left) }
+}
+
+// A frame whose airtime has been booked. It's acknowledged once the gate holds `end` tags of
+// `list`.
+pub data Transmission {
+  gate: GateId,
+  list: u32,
+  end: TagCount,
+  setting: Setting,
+  frame: List<u8>,
+  booked_at: Time,
+}
+
+pub fn Transmission.is_acknowledged_by(self, report: Report) -> Bool {
+  report.gate == @gate and report.list == @list and report.held >= @end
+}
+
+// Returns the next frame to send, if any gate is waiting and can afford one.
+pub fn State.book_next(edit self, allowance: Allowance, now: Time) -> Transmission? {
+  // The whole frame is paid for out of the allowance, with its header, even if it's a retry.
+  claim if result is some(sent) {
+    sent.frame.size <= radio.max_frame_size
+      and (old @ledger).spent(now) + radio.airtime(sent.setting.speed, sent.frame.size)
+        <= @ledger.spent(now)
+      and @ledger.spent(now) <= allowance
+  }
+
+  terms = @terms(allowance, now)
+  var candidates = List<Candidate>()
+  for rank, id in terms.active {
+    if @wanted_setting(id) is some(setting) { candidates.push(Candidate { rank, setting }) }
+  }
+
+  Candidate { rank, setting } = try schedule.book_turn(edit @ledger, terms, candidates, now)
+  @now = now
+  gate = terms.active[rank]
+  edit delivery = @deliveries.get_to_edit(gate) else panic("a candidate has a delivery")
+  delivery.charge(setting.airtime())
+  held = delivery.held
+  fragment = @lists.read(gate, list => frames.cut(gate, list.number, list.tags, held, setting.tags))
+    else panic("a delivery has a list")
+  Transmission {
+    gate,
+    list: fragment.list,
+    end: fragment.end(),
+    setting,
+    frame: fragment.encode(),
+    booked_at: now,
+  }
+}
+
+// Learns from whether a frame was acknowledged in time.
+pub fn State.settle(edit self, sent: Transmission, was_acknowledged: Bool) {
+  edit gate =
+    @gates.get_to_edit(sent.gate) else panic("only a gate that has called is sent a frame")
+  gate.link.record(Attempt { setting: sent.setting, was_acknowledged })
+  if not was_acknowledged { gate.misses += 1 }
 }

@@ -1,3 +1,7 @@
+import ./radio { hour, minute }
+import ./station { busiest_hour, flock, station_with }
+import ./yards
+
 fn delivery_to(state: State, gate: GateId) -> Delivery {
   state.deliveries.get(gate) else panic("the gate has no list")
 }
@@ -26,4 +30,79 @@ test "the same list keeps its progress, and a different one starts afresh under 
 
   state.set_list(1, [10, 11, 13], first_number: 50)
   expect delivery_to(state, 1) == Delivery(51, 3)
+}
+
+// ## Whole transfers
+
+type Distance = Int where 1 <= it <= 25
+type FlockSize = Int where 1 <= it <= 150
+
+test "near and distant gates all get their lists intact, within the allowance" (
+  gates: [(Distance, FlockSize); 3],
+  seed: u32,
+) {
+  var station = station_with(gates.map(((distance, _)) => F64(distance)), seed)
+  station.allowance = 20_000
+  for id, (_, size) in gates { station.state.set_list(u8(id), flock(size, id), seed) }
+
+  for id, (_, size) in gates {
+    _ = station.finish(u8(id))
+    expect station.yards[id].sorting_by == flock(size, id)
+  }
+
+  expect busiest_hour(station.aired) <= 20_000
+}
+
+test "a distant gate's long list doesn't hold up a near gate's short one" {
+  var station = station_with(each([2.0, 24.0], [2.0, 24.0, 26.0]))
+  for id in 1..station.yards.size { station.state.set_list(u8(id), flock(10_000), 1) }
+
+  station.run_for(each(20 * minute, 3 * hour))
+  station.state.set_list(0, flock(400), 1)
+  expect station.finish(0) < minute
+  expect 24_000 < busiest_hour(station.aired) <= 36_000
+}
+
+test "gates that all have long lists get much the same airtime, and use nearly all of it" {
+  var station = station_with([2.0, 12.0, 23.0])
+  for id in 0..3 { station.state.set_list(u8(id), flock(50_000), 1) }
+
+  station.run_for(8 * hour)
+  for id in 0..3 {
+    expect 80_000 < delivery_to(station.state, u8(id)).airtime < 112_000
+  }
+
+  expect busiest_hour(station.aired) <= 36_000
+}
+
+test "a distant gate isn't starved when the shares are too small for even one of its frames" {
+  var station =
+    station_with(List.filled_by<yards.Kilometres>(20, i => if i == 0 { 22.0 } else { 2.0 }))
+  station.state.set_list(0, flock(60), 1)
+  station.state.set_list(1, flock(100_000), 1)
+  expect station.finish(0) < 6 * hour
+}
+
+test "a list that's replaced partway is never mixed with the new one" {
+  var station = station_with([17.0])
+  station.state.set_list(0, flock(300), 1)
+  station.run_for(minute)
+  expect 0 < delivery_to(station.state, 0).held < 300
+
+  station.state.set_list(0, flock(300, first: 1), 1)
+  _ = station.finish(0)
+  expect station.yards[0].sorting_by == flock(300, first: 1)
+}
+
+test "a gate that stops answering costs five frames, and its list goes on when it's back" {
+  var station = station_with([2.0])
+  station.run_for(10_000)
+  station.yards[0].distance = 500.0
+  station.state.set_list(0, flock(100), 1)
+  station.run_for(hour)
+  expect station.aired.size == 5
+
+  station.yards[0].distance = 2.0
+  _ = station.finish(0)
+  expect station.yards[0].sorting_by == flock(100)
 }

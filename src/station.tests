@@ -1,0 +1,74 @@
+// A whole station for tests: the server's state and some simulated yards, with no disk or network.
+import ./frames { GateId }
+import ./ledger { Allowance, Booking }
+import ./radio { Time, hour, minute }
+import ./state { State }
+import ./tags { Tag }
+import ./yards { Kilometres, Yard }
+
+pub data Station {
+  allowance: Allowance = 36_000,
+  state: State = State(),
+  yards: List<Yard> = [],
+  now: Time = 0,
+  next_calls: Time = 0,
+  aired: List<Booking> = [],  // Every frame, timed from its bytes.
+}
+
+pub fn flock(size: Size, first: Tag = 0) -> List<Tag> {
+  List.filled_by<Tag>(size, i => first + 7 * i)
+}
+
+// Gates are numbered from 0, in the order of these distances.
+pub fn station_with(distances: [Kilometres], seed: u32 = 1) -> Station {
+  Station { yards: List.filled_by(distances.size, i => Yard(u8(i), distances[i], seed)) }
+}
+
+fn Station.step(edit self) {
+  if @now >= @next_calls {
+    @next_calls = @now + minute
+    for edit yard in @yards {
+      if yard.call() is some(report) { @state.hear(report, @now) }
+    }
+  }
+
+  sent = @state.book_next(@allowance, @now) else {
+    @now += 5_000
+    return
+  }
+
+  speed = sent.setting.speed
+  airtime = radio.airtime(speed, sent.frame.size)
+  @aired.push(Booking { gate: sent.gate, start: @now, airtime })
+  answer = @yards[sent.gate].listen(speed, sent.frame)
+  @now += airtime
+    + radio.airtime(speed, frames.report_size)
+    + if answer is none { 1_000 } else { 0 }
+  if answer is some(report) { @state.hear(report, @now) }
+  @state.settle(sent, answer is some(report) and sent.is_acknowledged_by(report))
+}
+
+pub fn Station.run_for(edit self, time: Int) {
+  until = @now + time
+  while @now < until { @step() }
+}
+
+// Returns how long the gate's list took.
+pub fn Station.finish(edit self, gate: GateId) -> Int {
+  began = @now
+  while @state.deliveries.get(gate) is some(delivery) and not delivery.is_complete() {
+    expect @now < began + 100 * hour
+    @step()
+  }
+
+  @now - began
+}
+
+// The busiest hour begins with one of the frames.
+pub fn busiest_hour(aired: [Booking]) -> Int {
+  totals = aired.map(first => {
+    aired.sum(it => if first.start <= it.start < first.start + hour { it.airtime } else { 0 })
+  })
+
+  totals.max() else 0
+}
