@@ -48,6 +48,12 @@ pub fn Ledger.spending(self, now: Time) -> [Int; 256] {
   totals
 }
 
+// When the radio is next free, or else when some airtime next comes back.
+pub fn Ledger.next_change(self, now: Time) -> Int? {
+  if now < @idle_from { return @idle_from }
+  @bookings.map(booking => booking.expires()).filter(time => time > now).min()
+}
+
 // Returns false if the radio would still be busy, or the allowance has no room.
 pub fn Ledger.book(edit self, booking: Booking, allowance: Allowance) -> Bool {
   claim result

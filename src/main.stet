@@ -5,6 +5,7 @@ import net
 import serving
 import system
 import server/saved_state
+import ./ledger { Allowance }
 import ./server
 import ./state { database }
 
@@ -20,14 +21,15 @@ type Command =
   | serve(Serve)  // run the server
 
 data Serve {
-  data: cli.File?,  // the folder to save in (data by default)
-}
+  allowance: Duration = 36s,  // how long the radio may transmit in any hour
+  data: cli.File?,            // the folder to save in (data by default)
+} where Allowance.of(allowance.ms()) is not none, "--allowance has to be from 3s to 1h"
 
-fn serve(port: net.Port, folder: Path) -> u8 {
+fn serve(port: net.Port, folder: Path, allowance: Allowance) -> u8 {
   system.private_file_modes()
   _serving = serving.begin()
   with saved_state.Store = database.open_in(folder) {
-    was_told_to_stop = database.upkeep().run(() => server.run(port))
+    was_told_to_stop = database.upkeep().run(() => server.run(port, allowance))
     if was_told_to_stop { 0 } else { io.report(1, "the socket failed") }
   }
 }
@@ -35,6 +37,6 @@ fn serve(port: net.Port, folder: Path) -> u8 {
 fn main() -> u8 {
   Options { port, command } = cli.read<Options>("paddock") catch e { return cli.report(e) }
   match command {
-    :serve(options) => serve(port, options.data?.path() else "data")
+    :serve(options) => serve(port, options.data?.path() else "data", options.allowance.ms())
   }
 }

@@ -1,18 +1,21 @@
 // These tests run the real main on a simulated disk, network and clock.
 import tasks
 import server/scenarios {
-  checkpoint, kill, power_loss, send_sigterm, set_disk_fault, start, udp_connect_to, wait,
-  write_bytes,
+  checkpoint, kill, move_clock, power_loss, send_sigterm, set_disk_fault, start, udp_connect_to,
+  wait, write_bytes,
 }
-import ./frames { GateId, Report, TagCount }
+import ./assembly { Assembly }
+import ./frames { Fragment, GateId, Report, TagCount }
+import ./ledger { Booking }
 import ./protocol { Request }
-import ./station { flock }
+import ./station { busiest_hour, flock }
 import ./tags { Tag }
+import ./radio
 
 with scenarios
 
-fn with_server(scenario: fn()) {
-  scenarios.run(main, settings: ["--port", "8090", "serve"], () => {
+fn with_server(allowance: Str = "36s", scenario: fn()) {
+  scenarios.run(main, settings: ["--port", "8090", "serve", "--allowance", allowance], () => {
     udp_connect_to("gateway", 8090)
     udp_connect_to("office", 8090)
     scenario()
@@ -115,5 +118,113 @@ test "lists that are uploaded for one gate at once aren't mixed" {
 
     expect receipts == List.filled_by(3, i => "HELD {i} 2\nSAVED {i}\n")
     expect status_of(7)[2] is "0/3" | "0/4" | "0/5"
+  })
+}
+
+// ## Transmitting
+
+fn fragment_in(text: Str) -> Fragment {
+  order = protocol.parse_order(text) else panic("that isn't an order")
+  frames.decode_fragment(order.frame) else panic("that isn't a fragment")
+}
+
+// The test plays the gateway and gate 7, and keeps its own record of what goes on the air.
+data Listener {
+  began: MonotonicTime,
+  held: Assembly = Assembly(),
+  seen: Set<Int> = Set(),
+  aired: List<Booking> = [],
+}
+
+// Reports every 20 seconds, and after every fragment.
+fn Listener.listen_for(edit self, time: Duration) {
+  until = Clock.monotonic() + time
+  while Clock.monotonic() < until {
+    report = Report { gate: 7, list: @held.list, held: @held.tags.size }
+    text = send("gateway", Request.heard(report).line(), 20s)
+    order = protocol.parse_order(text) else continue
+    if not @seen.add(order.number) { continue }
+    airtime = radio.airtime(order.speed, order.frame.size)
+    @aired.push(Booking { gate: 7, start: (Clock.monotonic() - @began).ms(), airtime })
+    @held.accept(fragment_in(text))
+  }
+}
+
+test "a list goes out once its gate calls, and is complete only when all of it is acknowledged" {
+  with_server(() => {
+    expect upload(7, flock(30)) == "SAVED 1\n"
+    first = fragment_in(call(7))
+    expect first.offset == 0 and first.total == 30 and first.tags == flock(first.tags.size)
+
+    _ = call(7, first.list, first.end())
+    second = fragment_in(send("gateway", "", 1s))
+    expect second.offset == first.end() and second.end() == 30
+    expect status_of(7).has("{first.end()}/30")
+
+    expect call(7, first.list, 30) == "" and status_of(7).has("30/30")
+    expect send("gateway", "", 1m) == ""
+  })
+}
+
+test "a fragment that isn't acknowledged is sent again, smaller and at a sturdier speed" {
+  with_server(() => {
+    expect upload(7, flock(100)) == "SAVED 1\n"
+    first = call(7)
+    second = send("gateway", "", 2s)
+    expect first.contains(" sf7 ") and second.contains(" sf8 ")
+    expect fragment_in(second).offset == 0
+    expect fragment_in(second).tags.size < fragment_in(first).tags.size
+  })
+}
+
+test "neither a power loss nor a change of date gives the radio more airtime" {
+  set_time_limit(120s)
+  with_server(allowance: "4s", () => {
+    expect upload(7, flock(700)) == "SAVED 1\n"
+    var listener = Listener { began: Clock.monotonic() }
+    listener.listen_for(5m)
+    sent = listener.aired.size
+    expect busiest_hour(listener.aired) > 3_500
+
+    move_clock(each(2h, -2h))
+    listener.listen_for(1m)
+    power_loss()
+    start([])
+    listener.listen_for(53m)
+    expect listener.aired.size == sent
+
+    listener.listen_for(3m)
+    expect listener.held.tags == flock(700) and busiest_hour(listener.aired) <= 4_000
+  })
+}
+
+test "nothing goes on the air unless its booking was saved, and saved in time" {
+  with_server(() => {
+    expect call(7) == "" and upload(7, flock(100)) == "SAVED 1\n"
+    _ = fragment_in(send("gateway", ""))
+    set_disk_fault(each<scenarios.DiskFault>(:full, :slow(6s)))
+    expect send("gateway", "", 1m) == ""
+
+    set_disk_fault(:ok)
+    expect fragment_in(send("gateway", "", 2m)).offset == 0
+  })
+}
+
+test "whatever fails, the allowance holds and a saved list arrives intact" {
+  set_time_limit(120s)
+  with_server(allowance: "3s", () => {
+    expect upload(7, flock(320)) == "SAVED 1\n"
+    var listener = Listener { began: Clock.monotonic() }
+    simulate(() => listener.listen_for(1s))
+    listener.listen_for(1m)
+    expect 0 < listener.held.tags.size < 320
+
+    // After a loss the server slows down for a while, so the rest may take more than one hour.
+    for _ in 0..4 {
+      wait(1h, jumps: 10)
+      listener.listen_for(1m)
+    }
+
+    expect listener.held.tags == flock(320) and busiest_hour(listener.aired) <= 3_000
   })
 }

@@ -1,6 +1,7 @@
 // The datagrams that the server takes and sends. Each is text, and README.md lists them.
 import codec
 import ./frames { Fragment, GateId, Report, TagCount }
+import ./radio { Speed }
 import ./tags { Tag, parse_tag, tag_text }
 
 pub const host: Host = "127.0.0.1"
@@ -11,6 +12,10 @@ pub type Request = heard(Report) | upload(Fragment) | status
 
 // The answer to a piece of an upload.
 pub type Receipt = held(TagCount) | saved | repeated(Tag) | unsure
+
+// Tells the gateway to put a frame on the air. The network may deliver an order twice, and only one
+// was paid for, so the gateway has to ignore a `number` that it has seen.
+pub data Order { number: Int, speed: Speed, frame: List<u8> }
 
 fn parse_count(word: Str) -> TagCount? { TagCount.of(try word.parse_digits(10)) }
 
@@ -54,6 +59,15 @@ pub fn Receipt.line(self, upload: u32) -> Text {
     :repeated(tag) => "REPEATED {upload} {tag_text(tag)}\n"
     :unsure => "UNSURE {upload}\n"
   }
+}
+
+pub fn Order.line(self) -> Text { "SEND {@number} {@speed.name} {codec.hex(@frame)}\n" }
+
+pub fn parse_order(datagram: [u8]) -> Order? {
+  ["SEND", number, speed, hex] = (try datagram.utf8()).words().list()[..] else return none
+  frame = try codec.from_hex(hex)
+  if frame.size > radio.max_frame_size { return none }
+  Order { number: try number.parse_digits(10), speed: try Speed.from_name(speed), frame }
 }
 
 test "a request reads back, unless it's an upload with no tags" (request: Request) {

@@ -3,20 +3,19 @@ import net
 import tasks
 import server/rules
 import ./frames { Fragment }
+import ./ledger { Allowance }
 import ./protocol { Receipt }
-import ./radio { Time }
 import ./state { database }
 import ./status
 import ./tags { first_repeat }
+import ./transmitter { Hearing, RadioClock, Receiver, Transmitter, news }
 import ./uploads { Uploading }
 
 const max_requests_at_once = 256
 
 data Datagram { sender: net.Peer, bytes: List<u8> }
 
-type Server { socket: net.Socket, started: MonotonicTime, resumed_from: Time }
-
-fn Server.now(self) -> Time { @resumed_from + (Clock.monotonic() - @started).ms() }
+type Server { socket: read net.Socket, clock: RadioClock }
 
 // If a reply is lost, the sender asks again.
 fn Server.reply(self, to: net.Peer, text: Str) { _ = Udp.reply(@socket, to, text) }
@@ -37,6 +36,7 @@ fn accept_upload(piece: Fragment) -> Receipt {
     return :unsure
   }
 
+  news.wake_all()
   :saved
 }
 
@@ -45,12 +45,16 @@ fn Server.handle(self, datagram: Datagram) {
   request = protocol.parse_request(datagram.bytes) else return
   match request {
     :heard(report) => {
-      database.change(rules.no_caller(), (state, _) => state.hear(report, @now())) catch e {
+      Hearing.note(report, datagram.sender)
+      news.wake_all()
+      database.change(rules.no_caller(), (state, _) => state.hear(report, @clock.now())) catch e {
         Log.line("couldn't save gate {report.gate}'s report: {e}")
       }
+
+      news.wake_all()
     }
     :upload(piece) => @reply(datagram.sender, accept_upload(piece).line(piece.list))
-    :status => @reply(datagram.sender, status.report(database.state(), @now()))
+    :status => @reply(datagram.sender, status.report(database.state(), @clock.now()))
   }
 }
 
@@ -75,15 +79,16 @@ fn Server.answer_requests(self) -> Bool {
 }
 
 // Returns true once it's told to stop, and false if the socket failed.
-pub fn run(port: net.Port) -> Bool {
-  server = Server {
-    socket: net.listen_udp(protocol.host, port),
-    started: Clock.monotonic(),
-    resumed_from: database.state().now,
-  }
-
+pub fn run(port: net.Port, allowance: Allowance) -> Bool {
+  socket = net.listen_udp(protocol.host, port)
+  clock = RadioClock(database.state().now)
+  server = Server { socket, clock }
+  transmitter = Transmitter { socket, clock, allowance }
   Console.line("listening on 127.0.0.1:{port}")
-  with Uploading = uploads.new() {
-    tasks.cancel_when(() => server.answer_requests(), () => { _ = Signal.wait_for_term() })
+  with Uploading = uploads.new(), Hearing = Receiver() {
+    tasks.cancel_when(
+      () => server.answer_requests(),
+      () => tasks.cancel_when(() => transmitter.run(), () => { _ = Signal.wait_for_term() }),
+    )
   }
 }

@@ -41,9 +41,7 @@ fn Station.step(edit self) {
   airtime = radio.airtime(speed, sent.frame.size)
   @aired.push(Booking { gate: sent.gate, start: @now, airtime })
   answer = @yards[sent.gate].listen(speed, sent.frame)
-  @now += airtime
-    + radio.airtime(speed, frames.report_size)
-    + if answer is none { 1_000 } else { 0 }
+  @now += if answer is none { sent.setting.timeout() } else { sent.setting.round_trip() }
   if answer is some(report) { @state.hear(report, @now) }
   @state.settle(sent, answer is some(report) and sent.is_acknowledged_by(report))
 }
