@@ -114,6 +114,26 @@ pub fn Link.next_setting(self) -> Setting {
 }
 
 // The chance that a fragment will be acknowledged.
-pub fn Link.chance(self, setting: Setting) -> F64 {
-  expected_chance(weigh_guesses(@attempts), setting)
+fn Link.chance(self, setting: Setting) -> F64 { expected_chance(weigh_guesses(@attempts), setting) }
+
+pub type Span = Int where it > 0
+
+// In milliseconds. `elapsed` adds the waits for acknowledgments to the airtime.
+pub data Cost { airtime: Span, elapsed: Span }
+
+// Estimates what so many tags will cost, from what the latest ones did, with their retries and
+// probes. One expected attempt is added in, so that there's an answer before any has succeeded.
+pub fn Link.cost(self, tags: Span) -> Cost {
+  outcomes = @attempts.map(it => (it.setting, if it.was_acknowledged { 1.0 } else { 0.0 }))
+  var delivered = 0.0, airtime = 0.0, elapsed = 0.0
+  for (setting, chance) in outcomes + [(@best, @chance(@best))] {
+    delivered += chance * F64(setting.tags)
+    airtime += F64(setting.airtime())
+    elapsed += chance * F64(setting.round_trip()) + (1.0 - chance) * F64(setting.timeout())
+  }
+
+  Cost {
+    airtime: (airtime * F64(tags) / delivered).ceil().to_int() else panic("a chance is above 0"),
+    elapsed: (elapsed * F64(tags) / delivered).ceil().to_int() else panic("a chance is above 0"),
+  }
 }

@@ -2,6 +2,7 @@
 import server/saved_state
 import server/store
 import ./delivery { Delivery }
+import ./forecast { Need }
 import ./frames { GateId, Report, TagCount }
 import ./ledger { Allowance, Ledger }
 import ./link { Attempt, Link, Setting }
@@ -49,6 +50,8 @@ pub State is saved_state.Stored {
 
 pub fn Gate.is_active(self, now: Time) -> Bool { now < @heard_at + active_for }
 
+pub fn Gate.is_answering(self) -> Bool { @misses < max_misses }
+
 // Takes in a gate's call or acknowledgment.
 pub fn State.hear(edit self, report: Report, now: Time) {
   @now = now
@@ -89,7 +92,7 @@ pub fn State.terms(self, allowance: Allowance, now: Time) -> Terms {
 fn State.wanted_setting(self, id: GateId) -> Setting? {
   gate = try @gates.get(id)
   left = (try @deliveries.get(id)).tags_left()
-  if left == 0 or gate.misses >= max_misses { return none }
+  if left == 0 or not gate.is_answering() { return none }
   setting = gate.link.next_setting()
   Setting { ..setting, tags: min(setting.tags, left) }
 }
@@ -149,4 +152,24 @@ pub fn State.settle(edit self, sent: Transmission, was_acknowledged: Bool) {
     @gates.get_to_edit(sent.gate) else panic("only a gate that has called is sent a frame")
   gate.link.record(Attempt { setting: sent.setting, was_acknowledged })
   if not was_acknowledged { gate.misses += 1 }
+}
+
+// ## Forecasts
+
+fn State.remaining_cost(self, id: GateId) -> link.Cost? {
+  gate = try @gates.get(id)
+  left = (try @deliveries.get(id)).tags_left()
+  if left > 0 { gate.link.cost(left) } else { none }
+}
+
+// The milliseconds until each list should be complete, for the gates that are active.
+pub fn State.forecast(self, allowance: Allowance, now: Time) -> Map<GateId, Int> {
+  terms = @terms(allowance, now)
+  var needs = List<Need>()
+  for rank, id in terms.active {
+    if @remaining_cost(id) is some(cost) { needs.push(Need { rank, cost }) }
+  }
+
+  waits = forecast.time_to_finish(@ledger, terms, needs, now)
+  Map.of(needs, need => (terms.active[need.rank], waits[need.rank]))
 }
