@@ -83,7 +83,7 @@ test "a list is saved once all of it has come, and outlasts a power loss" {
     expect upload(7, flock(5), offset: 2) == "SAVED 1\n"
     power_loss()
     start([])
-    expect status_of(7)[..3] == ["7", "unheard", "0/5"]
+    expect status_of(7).has("unheard") and status_of(7).has("0/5")
   })
 }
 
@@ -117,7 +117,7 @@ test "lists that are uploaded for one gate at once aren't mixed" {
     }))
 
     expect receipts == List.filled_by(3, i => "HELD {i} 2\nSAVED {i}\n")
-    expect status_of(7)[2] is "0/3" | "0/4" | "0/5"
+    expect status_of(7)[7] is "0/3" | "0/4" | "0/5"
   })
 }
 
@@ -161,7 +161,7 @@ test "a list goes out once its gate calls, and is complete only when all of it i
     expect second.offset == first.end() and second.end() == 30
     expect status_of(7).has("{first.end()}/30")
 
-    expect call(7, first.list, 30) == "" and status_of(7).has("30/30")
+    expect call(7, first.list, 30) == "" and status_of(7).has("30/30") and status_of(7).has("yes")
     expect send("gateway", "", 1m) == ""
   })
 }

@@ -15,7 +15,7 @@ const max_requests_at_once = 256
 
 data Datagram { sender: net.Peer, bytes: List<u8> }
 
-type Server { socket: read net.Socket, clock: RadioClock }
+type Server { socket: read net.Socket, clock: RadioClock, allowance: Allowance }
 
 // If a reply is lost, the sender asks again.
 fn Server.reply(self, to: net.Peer, text: Str) { _ = Udp.reply(@socket, to, text) }
@@ -54,7 +54,10 @@ fn Server.handle(self, datagram: Datagram) {
       news.wake_all()
     }
     :upload(piece) => @reply(datagram.sender, accept_upload(piece).line(piece.list))
-    :status => @reply(datagram.sender, status.report(database.state(), @clock.now()))
+    :status => @reply(
+      datagram.sender,
+      status.report(database.state(), @allowance, @clock.now(), Clock.now()),
+    )
   }
 }
 
@@ -82,7 +85,7 @@ fn Server.answer_requests(self) -> Bool {
 pub fn run(port: net.Port, allowance: Allowance) -> Bool {
   socket = net.listen_udp(protocol.host, port)
   clock = RadioClock(database.state().now)
-  server = Server { socket, clock }
+  server = Server { socket, clock, allowance }
   transmitter = Transmitter { socket, clock, allowance }
   Console.line("listening on 127.0.0.1:{port}")
   with Uploading = uploads.new(), Hearing = Receiver() {

@@ -1,23 +1,76 @@
-// The report that STATUS answers with.
+// The report that STATUS answers with: the airtime that's been spent, and a line for each gate.
+import unicode
 import ./frames { GateId }
-import ./radio { Time }
-import ./state { State }
+import ./ledger { Allowance }
+import ./radio { Time, hour, minute }
+import ./state { Gate, State }
+import ./shares
 
-fn gate_line(state: State, id: GateId, now: Time) -> Text {
-  presence = match state.gates.get(id) {
-    none => "unheard"
-    some(gate) => if gate.is_active(now) { "active" } else { "silent" }
+const day = 24 * hour
+
+const headings: List<Text> = [
+  "gate", "state", "speed", "size", "lost", "hour", "reserved", "tags", "airtime", "complete",
+]
+
+fn seconds(ms: Int) -> Text { "{ms / 1_000}.{(ms % 1_000).zero_pad(3)}s" }
+
+fn forecast_text(wait: Int, date: Moment) -> Text {
+  if wait > 365 * day { return "in over a year" }
+  minutes = wait.ceil_div(minute)
+  length = if wait < minute {
+    "{wait.ceil_div(1_000)}s"
+  } else {
+    "{minutes / 60}h{(minutes % 60).zero_pad(2)}m"
   }
 
-  tags = state.deliveries.get(id).map(delivery => "{delivery.held}/{delivery.total}") else "-"
-  "{id} {presence} {tags}\n"
+  at = "{Moment.from_seconds((date.ms() + wait).ceil_div(1_000))}"
+  "in {length}, at {at.replace(".000Z", "Z")}"
 }
 
-pub fn report(state: State, now: Time) -> Text {
-  var text = "gate state tags\n"
+fn link_cells(gate: Gate, now: Time) -> List<Text> {
+  attempts = gate.link.attempts
+  [
+    if not gate.is_active(now) {
+      "silent"
+    } else if gate.is_answering() {
+      "active"
+    } else {
+      "stalled"
+    },
+    gate.link.best.speed.name,
+    "{gate.link.best.tags}",
+    "{attempts.count(it => not it.was_acknowledged)}/{attempts.size}",
+  ]
+}
+
+fn list_cells(state: State, id: GateId, wait: Int?, date: Moment) -> List<Text> {
+  delivery = state.deliveries.get(id) else return ["-", "-", "-"]
+  complete: Text = match wait {
+    some(ms) => forecast_text(ms, date)
+    none => if delivery.is_complete() { "yes" } else { "not until it calls" }
+  }
+
+  ["{delivery.held}/{delivery.total}", seconds(delivery.airtime), complete]
+}
+
+// `date` is only for showing when a list should be complete.
+pub fn report(state: State, allowance: Allowance, now: Time, date: Moment) -> Text {
+  terms = state.terms(allowance, now)
+  budget = shares.budget(state.ledger, terms, now)
+  spending = state.ledger.spending(now)
+  waits = state.forecast(allowance, now)
+
   var ids = (state.gates.all().keys() + state.deliveries.all().keys()).sorted()
   ids.dedup()
-  for id in ids { text.add(gate_line(state, id, now)) }
+  rows = ids.map(id => {
+    reserved = terms.active.find(id).map(rank => seconds(budget.reserved[rank])) else "-"
+    var cells: List<Text> = ["{id}"]
+    cells += state.gates.get(id).map(gate => link_cells(gate, now)) else ["unheard", "-", "-", "-"]
+    cells += [seconds(spending[id]), reserved]
+    cells + list_cells(state, id, waits.get(id), date)
+  })
 
-  text
+  "spent {seconds(state.ledger.spent(now))} of {seconds(allowance)} in the last hour, "
+    + "share {seconds(terms.share)}, spare {seconds(budget.spare)}\n"
+    + unicode.format_table([headings] + rows, headings.map(_ => unicode.Align.left))
 }

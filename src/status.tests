@@ -1,0 +1,32 @@
+import ./frames { Report }
+import ./station { flock }
+
+const noon = Moment.from_seconds(1_799_323_200)
+
+test "the report has a line for each gate, whatever state it's in" {
+  var state = State()
+  now = 20 * minute
+  state.hear(Report { gate: 4, list: 0, held: 0 }, 0)
+  for gate in [1, 2, 30] { state.hear(Report { gate: u8(gate), list: 0, held: 0 }, now) }
+
+  state.set_list(1, flock(20), 1)
+  sent = state.book_next(36_000, now) else panic("gate 1 is waiting")
+  state.hear(Report { gate: 1, list: 1, held: 20 }, now)
+  state.settle(sent, true)
+  for gate in [2, 4, 5] { state.set_list(u8(gate), flock(5_000), 1) }
+
+  expect report(state, 36_000, now, noon) == """
+    spent 0.216s of 36.000s in the last hour, share 4.500s, spare 22.500s
+    gate  state    speed  size  lost  hour    reserved  tags    airtime  complete
+    1     active   sf7    34    0/1   0.216s  4.284s    20/20   0.216s   yes
+    2     active   sf7    27    0/0   0.000s  4.500s    0/5000  0.000s   in 6h03m, at 2027-01-07T18:02:39Z
+    4     silent   sf7    27    0/0   0.000s  -         0/5000  0.000s   not until it calls
+    5     unheard  -      -     -     0.000s  -         0/5000  0.000s   not until it calls
+    30    active   sf7    27    0/0   0.000s  4.500s    -       -        -
+
+    """
+}
+
+expect forecast_text(1_500, noon) == "in 2s, at 2027-01-07T12:00:02Z"
+expect forecast_text(26 * hour + 1, noon) == "in 26h01m, at 2027-01-08T14:00:01Z"
+expect forecast_text(1 << 60, noon) == "in over a year"
