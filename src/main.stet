@@ -1,11 +1,13 @@
-// Reads the command line, and runs the server. README.md says how to use it.
+// Reads the command line, and runs the server or one of its clients. README.md says how to use it.
 import cli
 import io
 import net
 import serving
 import system
 import server/saved_state
+import ./frames { GateId }
 import ./ledger { Allowance }
+import ./office
 import ./server
 import ./state { database }
 
@@ -19,6 +21,8 @@ Options is cli.Cli { command as "COMMAND" }
 
 type Command =
   | serve(Serve)  // run the server
+  | send(gate: GateId, file: cli.File)  // give a gate a new list, with one tag on each line
+  | status  // show the airtime spent, and when each list should be complete
 
 data Serve {
   allowance: Duration = 36s,  // how long the radio may transmit in any hour
@@ -38,5 +42,13 @@ fn main() -> u8 {
   Options { port, command } = cli.read<Options>("paddock") catch e { return cli.report(e) }
   match command {
     :serve(options) => serve(port, options.data?.path() else "data", options.allowance.ms())
+    :send(gate, file) => {
+      office.send_list(port, gate, file.path())
+      0
+    }
+    :status => {
+      office.print_status(port)
+      0
+    }
   }
 }

@@ -1,15 +1,15 @@
 // These tests run the real main on a simulated disk, network and clock.
 import tasks
 import server/scenarios {
-  checkpoint, kill, move_clock, power_loss, send_sigterm, set_disk_fault, start, udp_connect_to,
-  wait, write_bytes,
+  checkpoint, kill, move_clock, power_loss, run_command, start_command, write_file, send_sigterm,
+  set_disk_fault, start, udp_connect_to, wait, write_bytes,
 }
 import ./assembly { Assembly }
 import ./frames { Fragment, GateId, Report, TagCount }
 import ./ledger { Booking }
 import ./protocol { Request }
 import ./station { busiest_hour, flock }
-import ./tags { Tag }
+import ./tags { Tag, tag_text }
 import ./radio
 
 with scenarios
@@ -226,5 +226,61 @@ test "whatever fails, the allowance holds and a saved list arrives intact" {
     }
 
     expect listener.held.tags == flock(320) and busiest_hour(listener.aired) <= 3_000
+  })
+}
+
+// ## The office's commands
+
+fn list_text(tags: [Tag]) -> Text { tags.map(tag => "{tag_text(tag)}\n").join("") }
+
+test "the office sends a long list, and sees it in the status" {
+  with_server(() => {
+    write_file("ewes.txt", list_text(flock(1_234)))
+    sent = run_command("--port 8090 send 7 ewes.txt")
+    expect sent.exit_code == 0 and sent.stdout == "saved 1,234 tags for gate 7\n"
+    expect run_command("--port 8090 status").stdout.contains(" 0/1234 ")
+  })
+}
+
+test "the office is told what's wrong with a list, and nothing is saved" {
+  with_server(() => {
+    (text, message) = each(
+      ("982000000000001\nwether\n", "line 2"),
+      ("", "no tags"),
+      ("982000000000001\n982 000000000001\n", "982000000000001"),
+    )
+    write_file("ewes.txt", text)
+    sent = run_command("--port 8090 send 7 ewes.txt")
+    expect sent.exit_code == 1 and sent.stderr.contains(message) and status_of(7).is_empty()
+  })
+}
+
+test "the office keeps trying while the server restarts, and gives up if it doesn't" {
+  with_server(() => {
+    write_file("ewes.txt", list_text(flock(600)))
+    kill()
+    sent = run_command("--port 8090 send 7 ewes.txt")
+    expect sent.exit_code == 1 and sent.stderr.contains("didn't answer")
+
+    sender = start_command("--port 8090 send 7 ewes.txt")
+    wait(3s)
+    _ = start_command("--port 8090 serve")  // `start` would stop the sender too.
+    expect sender.wait_for_exit(10s) == 0 and status_of(7).has("0/600")
+  })
+}
+
+test "whatever fails, a list that the office is told is saved is there" {
+  with_server(() => {
+    write_file("ewes.txt", list_text(flock(600)))
+    sent = simulate(() => run_command("--port 8090 send 7 ewes.txt"))
+    power_loss()
+    start([])
+    expect status_of(7).has("0/600") or (sent.exit_code != 0 and status_of(7).is_empty())
+  })
+}
+
+test "an allowance that's out of range is refused" {
+  with_server(() => {
+    expect run_command("serve --allowance {each("2999ms", "61m")}").exit_code == 2
   })
 }

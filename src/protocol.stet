@@ -61,6 +61,19 @@ pub fn Receipt.line(self, upload: u32) -> Text {
   }
 }
 
+// Returns none if it's the receipt for another upload.
+pub fn parse_receipt(datagram: [u8], upload: u32) -> Receipt? {
+  words = (try datagram.utf8()).words().list()
+  if words.get(1) != "{upload}" { return none }
+  match words {
+    ["HELD", _, count] => :held(try parse_count(count))
+    ["SAVED", _] => :saved
+    ["REPEATED", _, tag] => :repeated(try parse_tag(tag))
+    ["UNSURE", _] => :unsure
+    else => none
+  }
+}
+
 pub fn Order.line(self) -> Text { "SEND {@number} {@speed.name} {codec.hex(@frame)}\n" }
 
 pub fn parse_order(datagram: [u8]) -> Order? {
@@ -73,4 +86,9 @@ pub fn parse_order(datagram: [u8]) -> Order? {
 test "a request reads back, unless it's an upload with no tags" (request: Request) {
   is_empty = request is :upload(piece) and piece.tags.is_empty()
   expect parse_request(request.line()) == if is_empty { none } else { request }
+}
+
+test "a receipt reads back, for its own upload only" (receipt: Receipt, upload: u32) {
+  expect parse_receipt(receipt.line(upload), upload) == receipt
+  expect parse_receipt(receipt.line(upload), upload +% 1) is none
 }
