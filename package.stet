@@ -3,5 +3,5 @@ stet 55 sha384:26ddffcae810c9e652173bd82c143449b901fbec22662ef3d37be99e9c436ea6b
 limits src/main.stet
   may listen on 127.0.0.1:$--port, 127.0.0.1:1700
   may read $BACKUP_SENT, $2
-  may edit $--data, data
+  may edit $--data, data, $--out
   may connect to 127.0.0.1:($--port or 1700)

@@ -1,8 +1,8 @@
 // These tests run the real main on a simulated disk, network and clock.
 import tasks
 import server/scenarios {
-  checkpoint, kill, move_clock, power_loss, run_command, start_command, write_file, send_sigterm,
-  set_disk_fault, start, udp_connect_to, wait, write_bytes,
+  checkpoint, kill, move_clock, power_loss, read_file, udp_listen_at, run_command, start_command,
+  write_file, send_sigterm, set_disk_fault, start, udp_connect_to, wait, write_bytes,
 }
 import ./assembly { Assembly }
 import ./frames { Fragment, GateId, Report, TagCount }
@@ -282,5 +282,49 @@ test "whatever fails, a list that the office is told is saved is there" {
 test "an allowance that's out of range is refused" {
   with_server(() => {
     expect run_command("serve --allowance {each("2999ms", "61m")}").exit_code == 2
+  })
+}
+
+// ## With the simulated gateway
+
+test "near and distant gates end up with the office's lists, through a power loss" {
+  set_time_limit(120s)
+  with_server(() => {
+    for (gate, size) in [(1, 900), (2, 200), (3, 90)] {
+      expect upload(u8(gate), flock(size, first: gate)) == "SAVED 1\n"
+    }
+
+    command = "--port 8090 gateway --gate 1=2 --gate 2=13 --gate 3=22 --out yards"
+    first = start_command(command)
+    wait(20s)
+    expect first.stdout().contains(" lost\n")
+
+    // The simulated gates lose their memory too, so their lists start again.
+    power_loss()
+    start([])
+    _ = start_command(command)
+    for _ in 0..24 { wait(9m) }
+
+    for (gate, size) in [(1, 900), (2, 200), (3, 90)] {
+      expect read_file("yards/gate-{gate}.txt") == list_text(flock(size, first: gate))
+      expect status_of(u8(gate)).has("yes")
+    }
+
+    expect status_of(1).has("sf7") and not status_of(3).has("sf7")
+  })
+}
+
+test "the gateway puts an order on the air once, however often it arrives" {
+  scenarios.run(main, autostart: false, () => {
+    udp_listen_at("server", 9000)
+    running = start_command("--port 9000 gateway --gate 7=1")
+    expect send("server", "", 1s) == "HEARD 0700000000000000\n"
+
+    frame = frames.cut(7, 5, flock(2), 0, 2).encode()
+    order = protocol.Order { number: 1, speed: :sf7, frame }.line()
+    expect send("server", order, 1s) == "HEARD 0700000005000002\n"
+    expect send("server", order, 1s) == ""
+    expect running.stdout()
+      == "gate 7: tags 1 to 2 at sf7, 62 ms, acknowledged\ngate 7 has a new list of 2 tags\n"
   })
 }

@@ -16,6 +16,7 @@ pub type Yard {
   pub distance: Kilometres,
   incoming: Assembly = Assembly(),
   pub readonly sorting_by: List<Tag> = [],  // The last finished list stays in use until the next.
+  pub readonly lists_finished: Size = 0,
   rng: random.Rng,
 }
 
@@ -44,7 +45,12 @@ pub fn Yard.call(edit self) -> Report? { @report(:sf12) }
 pub fn Yard.listen(edit self, speed: Speed, frame: [u8]) -> Report? {
   fragment = try frames.decode_fragment(frame)
   if fragment.gate != @gate or not @survives(speed, frame.size) { return none }
+  finished = if @incoming.is_complete() { some(@incoming.list) } else { none }
   @incoming.accept(fragment)
-  if @incoming.is_complete() { @sorting_by = @incoming.tags }
+  if @incoming.is_complete() and finished != @incoming.list {
+    @sorting_by = @incoming.tags
+    @lists_finished += 1
+  }
+
   @report(speed)
 }
