@@ -1,0 +1,57 @@
+#!/bin/sh
+# Runs the built server with the simulated gateway in real time, and then at its largest sizes.
+set -e
+paddock() { "$PROGRAM" --port "$PORT" "$@"; }
+
+# Waits up to a minute for a command to succeed.
+eventually() {
+  for _ in $(seq 300); do
+    if "$@"; then return; fi
+    sleep 0.2
+  done
+  echo "gave up on: $*" >&2
+  paddock status >&2
+  return 1
+}
+
+has_lines() { [ "$(paddock status | grep -c "$2")" -eq "$1" ]; }
+
+reports_what_was_aired() {
+  aired=$(awk '/ ms, / { total += $(NF - 2) } END { printf "%.3f", total / 1000 }' gateway.log)
+  has_lines 1 "^spent ${aired}s of 360.000s"
+}
+
+trap 'kill $server $gateway 2>/dev/null || true' EXIT
+"$PROGRAM" --port "$PORT" serve --allowance 6m &
+server=$!
+"$PROGRAM" --port "$PORT" status > /dev/null
+
+seq 982000000000001 982000000000200 > ewes.txt
+seq 982000000100001 982000000100060 > rams.txt
+paddock send 1 ewes.txt
+paddock send 2 rams.txt
+"$PROGRAM" --port "$PORT" gateway --gate 1=2 --gate 2=9 --out yards > gateway.log &
+gateway=$!
+eventually has_lines 2 ' yes$'
+cmp ewes.txt yards/gate-1.txt
+cmp rams.txt yards/gate-2.txt
+
+eventually reports_what_was_aired
+kill $gateway
+
+# The longest list is taken, and one more tag is refused.
+seq 982000000000001 982000000100000 > longest.txt
+paddock send 255 longest.txt
+(cat longest.txt; echo 982000000100001) > too-long.txt
+if paddock send 255 too-long.txt; then exit 1; fi
+
+# Every gate has a list, and they all call at once.
+for gate in $(seq 0 254); do paddock send "$gate" longest.txt > /dev/null; done
+"$PROGRAM" --port "$PORT" gateway $(seq -f '--gate %g=3' 0 255) > gateway.log &
+gateway=$!
+eventually grep -q acknowledged gateway.log
+has_lines 256 '/100000 '
+paddock status | grep -c ' in [0-9]*h'
+
+kill $server
+wait $server
