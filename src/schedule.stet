@@ -2,7 +2,7 @@
 import ./ledger { Ledger }
 import ./link { Setting }
 import ./radio { Time }
-import ./shares { Terms }
+import ./shares { Terms, reserve }
 
 // An active gate that's ready for a fragment, and the setting that it would like.
 pub data Candidate { rank: Size, setting: Setting }
@@ -28,6 +28,14 @@ pub fn book_turn(
   claim if result is some(turn) {
     ledger.spent(now) == (old ledger).spent(now) + turn.setting.airtime()
       and ledger.spent(now) <= terms.allowance
+  }
+
+  // Every other gate keeps its reserve.
+  claim if result is some(turn) {
+    every other in 0..terms.active.size {
+      other == turn.rank
+        or reserve(ledger, terms, other, now) >= reserve(old ledger, terms, other, now)
+    }
   }
 
   budget = shares.budget(ledger, terms, now)

@@ -31,7 +31,7 @@ spec fn owed_ahead(ledger: Ledger, terms: Terms, rank: Int, now: Time) -> Int {
 }
 
 // The rest of a gate's share, as far as the allowance covers it after its seniors' shares.
-spec fn reserve(ledger: Ledger, terms: Terms, rank: Int, now: Time) -> Int {
+pub spec fn reserve(ledger: Ledger, terms: Terms, rank: Int, now: Time) -> Int {
   gate = terms.active.get(rank) else return 0
   left = terms.allowance - ledger.spent(now) - owed_ahead(ledger, terms, rank, now)
   min(unspent(ledger, terms, gate, now), max(left, 0))

@@ -8,7 +8,7 @@ import ./ledger { Allowance, Ledger }
 import ./link { Attempt, Link, Setting }
 import ./radio { Time }
 import ./schedule { Candidate }
-import ./shares { Terms }
+import ./shares { Terms, reserve }
 import ./tags { Tag }
 
 // How long a gate stays active after it was last heard.
@@ -120,6 +120,17 @@ pub fn State.book_next(edit self, allowance: Allowance, now: Time) -> Transmissi
       and (old @ledger).spent(now) + radio.airtime(sent.setting.speed, sent.frame.size)
         <= @ledger.spent(now)
       and @ledger.spent(now) <= allowance
+  }
+
+  claim if result is none { identical(@ledger, old @ledger) }
+
+  // Every other active gate keeps its reserve.
+  spec before = (old self).terms(allowance, now)
+  claim if result is some(sent) {
+    every rank, other in before.active {
+      other == sent.gate
+        or reserve(@ledger, before, rank, now) >= reserve(old @ledger, before, rank, now)
+    }
   }
 
   terms = @terms(allowance, now)

@@ -106,3 +106,29 @@ test "a gate that stops answering costs five frames, and its list goes on when i
   _ = station.finish(0)
   expect station.yards[0].sorting_by == flock(100)
 }
+
+// ## Reserves
+
+test "gates rank by how long they've been active, and a silent one's share stays the same size" {
+  var state = State {}
+  for (gate, minutes) in [(9, 0), (3, 1), (5, 2), (9, 10), (5, 11)] {
+    state.hear(Report { gate: u8(gate), list: 0, held: 0 }, minutes * minute)
+  }
+
+  expect state.terms(36_000, 15 * minute)
+    == Terms { allowance: 36_000, share: 6_000, active: [9, 3, 5] }
+  expect state.terms(36_000, 16 * minute)
+    == Terms { allowance: 36_000, share: 6_000, active: [9, 5] }
+
+  state.hear(Report { gate: 3, list: 0, held: 0 }, 17 * minute)
+  expect state.terms(36_000, 17 * minute).active == [9, 5, 3]
+}
+
+test "a gate that first calls after the hour's airtime has gone waits an hour at most" {
+  var station = station_with([24.0, 500.0])
+  station.state.set_list(0, flock(10_000), 1)
+  station.state.set_list(1, flock(800), 1)
+  station.run_for(10 * minute)
+  station.yards[1].distance = 2.0
+  expect 45 * minute < station.finish(1) < hour
+}
