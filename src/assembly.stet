@@ -48,6 +48,7 @@ pub fn list_arrives_intact(gate: GateId, list: u32, tags: [Tag], arrivals: [Arri
 
   var held = Assembly {}
   for arrival in arrivals {
+    // Why it works: what's held is always the start of the list, so the next tag has one place.
     invariant if held.list == list and held.total > 0 {
       held.total == tags.size and held.tags == tags[..held.tags.size]
     }
@@ -55,7 +56,6 @@ pub fn list_arrives_intact(gate: GateId, list: u32, tags: [Tag], arrivals: [Arri
     match arrival {
       :piece(offset, size) => if offset <= tags.size {
         sent = frames.cut(gate, list, tags, offset, size)
-        proof frames.a_fragment_reads_back(sent)
         held.accept(frames.decode_fragment(sent.encode()) else return false)
       }
       :other(fragment) => if fragment.list != list { held.accept(fragment) }

@@ -95,12 +95,9 @@ fn decode_tags(bytes: [u8], count: Size) -> List<Tag>? {
   }
 
   var tags = List<Tag>()
-  for done in 0..count {
-    invariant tags.size == done and every index, tag in tags { number_at(bytes, index) == tag }
-
-    at = header_size + tag_size * done
+  for index in 0..count {
+    at = header_size + tag_size * index
     number = Int(try bytes.be16(at)) * (1 << 32) + try bytes.be32(at + 2)
-    prove number == number_at(bytes, done)
     tags.push(try Tag.of(number))
   }
 

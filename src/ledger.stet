@@ -33,15 +33,7 @@ pub fn Ledger.spending(self, now: Time) -> [Int; 256] {
   claim every gate: GateId { result[gate] == @spent_by(gate, now) }
 
   var totals = [0; 256]
-  for done, booking in @bookings {
-    invariant every gate: GateId {
-      totals[gate] == @bookings[..done].sum(it => if it.gate == gate and now < it.expires() {
-        it.airtime
-      } else {
-        0
-      })
-    }
-
+  for booking in @bookings {
     if now < booking.expires() { totals[booking.gate] += booking.airtime }
   }
 

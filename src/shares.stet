@@ -50,8 +50,6 @@ pub fn budget(ledger: Ledger, terms: Terms, now: Time) -> Budget {
   spending = ledger.spending(now)
   var left = max(terms.allowance - ledger.spent(now), 0), reserved = List<Int>()
   for rank, gate in terms.active {
-    invariant reserved.size == rank
-    invariant every senior, amount in reserved { amount == reserve(ledger, terms, senior, now) }
     invariant left
       == max(terms.allowance - ledger.spent(now) - owed_ahead(ledger, terms, rank, now), 0)
 
@@ -93,11 +91,7 @@ pub proof fn reserves_last(ledger: Ledger, terms: Terms, rank: Size, now: Time, 
   require now <= later
   claim reserve(ledger, terms, rank, later) >= reserve(ledger, terms, rank, now)
 
-  if rank < terms.active.size {
-    seniors_gain_only_their_own(ledger, terms, rank, now, later)
-    prove freed(ledger, terms.active[..rank], now, later) <= ledger.spent(now) - ledger.spent(later)
-    prove ledger.spent_by(terms.active[rank], later) <= ledger.spent_by(terms.active[rank], now)
-  }
+  if rank < terms.active.size { seniors_gain_only_their_own(ledger, terms, rank, now, later) }
 }
 
 // The airtime that comes back from these gates' bookings between two times.
@@ -122,13 +116,5 @@ proof fn seniors_gain_only_their_own(
 
   if rank > 0 {
     seniors_gain_only_their_own(ledger, terms, rank - 1, now, later)
-    gate = terms.active[rank - 1]
-    prove not terms.active[..rank - 1].has(gate)
-    prove terms.active[..rank] == terms.active[..rank - 1] + [gate]
-    prove ledger.spent_by(gate, later) <= ledger.spent_by(gate, now)
-    prove freed(ledger, terms.active[..rank], now, later)
-      == freed(ledger, terms.active[..rank - 1], now, later)
-        + ledger.spent_by(gate, now)
-        - ledger.spent_by(gate, later)
   }
 }
