@@ -75,9 +75,10 @@ pub fn Ledger.book(edit self, booking: Booking, allowance: Allowance) -> Bool {
 // ## The rolling hour
 
 // Counts the whole of each frame that could be on the air at any point of the hour after `from`.
+// The hour and the delay are written out, so that a slip in the code's constants is caught.
 spec fn airtime_in_hour(bookings: [Booking], from: Int) -> Int {
   bookings.sum(booking => {
-    if booking.start < from + 3_600_000 and from < booking.start + max_delay + booking.airtime {
+    if booking.start < from + 3_600_000 and from < booking.start + 10_000 + booking.airtime {
       booking.airtime
     } else {
       0
