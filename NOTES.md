@@ -17,3 +17,24 @@
 3. No gate uses up airtime that's reserved for another active gate.
 4. A list is reported as complete only when its gate has said that it holds all of it.
 5. A list that the office was told is saved isn't lost, and reaches its gate if the gate can hear.
+
+## Other rules
+- A frame counts against the allowance until an hour and 10 seconds after its booked end. One that
+  was booked but never sent, as after a crash or on a slow disk, still counts.
+- Time passes for the radio only while the server runs. After a restart, the airtime that was spent
+  is as recent as it was at the last save, however long the server was down.
+- The ledger is in the data folder, so wiping or restoring that forgets airtime. Wait an hour first.
+- Airtime that isn't reserved goes to the waiting gate that has had the least in the last hour.
+- A silent gate's share is lent out. A gate that has just become active may so have to wait up to an
+  hour for its reserve, and never gets it from a gate that has been active for longer.
+- A gate that has called is never forgotten, so it goes on making each share smaller.
+- No frame takes more than half of the allowance.
+- A fragment whose acknowledgment is lost counts as lost. A stalled gate gets no more fragments
+  until it's heard again, and after a restart nothing is sent until some gate calls.
+- After 12 fragments without a try at the next faster speed, one is sent at that speed.
+- A new list replaces the gate's last one, even an unfinished one. Sending the same list again
+  changes nothing. The gate sorts by its last finished list until the new one is whole.
+- A gate that reports fewer tags than before, or another list, is sent what it lacks, even if its
+  list was complete.
+- The server keeps 256 unfinished uploads, in memory. One more displaces the quietest.
+- Simulated gates call every 30 seconds, and forget their lists when the gateway command stops.
