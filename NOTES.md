@@ -37,4 +37,6 @@
 - A gate that reports fewer tags than before, or another list, is sent what it lacks, even if its
   list was complete.
 - The server keeps 256 unfinished uploads, in memory. One more displaces the quietest.
+- The simulated gateway drops an order that may have waited over 5 seconds, and prints that it has.
+  After a pause that's every order that came meanwhile. The server counts each as a lost fragment.
 - Simulated gates call every 30 seconds, and forget their lists when the gateway command stops.

@@ -74,7 +74,7 @@ Each datagram is text. The server doesn't answer one that it can't read.
 | From | Datagram | Meaning |
 |-|-|-|
 | gateway | `HEARD hex` | It heard this report. Orders go to whoever sent the latest one |
-| server | `SEND number speed hex` | Transmit this fragment within 5 seconds, once for each `number` |
+| server | `SEND number speed hex` | Transmit this fragment once for each `number`, within 5 seconds of its coming or never |
 | office | `STATUS` | The answer is the report above |
 | office | `LIST gate upload total offset tag…` | Part of a list. The office picks `upload`, a 32-bit number |
 | server | `HELD upload count` | Go on from this offset |

@@ -314,17 +314,79 @@ test "near and distant gates end up with the office's lists, through a power los
   })
 }
 
-test "the gateway puts an order on the air once, however often it arrives" {
+test "a paused gateway drops the orders that waited, and the list arrives all the same" {
+  with_server(() => {
+    running = start_command("--port 8090 gateway --gate 7=1 --out yards")
+    wait(1s)
+    running.signal(:stop)
+    expect upload(7, flock(100)) == "SAVED 1\n"
+    wait(45s)
+    expect status_of(7).has("stalled")
+
+    running.signal(:cont)
+    wait(2m)
+    expect running.stdout().lines()[..5].all(line => line.ends_with(" dropped as too late"))
+    expect running.stdout().count("dropped") == 5
+    expect read_file("yards/gate-7.txt") == list_text(flock(100))
+  })
+}
+
+// ## The gateway alone
+
+// The test plays the server.
+fn with_gateway(scenario: fn(scenarios.HostProcess)) {
   scenarios.run(main, autostart: false, () => {
     udp_listen_at("server", 9000)
     running = start_command("--port 9000 gateway --gate 7=1")
     expect send("server", "", 1s) == "HEARD 0700000000000000\n"
+    scenario(running)
+  })
+}
 
-    frame = frames.cut(7, 5, flock(2), 0, 2).encode()
-    order = protocol.Order { number: 1, speed: :sf7, frame }.line()
-    expect send("server", order, 1s) == "HEARD 0700000005000002\n"
-    expect send("server", order, 1s) == ""
+// An order for the whole of a list.
+fn order_line(number: Int, speed: radio.Speed = :sf7, tags: Size = 2) -> Text {
+  protocol.Order { number, speed, frame: frames.cut(7, 5, flock(tags), 0, tags).encode() }.line()
+}
+
+test "the gateway puts an order on the air once, however often it arrives" {
+  with_gateway(running => {
+    expect send("server", order_line(1), 1s) == "HEARD 0700000005000002\n"
+    expect send("server", order_line(1), 1s) == ""
     expect running.stdout()
       == "gate 7: tags 1 to 2 at sf7, 62 ms, acknowledged\ngate 7 has a new list of 2 tags\n"
+  })
+}
+
+test "the gateway airs an order within 5 seconds or never, whatever the date does" {
+  with_gateway(running => {
+    (pause, frames_aired) = each((3900ms, 1), (5001ms, 0), (45s, 0))
+    wait(each(0s, 850ms, 28s))
+    running.signal(:stop)
+    _ = send("server", order_line(1), pause)
+    move_clock(each(0s, -pause, 1h))
+    running.signal(:cont)
+    wait(1s)
+    expect running.stdout().count(" ms, ") == frames_aired
+
+    // A repeat doesn't give an order more time, and a new order goes as usual.
+    _ = send("server", order_line(1))
+    _ = send("server", order_line(2))
+    wait(1s)
+    expect running.stdout().count(" ms, ") == frames_aired + 1
+  })
+}
+
+test "an order that comes during a long frame follows it only if that's within 5 seconds" {
+  with_gateway(running => {
+    // With its acknowledgment, the first takes 10 seconds.
+    _ = send("server", order_line(1, :sf12, tags: 40), 4s)
+    _ = send("server", order_line(2, :sf8), 3s)
+    _ = send("server", order_line(3, :sf9))
+    wait(5s)
+    expect running.stdout().lines().filter(line => line.starts_with("gate 7:")) == [
+      "gate 7: tags 1 to 40 at sf12, 9020 ms, acknowledged",
+      "gate 7: tags 1 to 2 at sf8, dropped as too late",
+      "gate 7: tags 1 to 2 at sf9, 206 ms, acknowledged",
+    ]
   })
 }

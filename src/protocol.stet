@@ -17,6 +17,9 @@ pub type Receipt = held(TagCount) | saved | repeated(Tag) | unsure
 // was paid for, so the gateway has to ignore a `number` that it has seen.
 pub data Order { number: Int, speed: Speed, frame: List<u8> }
 
+// The gateway has to drop an order that it can't start within this many milliseconds of its coming.
+pub const transmit_within = 5_000
+
 fn parse_count(word: Str) -> TagCount? { TagCount.of(try word.parse_digits(10)) }
 
 fn parse_upload(words: [Str]) -> Fragment? {

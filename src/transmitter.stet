@@ -8,8 +8,8 @@ import ./protocol { Order }
 import ./radio { Time }
 import ./state { Transmission, database }
 
-// Of the delay that a booking allows for, the server may use half, and the gateway the rest.
-const hand_over_within = ledger.max_delay / 2
+// Of the delay that a booking allows for, the server may use what the gateway doesn't.
+const hand_over_within = ledger.max_delay - protocol.transmit_within
 
 // ## The radio's clock
 

@@ -21,7 +21,7 @@ reports_what_was_aired() {
   has_lines 1 "^spent ${aired}s of 360.000s"
 }
 
-trap 'kill $server $gateway 2>/dev/null || true' EXIT
+trap 'kill -KILL $server $gateway 2>/dev/null || true' EXIT
 "$PROGRAM" --port "$PORT" serve --allowance 6m &
 server=$!
 "$PROGRAM" --port "$PORT" status > /dev/null
@@ -37,6 +37,16 @@ cmp ewes.txt yards/gate-1.txt
 cmp rams.txt yards/gate-2.txt
 
 eventually reports_what_was_aired
+
+# An order that lies in a paused gateway's socket never goes on the air.
+lines=$(wc -l < gateway.log)
+kill -STOP $gateway
+paddock send 1 rams.txt
+eventually has_lines 0 "^spent ${aired}s"
+sleep 6
+kill -CONT $gateway
+eventually grep -q 'dropped' gateway.log
+sed -n "$((lines + 1))p" gateway.log | grep 'dropped as too late$'
 kill $gateway
 
 # The longest list is taken, and one more tag is refused.
