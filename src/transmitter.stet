@@ -2,11 +2,12 @@
 import net
 import tasks
 import server/rules
+import server/saved_state
 import ./frames { Report }
 import ./ledger { Allowance }
 import ./protocol { Order }
 import ./radio { Time }
-import ./state { Transmission, database }
+import ./state { State, Transmission, database }
 
 // Of the delay that a booking allows for, the server may use what the gateway doesn't.
 const hand_over_within = ledger.max_delay - protocol.transmit_within
@@ -50,6 +51,19 @@ pub data Transmitter { socket: read net.Socket, clock: RadioClock, allowance: Al
 
 // Returns false if the frame didn't go. Its airtime stays booked all the same.
 fn Transmitter.hand_over(self, sent: Transmission, gateway: net.Peer) -> Bool {
+  // It's sent once at most, and only if the clock has just shown that it's within 5 seconds.
+  claim Udp.reply.calls.size <= 1
+  claim before Udp.reply(_, _, datagram) {
+    last RadioClock.now returned now
+      and now < sent.booked_at + 5_000
+      and datagram
+        == Order {
+          number: sent.booked_at,
+          speed: sent.setting.speed,
+          frame: sent.frame,
+        }.line().bytes
+  }
+
   time_left = sent.booked_at + hand_over_within - @clock.now()
   if time_left <= 0 { return false }
 
@@ -61,6 +75,12 @@ fn Transmitter.hand_over(self, sent: Transmission, gateway: net.Peer) -> Bool {
 // Returns false if there was nothing to send. The booking is on disk before the frame goes, so a
 // crash can waste airtime but never hide it.
 fn Transmitter.send_next(self) -> Bool {
+  // The only frame that goes is the one whose booking has just been saved.
+  claim Transmitter.hand_over.calls.size <= 1
+  claim before Transmitter.hand_over(_, frame, _) {
+    last saved_state.Database<State>.change<Transmission?> returned saved and saved == frame
+  }
+
   gateway = Hearing.gateway() else return false
   sent = database.change(rules.no_caller(), (state, _) => state.book_next(@allowance, @clock.now()))
     else return false
@@ -87,6 +107,9 @@ fn Transmitter.time_to_next_chance(self) -> Duration {
 
 // Runs until it's canceled.
 pub fn Transmitter.run(self) {
+  claim never uses Udp except [Transmitter.hand_over]
+  claim never uses Transmitter.hand_over except [Transmitter.send_next]
+
   while not tasks.is_canceled() {
     news.watch(watch => {
       pause = @time_to_next_chance()
