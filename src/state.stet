@@ -54,6 +54,20 @@ pub fn Gate.is_answering(self) -> Bool { @misses < max_misses }
 
 // Takes in a gate's call or acknowledgment.
 pub fn State.hear(edit self, report: Report, now: Time) {
+  // Its gate's list has got as far as the report says, and is complete only if that's all of it.
+  claim match (old @deliveries).row(report.gate) {
+    none => @deliveries.row(report.gate) is none
+    some(was) => @deliveries.row(report.gate) is some(delivery)
+      and (delivery.list, delivery.total, delivery.airtime) == (was.list, was.total, was.airtime)
+      and delivery.held
+        == (if report.list == was.list and report.held <= was.total { report.held } else { 0 })
+      and delivery.is_complete() == (report.list == was.list and report.held == was.total)
+  }
+
+  // No other gate's delivery changes, nor any list or booking.
+  claim @deliveries.differs_only_at(old @deliveries, report.gate)
+  claim identical(@lists, old @lists) and identical(@ledger, old @ledger)
+
   @now = now
   var gate = @gates.get(report.gate) else Gate { heard_at: now, active_since: now }
   if not gate.is_active(now) { gate.active_since = now }
@@ -67,6 +81,26 @@ pub fn State.hear(edit self, report: Report, now: Time) {
 // which should be random, so that they aren't taken for one that it got before the data was wiped.
 pub fn State.set_list(edit self, gate: GateId, tags: [Tag], first_number: u32) {
   require 0 < tags.size <= frames.max_list_size
+
+  // A different list is saved under a different number, and its delivery starts from nothing.
+  spec was = (old @lists).row(gate)
+  claim if was is some(same) and same.tags == tags {
+    identical(self, old self)
+  } else {
+    @lists.row(gate) is some(list)
+      and list.tags == tags
+      and was?.number != list.number
+      and @deliveries.row(gate) is some(delivery)
+      and delivery.list == list.number
+      and delivery.total == tags.size
+      and delivery.held == 0
+      and not delivery.is_complete()
+  }
+
+  // No other gate's list or delivery changes, nor anything else.
+  claim @lists.differs_only_at(old @lists, gate)
+  claim @deliveries.differs_only_at(old @deliveries, gate)
+  claim identical(self, State { ..old self, lists: @lists, deliveries: @deliveries })
 
   previous = @lists.get(gate)
   if previous is some(list) and list.tags == tags { return }
@@ -159,6 +193,9 @@ pub fn State.book_next(edit self, allowance: Allowance, now: Time) -> Transmissi
 
 // Learns from whether a frame was acknowledged in time.
 pub fn State.settle(edit self, sent: Transmission, was_acknowledged: Bool) {
+  // Only a report moves a delivery on, and a lost frame's airtime isn't given back.
+  claim identical(self, State { ..old self, gates: @gates })
+
   edit gate =
     @gates.get_to_edit(sent.gate) else panic("only a gate that has called is sent a frame")
   gate.link.record(Attempt { setting: sent.setting, was_acknowledged })

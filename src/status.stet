@@ -44,6 +44,9 @@ fn link_cells(gate: Gate, now: Time) -> List<Text> {
 }
 
 fn list_cells(state: State, id: GateId, wait: Int?, date: Moment) -> List<Text> {
+  // The last cell says "yes" only if that gate holds all of its list.
+  claim if result.last() == "yes" { state.deliveries.row(id) is some(it) and it.held == it.total }
+
   delivery = state.deliveries.get(id) else return ["-", "-", "-"]
   complete: Text = match wait {
     some(ms) => forecast_text(ms, date)
