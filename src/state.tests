@@ -32,6 +32,35 @@ test "the same list keeps its progress, and a different one starts afresh under 
   expect delivery_to(state, 1) == Delivery(51, 3)
 }
 
+// ## The rules of every save
+
+fn rule_broken_by(change: fn(edit State)) -> Text? {
+  var before = State {}
+  before.set_list(1, [10, 11, 12], first_number: 50)
+  before.hear(Report { gate: 1, list: 0, held: 0 }, minute)
+  expect before.book_next(36_000, minute) is not none
+
+  var after = copy before, tx = saved_state.fake_tx("", Moment.epoch())
+  change(edit after)
+  saved_state.run_rules(before, after, edit tx)
+  tx.broken_rule.map(rule => "{rule.text()}")
+}
+
+test "each rule refuses a change that breaks it" {
+  expect rule_broken_by((edit state) => state.set_list(1, [10, 11], 0)) is none
+  expect rule_broken_by((edit state) => state.now -= 1) == "the radio's clock never goes back"
+  expect rule_broken_by((edit state) => state.ledger = Ledger())
+    == "airtime that still counts is never forgotten"
+  expect rule_broken_by((edit state) => state.lists.put(1, TagList { number: 50, tags: [7, 8, 9] }))
+    == "a list's tags never change under the same number"
+  expect rule_broken_by((edit state) => state.lists.remove(1))
+    == "a list is only ever replaced by another"
+  expect rule_broken_by((edit state) => state.lists.put(1, TagList { number: 51, tags: [7, 8, 9] }))
+    == "a delivery stays in step with its gate's list"
+  expect rule_broken_by((edit state) => state.deliveries.put(each(1, 2), Delivery(50, 2)))
+    == "a delivery stays in step with its gate's list"
+}
+
 // ## Whole transfers
 
 type Distance = Int where 1 <= it <= 25
