@@ -53,6 +53,11 @@ pub fn Ledger.book(edit self, booking: Booking, allowance: Allowance) -> Bool {
       and (old self).spent(booking.start) + booking.airtime <= allowance)
   claim if not result { identical(self, old self) }
   claim if result {
+    @bookings == (old @bookings).filter(earlier => booking.start < earlier.expires()) + [booking]
+      and @idle_from == booking.start + booking.airtime
+  }
+
+  claim if result {
     @spent(booking.start) == (old self).spent(booking.start) + booking.airtime
   }
 
@@ -70,6 +75,12 @@ pub fn Ledger.book(edit self, booking: Booking, allowance: Allowance) -> Bool {
   @bookings.push(booking)
   @idle_from = booking.start + booking.airtime
   true
+}
+
+// What `book` would leave, if it granted the booking. Claims use this, since they can't edit.
+pub fn Ledger.with_booking(self, booking: Booking, allowance: Allowance) -> Ledger? {
+  var ledger = copy self
+  if ledger.book(booking, allowance) { ledger } else { none }
 }
 
 // ## The rolling hour

@@ -23,6 +23,7 @@ pub fn Setting.timeout(self) -> Int { @round_trip() + 1_000 }
 // Returns the largest fragment that's no larger than this one, and takes no longer than `limit`.
 pub fn Setting.trimmed(self, limit: Int) -> Setting? {
   claim if result is some(setting) { setting.airtime() <= limit and setting.tags <= @tags }
+  claim if result is some(setting) { setting.speed == @speed }
 
   for tags in reverse 1..=@tags {
     setting = Setting { speed: @speed, tags }

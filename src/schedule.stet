@@ -1,5 +1,5 @@
 // Decides which gate's fragment goes next, and books its airtime.
-import ./ledger { Ledger }
+import ./ledger { Booking, Ledger }
 import ./link { Setting }
 import ./radio { Time }
 import ./shares { Terms, reserve }
@@ -28,6 +28,20 @@ pub fn book_turn(
   claim if result is some(turn) {
     ledger.spent(now) == (old ledger).spent(now) + turn.setting.airtime()
       and ledger.spent(now) <= terms.allowance
+  }
+
+  claim if result is some(turn) {
+    booking = Booking { gate: terms.active[turn.rank], start: now, airtime: turn.setting.airtime() }
+    (old ledger).with_booking(booking, terms.allowance) == ledger
+  }
+
+  // The turn goes to a candidate, at its own speed, and for no more tags than it wanted.
+  claim if result is some(turn) {
+    any it in candidates {
+      it.rank == turn.rank
+        and it.setting.speed == turn.setting.speed
+        and it.setting.tags >= turn.setting.tags
+    }
   }
 
   // Every other gate keeps its reserve.

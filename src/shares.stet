@@ -76,6 +76,13 @@ pub fn spend(edit ledger: Ledger, terms: Terms, rank: Size, airtime: Airtime, no
     identical(ledger, old ledger)
   }
 
+  claim if result {
+    (old ledger).with_booking(
+      Booking { gate: terms.active[rank], start: now, airtime },
+      terms.allowance,
+    ) == ledger
+  }
+
   // A gate can always use its own, once the radio is free.
   claim if now >= old ledger.idle_from and airtime <= reserve(old ledger, terms, rank, now) {
     result

@@ -3,8 +3,8 @@ import server/saved_state
 import server/store
 import ./delivery { Delivery }
 import ./forecast { Need }
-import ./frames { GateId, Report, TagCount }
-import ./ledger { Allowance, Ledger }
+import ./frames { Fragment, GateId, Report, TagCount }
+import ./ledger { Allowance, Booking, Ledger }
 import ./link { Attempt, Link, Setting }
 import ./radio { Time }
 import ./schedule { Candidate }
@@ -157,6 +157,19 @@ fn State.wanted_setting(self, id: GateId) -> Setting? {
   Setting { ..setting, tags: min(setting.tags, left) }
 }
 
+fn State.candidates(self, terms: Terms) -> List<Candidate> {
+  claim every it in result {
+    it.rank < terms.active.size and @wanted_setting(terms.active[it.rank]) == it.setting
+  }
+
+  var candidates = List<Candidate>()
+  for rank, id in terms.active {
+    if @wanted_setting(id) is some(setting) { candidates.push(Candidate { rank, setting }) }
+  }
+
+  candidates
+}
+
 // A frame whose airtime has been booked. It's acknowledged once the gate holds `end` tags of
 // `list`.
 pub data Transmission {
@@ -172,6 +185,22 @@ pub fn Transmission.is_acknowledged_by(self, report: Report) -> Bool {
   report.gate == @gate and report.list == @list and report.held >= @end
 }
 
+spec fn State.progress(self, gate: GateId) -> (u32, TagCount, TagCount)? {
+  delivery = @deliveries.row(gate) else return none
+  (delivery.list, delivery.held, delivery.total)
+}
+
+// The fragment is for this gate, and has at least one of its saved tags, from where it has got to.
+spec fn State.is_next_for(self, gate: GateId, fragment: Fragment) -> Bool {
+  list = @lists.row(gate) else return false
+  held = @deliveries.row(gate)?.held else return false
+  fragment.gate == gate
+    and fragment.list == list.number
+    and fragment.total == list.tags.size
+    and held == fragment.offset < fragment.end() <= list.tags.size
+    and fragment.tags == list.tags[held..fragment.end()]
+}
+
 // Returns the next frame to send, if any gate is waiting and can afford one.
 pub fn State.book_next(edit self, allowance: Allowance, now: Time) -> Transmission? {
   // The whole frame is paid for out of the allowance, with its header, even if it's a retry.
@@ -182,7 +211,26 @@ pub fn State.book_next(edit self, allowance: Allowance, now: Time) -> Transmissi
       and @ledger.spent(now) <= allowance
   }
 
-  claim if result is none { identical(@ledger, old @ledger) }
+  // It's one booking, in that gate's name, of the kind that `ledger.no_hour_is_over` is about.
+  claim if result is some(sent) {
+    booking = Booking { gate: sent.gate, start: now, airtime: sent.setting.airtime() }
+    sent.booked_at == now == @now and (old @ledger).with_booking(booking, allowance) == @ledger
+  }
+
+  claim if result is none { identical(self, old self) }
+
+  // The frame's bytes read back as that gate's next tags, and it's those that have to be
+  // acknowledged.
+  claim if result is some(sent) and (old self).is_in_step(sent.gate) {
+    frames.decode_fragment(sent.frame) is some(fragment)
+      and (old self).is_next_for(sent.gate, fragment)
+      and sent.list == fragment.list
+      and sent.end == fragment.end()
+  }
+
+  // Sending a frame doesn't move any delivery on, or change any list or gate.
+  claim identical(@lists, old @lists) and identical(@gates, old @gates)
+  claim every gate: GateId { @progress(gate) == (old self).progress(gate) }
 
   // Every other active gate keeps its reserve.
   spec before = (old self).terms(allowance, now)
@@ -194,15 +242,13 @@ pub fn State.book_next(edit self, allowance: Allowance, now: Time) -> Transmissi
   }
 
   terms = @terms(allowance, now)
-  var candidates = List<Candidate>()
-  for rank, id in terms.active {
-    if @wanted_setting(id) is some(setting) { candidates.push(Candidate { rank, setting }) }
-  }
-
+  candidates = @candidates(terms)
   Candidate { rank, setting } = try schedule.book_turn(edit @ledger, terms, candidates, now)
   @now = now
   gate = terms.active[rank]
   var delivery = @deliveries.get(gate) else panic("a candidate has a delivery")
+  prove (old self).wanted_setting(gate) is not none
+  prove delivery.held < delivery.total
   delivery.charge(setting.airtime())
   @deliveries.put(gate, delivery)
   held = delivery.held
