@@ -17,6 +17,7 @@ pub data Terms { allowance: Allowance, share: Size, active: List<GateId> }
 // shares, and those would then be filled from what had been reserved for the others.
 pub fn share_of(allowance: Allowance, known_gates: Size) -> Size {
   claim 2 * result * known_gates <= allowance
+  claim 2 * (result + 1) * max(known_gates, 1) > allowance
 
   allowance / (2 * max(known_gates, 1))
 }

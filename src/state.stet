@@ -137,14 +137,58 @@ pub fn State.set_list(edit self, gate: GateId, tags: [Tag], first_number: u32) {
 
 // ## Transmitting
 
-pub fn State.terms(self, allowance: Allowance, now: Time) -> Terms {
-  claim result.allowance == allowance
+// The 15 minutes are written out, so that a slip in the code's constant is caught.
+pub spec fn State.is_active(self, id: GateId, now: Time) -> Bool {
+  @gates.row(id) is some(gate) and now < gate.heard_at + 900_000
+}
 
-  active = @gates.all().to_list().filter(((_, gate)) => gate.is_active(now))
+// The first has been active for longer than the second, or as long and has the lower number.
+pub spec fn State.is_senior(self, first: GateId, second: GateId) -> Bool {
+  since = @gates.row(first)?.active_since else return false
+  other_since = @gates.row(second)?.active_since else return false
+  since < other_since or (since == other_since and first < second)
+}
+
+// Half of the allowance, split among all the gates that have ever called.
+pub spec fn State.share(self, allowance: Allowance) -> Int {
+  allowance / (2 * max(@gates.count_in(:all), 1))
+}
+
+pub fn State.terms(self, allowance: Allowance, now: Time) -> Terms {
+  claim result.allowance == allowance and result.share == @share(allowance) and result.share > 0
+
+  // It has every active gate and no other, in order of seniority.
+  claim every id: GateId { result.active.has(id) == @is_active(id, now) }
+  claim every rank, id in result.active {
+    every ahead in 0..rank { @is_senior(result.active[ahead], id) }
+  }
+
+  gates = @gates.all().to_list()
+  proof pigeonhole_in_range(gates, row => Int(row.0), 0, 256)
+  active = gates.filter(((_, gate)) => gate.is_active(now))
+  prove every id: GateId {
+    if @is_active(id, now) {
+      any row in gates { row.0 == id and row.1.is_active(now) }
+    }
+  }
+
+  prove every id: GateId {
+    if @is_active(id, now) {
+      any row in active { row.0 == id }
+    }
+  }
+
+  ranked = active.sorted_by(((id, gate)) => (gate.active_since, id))
+  prove every id: GateId {
+    if @is_active(id, now) {
+      any row in ranked { row.0 == id }
+    }
+  }
+
   Terms {
     allowance,
     share: shares.share_of(allowance, @gates.size()),
-    active: active.sorted_by(((_, gate)) => gate.active_since).map(((id, _)) => id),
+    active: ranked.map(((id, _)) => id),
   }
 }
 
