@@ -26,7 +26,7 @@
 - The ledger is in the data folder, so wiping or restoring that forgets airtime. Wait an hour first.
 - Airtime that isn't reserved goes to the waiting gate that has had the least in the last hour.
 - A silent gate's share is lent out. A gate that has just become active may so have to wait up to an
-  hour for its reserve, and never gets it from a gate that has been active for longer.
+  hour for its reserve, and never gets it from a gate that was active first, however briefly.
 - A gate that has called is never forgotten, so it goes on making each share smaller.
 - No frame takes more than half of the allowance.
 - A fragment whose acknowledgment is lost counts as lost. A stalled gate gets no more fragments

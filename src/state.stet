@@ -78,6 +78,18 @@ pub fn Gate.is_active(self, now: Time) -> Bool { now < @heard_at + active_for }
 
 pub fn Gate.is_answering(self) -> Bool { @misses < max_misses }
 
+// When a gate that's heard now counts as having become active. Several are often heard in the same
+// millisecond, and one that tied could rank ahead of an earlier one, and take its reserve.
+fn State.end_of_line(self, now: Time) -> Time {
+  claim result >= now
+  claim every id: GateId {
+    if @gates.row(id) is some(gate) { gate.active_since < result }
+  }
+
+  latest = @gates.all().to_list().map(((_, gate)) => gate.active_since).max() else return now
+  max(now, latest + 1)
+}
+
 // Takes in a gate's call or acknowledgment.
 pub fn State.hear(edit self, report: Report, now: Time) {
   // Its gate's list has got as far as the report says, and is complete only if that's all of it.
@@ -94,9 +106,23 @@ pub fn State.hear(edit self, report: Report, now: Time) {
   claim @deliveries.differs_only_at(old @deliveries, report.gate)
   claim identical(@lists, old @lists) and identical(@ledger, old @ledger)
 
+  // The gate is active and answering. It keeps its seniority if it was active, or else goes last.
+  claim @now == now
+    and @gates.row(report.gate) is some(heard)
+    and heard.heard_at == now
+    and heard.misses == 0
+  claim @gates.differs_only_at(old @gates, report.gate)
+  claim if (old self).is_active(report.gate, now) {
+    @gates.row(report.gate)?.active_since == (old @gates).row(report.gate)?.active_since
+  } else {
+    every other: GateId {
+      if (old self).is_active(other, now) { @is_senior(other, report.gate) }
+    }
+  }
+
   @now = now
-  var gate = @gates.get(report.gate) else Gate { heard_at: now, active_since: now }
-  if not gate.is_active(now) { gate.active_since = now }
+  var gate = @gates.get(report.gate) else Gate { heard_at: now, active_since: @end_of_line(now) }
+  if not gate.is_active(now) { gate.active_since = @end_of_line(now) }
   gate.heard_at = now
   gate.misses = 0
   @gates.put(report.gate, gate)

@@ -138,6 +138,12 @@ test "a gate that stops answering costs five frames, and its list goes on when i
 
 // ## Reserves
 
+fn reserve_of(state: State, gate: GateId, now: Time) -> Int {
+  terms = state.terms(36_000, now)
+  rank = terms.active.find(gate) else panic("the gate isn't active")
+  shares.budget(state.ledger, terms, now).reserved[rank]
+}
+
 test "gates rank by how long they've been active, and a silent one's share stays the same size" {
   var state = State {}
   for (gate, minutes) in [(9, 0), (3, 1), (5, 2), (9, 10), (5, 11)] {
@@ -151,6 +157,24 @@ test "gates rank by how long they've been active, and a silent one's share stays
 
   state.hear(Report { gate: 3, list: 0, held: 0 }, 17 * minute)
   expect state.terms(36_000, 17 * minute).active == [9, 5, 3]
+}
+
+test "a gate doesn't take the reserve of one that came back in the same millisecond" {
+  var station = station_with([2.0])
+  for gate in [9, 3] {
+    station.state.hear(Report { gate: u8(gate), list: 0, held: 0 }, 0)
+  }
+
+  // While those two are silent, gate 0 leaves less than one share of the allowance.
+  station.run_for(20 * minute)
+  station.state.set_list(0, flock(3_200), 1)
+  _ = station.finish(0)
+
+  var state = station.state
+  state.hear(Report { gate: 9, list: 0, held: 0 }, station.now)
+  before = reserve_of(state, 9, station.now)
+  state.hear(Report { gate: 3, list: 0, held: 0 }, station.now)
+  expect 0 < before < 6_000 and reserve_of(state, 9, station.now) == before
 }
 
 test "a gate that first calls after the hour's airtime has gone waits an hour at most" {
