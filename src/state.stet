@@ -7,6 +7,7 @@ import ./frames { Fragment, GateId, Report, TagCount }
 import ./ledger { Allowance, Booking, Ledger }
 import ./link { Attempt, Link, Setting }
 import ./radio { Time }
+import ./reserves { reserved_for }
 import ./schedule { Candidate }
 import ./shares { Terms, reserve }
 import ./tags { Tag }
@@ -120,6 +121,21 @@ pub fn State.hear(edit self, report: Report, now: Time) {
     }
   }
 
+  // A gate that calls again or comes back reduces no reserve. One that has never called before
+  // makes every share smaller, and that's all that another gate can lose.
+  claim every id: GateId {
+    every allowance: Allowance {
+      had = reserved_for(old self, id, allowance, now)
+      has = reserved_for(self, id, allowance, now)
+      has >= had
+        or (not (old @gates).has(report.gate) and has == reserves.unspent(self, id, allowance, now))
+    }
+  } by {
+    if (old self).is_active(id, now) {
+      reserves.lasts_unless_overtaken(old self, self, id, allowance, now)
+    }
+  }
+
   @now = now
   var gate = @gates.get(report.gate) else Gate { heard_at: now, active_since: @end_of_line(now) }
   if not gate.is_active(now) { gate.active_since = @end_of_line(now) }
@@ -180,14 +196,18 @@ pub spec fn State.share(self, allowance: Allowance) -> Int {
   allowance / (2 * max(@gates.count_in(:all), 1))
 }
 
-pub fn State.terms(self, allowance: Allowance, now: Time) -> Terms {
-  claim result.allowance == allowance and result.share == @share(allowance) and result.share > 0
+// The terms have that share, and every active gate and no other, in order of seniority.
+pub spec fn State.has_terms(self, terms: Terms, now: Time) -> Bool {
+  terms.share == @share(terms.allowance)
+    and every id: GateId { terms.active.has(id) == @is_active(id, now) }
+    and every rank, id in terms.active {
+      every ahead in 0..rank { @is_senior(terms.active[ahead], id) }
+    }
+}
 
-  // It has every active gate and no other, in order of seniority.
-  claim every id: GateId { result.active.has(id) == @is_active(id, now) }
-  claim every rank, id in result.active {
-    every ahead in 0..rank { @is_senior(result.active[ahead], id) }
-  }
+pub fn State.terms(self, allowance: Allowance, now: Time) -> Terms {
+  claim result.allowance == allowance and result.share > 0
+  claim @has_terms(result, now)
 
   gates = @gates.all().to_list()
   proof pigeonhole_in_range(gates, row => Int(row.0), 0, 256)

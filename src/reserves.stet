@@ -1,0 +1,159 @@
+// What's reserved for a gate, in terms of the saved state alone, and why it stays reserved as other
+// gates come and go. Only proofs use this.
+import ./frames { GateId }
+import ./ledger { Allowance }
+import ./radio { Time }
+import ./shares { Terms }
+import ./state { State }
+
+type GateCount = Int where 0 <= it <= 256
+
+pub spec fn unspent(state: State, gate: GateId, allowance: Allowance, now: Time) -> Int {
+  max(state.share(allowance) - state.ledger.spent_by(gate, now), 0)
+}
+
+// The unspent shares of a gate's active seniors, among the gates whose numbers are below `count`.
+spec fn owed(state: State, gate: GateId, allowance: Allowance, now: Time, count: GateCount) -> Int {
+  if count == 0 { return 0 }
+  other = u8(count - 1)
+  is_ahead = state.is_active(other, now) and state.is_senior(other, gate)
+  owed(state, gate, allowance, now, count - 1)
+    + if is_ahead { unspent(state, other, allowance, now) } else { 0 }
+}
+
+// The rest of an active gate's share, as far as the allowance covers it after its seniors' shares.
+pub spec fn reserved_for(state: State, gate: GateId, allowance: Allowance, now: Time) -> Int {
+  if not state.is_active(gate, now) { return 0 }
+  left = allowance - state.ledger.spent(now) - owed(state, gate, allowance, now, 256)
+  min(unspent(state, gate, allowance, now), max(left, 0))
+}
+
+// ## It's the reserve that the code works out
+
+pub proof fn terms_agree(state: State, terms: Terms, rank: Size, now: Time) {
+  require state.has_terms(terms, now) and rank < terms.active.size
+  claim shares.reserve(state.ledger, terms, rank, now)
+    == reserved_for(state, terms.active[rank], terms.allowance, now)
+
+  seniors_are_ahead(state, terms, rank, now, 256)
+}
+
+proof fn seniors_are_ahead(state: State, terms: Terms, rank: Size, now: Time, count: GateCount) {
+  require state.has_terms(terms, now) and rank < terms.active.size
+  claim owed(state, terms.active[rank], terms.allowance, now, count)
+    == terms.active[..rank].sum(id => if id < count {
+      unspent(state, id, terms.allowance, now)
+    } else {
+      0
+    })
+
+  if count > 0 {
+    other = u8(count - 1)
+    seniors_are_ahead(state, terms, rank, now, count - 1)
+    prove terms.active[..rank].has(other)
+      == (state.is_active(other, now) and state.is_senior(other, terms.active[rank]))
+    counts_once(state, terms, rank, now, other)
+  }
+}
+
+proof fn counts_once(state: State, terms: Terms, rank: Size, now: Time, other: GateId) {
+  require rank <= terms.active.size
+  claim terms.active[..rank].sum(id => if id < other + 1 {
+    unspent(state, id, terms.allowance, now)
+  } else {
+    0
+  })
+    == terms.active[..rank].sum(id => if id < other {
+      unspent(state, id, terms.allowance, now)
+    } else {
+      0
+    })
+      + if terms.active[..rank].has(other) {
+        unspent(state, other, terms.allowance, now)
+      } else {
+        0
+      }
+
+  if rank > 0 { counts_once(state, terms, rank - 1, now, other) }
+}
+
+// ## As time passes, and other gates fall silent
+
+pub proof fn lasts_while_active(
+  state: State,
+  gate: GateId,
+  allowance: Allowance,
+  now: Time,
+  later: Time,
+) {
+  require now <= later and state.is_active(gate, later)
+  claim reserved_for(state, gate, allowance, later) >= reserved_for(state, gate, allowance, now)
+
+  seniors_gain_only_their_own(state, gate, allowance, now, later, 256)
+}
+
+proof fn seniors_gain_only_their_own(
+  state: State,
+  gate: GateId,
+  allowance: Allowance,
+  now: Time,
+  later: Time,
+  count: GateCount,
+) {
+  require now <= later
+  claim owed(state, gate, allowance, later, count) - owed(state, gate, allowance, now, count)
+    <= state.ledger.bookings.sum(it => if it.gate < count and now < it.expires() <= later {
+      it.airtime
+    } else {
+      0
+    })
+
+  if count > 0 {
+    seniors_gain_only_their_own(state, gate, allowance, now, later, count - 1)
+  }
+}
+
+// ## As other gates join or come back
+
+// If no gate has got ahead of this one, it loses only what a smaller share no longer gives it.
+pub proof fn lasts_unless_overtaken(
+  before: State,
+  after: State,
+  gate: GateId,
+  allowance: Allowance,
+  now: Time,
+) {
+  require identical(after.ledger, before.ledger)
+    and after.share(allowance) <= before.share(allowance)
+  require after.is_active(gate, now) and has_no_new_senior(before, after, gate, now)
+  claim reserved_for(after, gate, allowance, now)
+    >= min(reserved_for(before, gate, allowance, now), unspent(after, gate, allowance, now))
+
+  no_more_is_owed(before, after, gate, allowance, now, 256)
+}
+
+pub spec fn has_no_new_senior(before: State, after: State, gate: GateId, now: Time) -> Bool {
+  every other: GateId {
+    if after.is_active(other, now) and after.is_senior(other, gate) {
+      before.is_active(other, now) and before.is_senior(other, gate)
+    }
+  }
+}
+
+proof fn no_more_is_owed(
+  before: State,
+  after: State,
+  gate: GateId,
+  allowance: Allowance,
+  now: Time,
+  count: GateCount,
+) {
+  require identical(after.ledger, before.ledger)
+    and after.share(allowance) <= before.share(allowance)
+  require has_no_new_senior(before, after, gate, now)
+  claim owed(after, gate, allowance, now, count) <= owed(before, gate, allowance, now, count)
+
+  if count > 0 {
+    no_more_is_owed(before, after, gate, allowance, now, count - 1)
+  }
+}
