@@ -30,12 +30,14 @@ pub spec fn reserved_for(state: State, gate: GateId, allowance: Allowance, now: 
 
 // ## It's the reserve that the code works out
 
-pub proof fn terms_agree(state: State, terms: Terms, rank: Size, now: Time) {
-  require state.has_terms(terms, now) and rank < terms.active.size
-  claim shares.reserve(state.ledger, terms, rank, now)
-    == reserved_for(state, terms.active[rank], terms.allowance, now)
-
-  seniors_are_ahead(state, terms, rank, now, 256)
+pub proof fn terms_agree(state: State, terms: Terms, now: Time) {
+  require state.has_terms(terms, now)
+  claim every rank, gate in terms.active {
+    shares.reserve(state.ledger, terms, rank, now)
+      == reserved_for(state, gate, terms.allowance, now)
+  } by {
+    seniors_are_ahead(state, terms, rank, now, 256)
+  }
 }
 
 proof fn seniors_are_ahead(state: State, terms: Terms, rank: Size, now: Time, count: GateCount) {

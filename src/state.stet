@@ -9,7 +9,7 @@ import ./link { Attempt, Link, Setting }
 import ./radio { Time }
 import ./reserves { reserved_for }
 import ./schedule { Candidate }
-import ./shares { Terms, reserve }
+import ./shares { Terms }
 import ./tags { Tag }
 
 // How long a gate stays active after it was last heard.
@@ -322,16 +322,17 @@ pub fn State.book_next(edit self, allowance: Allowance, now: Time) -> Transmissi
   claim identical(@lists, old @lists) and identical(@gates, old @gates)
   claim every gate: GateId { @progress(gate) == (old self).progress(gate) }
 
-  // Every other active gate keeps its reserve.
-  spec before = (old self).terms(allowance, now)
+  // Every other gate keeps its reserve.
   claim if result is some(sent) {
-    every rank, other in before.active {
+    every other: GateId {
       other == sent.gate
-        or reserve(@ledger, before, rank, now) >= reserve(old @ledger, before, rank, now)
+        or reserved_for(self, other, allowance, now)
+          >= reserved_for(old self, other, allowance, now)
     }
   }
 
   terms = @terms(allowance, now)
+  proof reserves.terms_agree(self, terms, now)
   candidates = @candidates(terms)
   Candidate { rank, setting } = try schedule.book_turn(edit @ledger, terms, candidates, now)
   @now = now
@@ -341,6 +342,7 @@ pub fn State.book_next(edit self, allowance: Allowance, now: Time) -> Transmissi
   prove delivery.held < delivery.total
   delivery.charge(setting.airtime())
   @deliveries.put(gate, delivery)
+  proof reserves.terms_agree(self, terms, now)
   held = delivery.held
   fragment = @lists.read(gate, list => frames.cut(gate, list.number, list.tags, held, setting.tags))
     else panic("a delivery has a list")
@@ -359,10 +361,24 @@ pub fn State.settle(edit self, sent: Transmission, was_acknowledged: Bool) {
   // Only a report moves a delivery on, and a lost frame's airtime isn't given back.
   claim identical(self, State { ..old self, gates: @gates })
 
-  edit gate =
-    @gates.get_to_edit(sent.gate) else panic("only a gate that has called is sent a frame")
+  // It counts only against that gate, and reduces no reserve.
+  claim @gates.differs_only_at(old @gates, sent.gate)
+  claim every id: GateId {
+    every allowance: Allowance {
+      every now: Time {
+        reserved_for(self, id, allowance, now) >= reserved_for(old self, id, allowance, now)
+      }
+    }
+  } by {
+    if (old self).is_active(id, now) {
+      reserves.lasts_unless_overtaken(old self, self, id, allowance, now)
+    }
+  }
+
+  var gate = @gates.get(sent.gate) else panic("only a gate that has called is sent a frame")
   gate.link.record(Attempt { setting: sent.setting, was_acknowledged })
   if not was_acknowledged { gate.misses += 1 }
+  @gates.put(sent.gate, gate)
 }
 
 // ## Forecasts
