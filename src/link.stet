@@ -24,6 +24,7 @@ pub fn Setting.timeout(self) -> Int { @round_trip() + 1_000 }
 pub fn Setting.trimmed(self, limit: Int) -> Setting? {
   claim if result is some(setting) { setting.airtime() <= limit and setting.tags <= @tags }
   claim if result is some(setting) { setting.speed == @speed }
+  claim if @airtime() <= limit { result == self }
 
   for tags in reverse 1..=@tags {
     setting = Setting { speed: @speed, tags }

@@ -52,11 +52,31 @@ pub fn book_turn(
     }
   }
 
+  // Once the radio is free, something is booked if any candidate's own reserve covers its fragment,
+  // or if half of the allowance is spare.
+  spec is_free = now >= old ledger.idle_from
+  claim every it in candidates {
+    if is_free and it.setting.airtime() <= reserve(old ledger, terms, it.rank, now) {
+      result is not none
+    }
+  }
+
+  claim if is_free
+      and candidates.size > 0
+      and shares.spare(old ledger, terms, now) >= terms.allowance / 2 {
+    result is not none
+  }
+
   budget = shares.budget(ledger, terms, now)
   spending = ledger.spending(now)
   line = candidates.sorted_by(candidate => spending[terms.active[candidate.rank]])
   for place, Candidate { rank, setting: best } in line {
     invariant identical(ledger, old ledger)
+    invariant if is_free {
+      every it in line[..place] { it.setting.airtime() > reserve(ledger, terms, it.rank, now) }
+    }
+
+    invariant if is_free and place > 0 { budget.spare < terms.allowance / 2 }
 
     limit = budget.reserved[rank] + if place == 0 { budget.spare } else { 0 }
     wanted = within_allowance(best, terms)

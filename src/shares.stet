@@ -38,15 +38,16 @@ pub spec fn reserve(ledger: Ledger, terms: Terms, rank: Int, now: Time) -> Int {
   min(unspent(ledger, terms, gate, now), max(left, 0))
 }
 
+pub spec fn spare(ledger: Ledger, terms: Terms, now: Time) -> Int {
+  max(terms.allowance - ledger.spent(now) - owed_ahead(ledger, terms, terms.active.size, now), 0)
+}
+
 pub data Budget { reserved: List<Int>, spare: Int }
 
 pub fn budget(ledger: Ledger, terms: Terms, now: Time) -> Budget {
   claim result.reserved.size == terms.active.size
   claim every rank, amount in result.reserved { amount == reserve(ledger, terms, rank, now) }
-  claim result.spare == max(
-    terms.allowance - ledger.spent(now) - owed_ahead(ledger, terms, terms.active.size, now),
-    0,
-  )
+  claim result.spare == spare(ledger, terms, now)
 
   spending = ledger.spending(now)
   var left = max(terms.allowance - ledger.spent(now), 0), reserved = List<Int>()
@@ -84,8 +85,9 @@ pub fn spend(edit ledger: Ledger, terms: Terms, rank: Size, airtime: Airtime, no
     ) == ledger
   }
 
-  // A gate can always use its own, once the radio is free.
-  claim if now >= old ledger.idle_from and airtime <= reserve(old ledger, terms, rank, now) {
+  // A gate can always use its own and what's spare, once the radio is free.
+  claim if now >= old ledger.idle_from
+      and airtime <= reserve(old ledger, terms, rank, now) + spare(old ledger, terms, now) {
     result
   }
 
@@ -94,7 +96,12 @@ pub fn spend(edit ledger: Ledger, terms: Terms, rank: Size, airtime: Airtime, no
   ledger.book(Booking { gate: terms.active[rank], start: now, airtime }, terms.allowance)
 }
 
-// Nor does a reserve shrink as time passes.
+pub proof fn the_rest_is_spare(ledger: Ledger, terms: Terms, now: Time) {
+  claim spare(ledger, terms, now)
+    >= terms.allowance - ledger.spent(now) - terms.share * terms.active.size
+}
+
+// A reserve doesn't shrink as time passes.
 pub proof fn reserves_last(ledger: Ledger, terms: Terms, rank: Size, now: Time, later: Time) {
   require now <= later
   claim reserve(ledger, terms, rank, later) >= reserve(ledger, terms, rank, now)

@@ -207,6 +207,7 @@ pub spec fn State.has_terms(self, terms: Terms, now: Time) -> Bool {
 
 pub fn State.terms(self, allowance: Allowance, now: Time) -> Terms {
   claim result.allowance == allowance and result.share > 0
+  claim 2 * result.share * result.active.size <= allowance
   claim @has_terms(result, now)
 
   gates = @gates.all().to_list()
@@ -238,8 +239,17 @@ pub fn State.terms(self, allowance: Allowance, now: Time) -> Terms {
   }
 }
 
-// Returns none if the gate needs nothing, or has stopped answering.
+// The gate lacks some of its list, and hasn't left five fragments in a row unanswered.
+spec fn State.is_waiting(self, id: GateId) -> Bool {
+  @deliveries.row(id) is some(delivery)
+    and delivery.held < delivery.total
+    and @gates.row(id) is some(gate)
+    and gate.misses < 5
+}
+
 fn State.wanted_setting(self, id: GateId) -> Setting? {
+  claim (result is not none) == @is_waiting(id)
+
   gate = try @gates.get(id)
   left = (try @deliveries.get(id)).tags_left()
   if left == 0 or not gate.is_answering() { return none }
@@ -250,6 +260,12 @@ fn State.wanted_setting(self, id: GateId) -> Setting? {
 fn State.candidates(self, terms: Terms) -> List<Candidate> {
   claim every it in result {
     it.rank < terms.active.size and @wanted_setting(terms.active[it.rank]) == it.setting
+  }
+
+  claim every rank, id in terms.active {
+    if @is_waiting(id) {
+      any it in result { it.rank == rank }
+    }
   }
 
   var candidates = List<Candidate>()
@@ -308,6 +324,9 @@ pub fn State.book_next(edit self, allowance: Allowance, now: Time) -> Transmissi
   }
 
   claim if result is none { identical(self, old self) }
+  claim if result is some(sent) {
+    (old self).is_active(sent.gate, now) and (old self).is_waiting(sent.gate)
+  }
 
   // The frame's bytes read back as that gate's next tags, and it's those that have to be
   // acknowledged.
@@ -331,7 +350,20 @@ pub fn State.book_next(edit self, allowance: Allowance, now: Time) -> Transmissi
     }
   }
 
+  // Once the radio is free, a frame is sent if an active gate is waiting, and either its reserve
+  // covers its next fragment or nothing has been spent in the last hour.
+  claim every id: GateId {
+    if now >= old @ledger.idle_from
+        and (old self).is_active(id, now)
+        and (old self).wanted_setting(id) is some(wanted)
+        and (wanted.airtime() <= reserved_for(old self, id, allowance, now)
+          or (old @ledger).spent(now) == 0) {
+      result is not none
+    }
+  }
+
   terms = @terms(allowance, now)
+  proof shares.the_rest_is_spare(@ledger, terms, now)
   proof reserves.terms_agree(self, terms, now)
   candidates = @candidates(terms)
   Candidate { rank, setting } = try schedule.book_turn(edit @ledger, terms, candidates, now)
