@@ -128,25 +128,48 @@ fn fragment_in(text: Str) -> Fragment {
   frames.decode_fragment(order.frame) else panic("that isn't a fragment")
 }
 
-// The test plays the gateway and gate 7, and keeps its own record of what goes on the air.
+// It hears every frame at this speed or a sturdier one, and no other.
+data FakeGate { fastest: radio.Speed = :sf7, held: Assembly = Assembly() }
+
+// The test plays the gateway and its gates, and keeps its own record of what goes on the air.
 data Listener {
   began: MonotonicTime,
-  held: Assembly = Assembly(),
+  calling: List<GateId> = [7],
+  gates: List<FakeGate> = List.filled(8, FakeGate {}),
+  calls: Size = 0,
   seen: Set<Int> = Set(),
   aired: List<Booking> = [],
 }
 
-// Reports every 20 seconds, and after every fragment.
+fn Listener.tags_at(self, gate: GateId) -> List<Tag> { @gates[gate].held.tags }
+
+fn Listener.airtime_of(self, gate: GateId) -> Int {
+  @aired.sum(it => if it.gate == gate { it.airtime } else { 0 })
+}
+
+// Returns the gate that heard the order's frame, if one did.
+fn Listener.air(edit self, line: Str) -> GateId? {
+  order = try protocol.parse_order(line)
+  if not @seen.add(order.number) { return none }
+  fragment = fragment_in(line)
+  airtime = radio.airtime(order.speed, order.frame.size)
+  @aired.push(Booking { gate: fragment.gate, start: (Clock.monotonic() - @began).ms(), airtime })
+  edit gate = @gates[fragment.gate]
+  if not @calling.has(fragment.gate) or Int(order.speed) < Int(gate.fastest) { return none }
+  gate.held.accept(fragment)
+  fragment.gate
+}
+
+// A gate reports after each fragment that it hears. Otherwise they call in turn, every 20 seconds.
 fn Listener.listen_for(edit self, time: Duration) {
   until = Clock.monotonic() + time
+  var answering: GateId? = none
   while Clock.monotonic() < until {
-    report = Report { gate: 7, list: @held.list, held: @held.tags.size }
+    if answering is none { @calls += 1 }
+    gate = answering.take() else @calling[@calls % @calling.size]
+    report = Report { gate, list: @gates[gate].held.list, held: @gates[gate].held.tags.size }
     text = send("gateway", Request.heard(report).line(), 20s)
-    order = protocol.parse_order(text) else continue
-    if not @seen.add(order.number) { continue }
-    airtime = radio.airtime(order.speed, order.frame.size)
-    @aired.push(Booking { gate: 7, start: (Clock.monotonic() - @began).ms(), airtime })
-    @held.accept(fragment_in(text))
+    for line in text.lines() { answering = @air(line) }
   }
 }
 
@@ -194,7 +217,7 @@ test "neither a power loss nor a change of date gives the radio more airtime" {
     expect listener.aired.size == sent
 
     listener.listen_for(3m)
-    expect listener.held.tags == flock(700) and busiest_hour(listener.aired) <= 4_000
+    expect listener.tags_at(7) == flock(700) and busiest_hour(listener.aired) <= 4_000
   })
 }
 
@@ -217,7 +240,7 @@ test "whatever fails, the allowance holds and a saved list arrives intact" {
     var listener = Listener { began: Clock.monotonic() }
     simulate(() => listener.listen_for(1s))
     listener.listen_for(1m)
-    expect 0 < listener.held.tags.size < 320
+    expect 0 < listener.tags_at(7).size < 320
 
     // After a loss the server slows down for a while, so the rest may take more than one hour.
     for _ in 0..4 {
@@ -225,7 +248,93 @@ test "whatever fails, the allowance holds and a saved list arrives intact" {
       listener.listen_for(1m)
     }
 
-    expect listener.held.tags == flock(320) and busiest_hour(listener.aired) <= 3_000
+    expect listener.tags_at(7) == flock(320) and busiest_hour(listener.aired) <= 3_000
+  })
+}
+
+// ## Several gates
+
+// Gate 2 is distant, and the others are near.
+fn listener_for(calling: List<GateId>) -> Listener {
+  var listener = Listener { began: Clock.monotonic(), calling }
+  listener.gates[2].fastest = :sf11
+  listener
+}
+
+const longest_near_frame = 400
+
+test "a gate's share is kept for it, hour after hour, while a distant and a near one take the rest" {
+  set_time_limit(120s)
+  with_server(allowance: "12s", () => {
+    var listener = listener_for(each<List<GateId>>([1, 2, 3], [3, 1, 2]))
+    listener.listen_for(1m)
+    expect upload(2, flock(1_000)) == "SAVED 1\n" and upload(3, flock(1_000)) == "SAVED 1\n"
+    listener.listen_for(40m)
+    power_loss()
+    start([])
+    listener.listen_for(40m)
+    expect 8_000 < busiest_hour(listener.aired) <= 10_000
+    expect listener.airtime_of(2) > 6_000 and listener.airtime_of(3) > 6_000
+
+    // These take nearly all of its 2 seconds.
+    expect upload(1, flock(180, first: 1)) == "SAVED 1\n"
+    listener.listen_for(1m)
+    expect listener.tags_at(1) == flock(180, first: 1) and listener.airtime_of(1) > 1_800
+    expect busiest_hour(listener.aired) <= 12_000
+  })
+}
+
+test "a gate keeps its reserve while others fall silent, come back and join" {
+  set_time_limit(120s)
+  with_server(allowance: "24s", () => {
+    var listener = listener_for([5, 1, 2, 3])
+    listener.listen_for(2m)
+    listener.calling = [5, 2, 3]
+    listener.listen_for(16m)
+    expect status_of(1).has("silent")
+
+    // Gate 1's share is lent out, so that little but gate 5's is left.
+    for gate in [1, 2, 3, 4] {
+      expect upload(u8(gate), flock(3_000), size: 3_000) == "SAVED 1\n"
+    }
+
+    listener.listen_for(5m)
+    expect 19_000 < busiest_hour(listener.aired) <= 21_000 and status_of(5)[6] == "3.000s"
+
+    listener.calling.push(1)
+    listener.listen_for(3m)
+    expect status_of(1).has("active") and status_of(5)[6] == "3.000s"
+    expect busiest_hour(listener.aired) <= 21_000
+
+    // A fifth gate makes every share smaller.
+    listener.calling.push(4)
+    listener.listen_for(3m)
+    expect status_of(4).has("active") and status_of(5)[6] == "2.400s"
+
+    expect upload(5, flock(1_000)) == "SAVED 1\n"
+    listener.listen_for(1m)
+    expect listener.airtime_of(5) > 2_400 - longest_near_frame
+
+    // The newcomers have their shares within the hour.
+    listener.listen_for(55m)
+    expect [1, 4].all(gate => listener.airtime_of(u8(gate)) > 2_400 - longest_near_frame)
+    expect busiest_hour(listener.aired) <= 24_000
+  })
+}
+
+test "whatever fails, gates that compete stay within the allowance and out of another's reserve" {
+  set_time_limit(120s)
+  with_server(allowance: "3s", () => {
+    var listener = listener_for([1, 2, 3])
+    listener.listen_for(1m)
+    expect upload(2, flock(400)) == "SAVED 1\n" and upload(3, flock(400)) == "SAVED 1\n"
+    simulate(() => listener.listen_for(1s))
+    listener.listen_for(2m)
+    expect 1_000 <= busiest_hour(listener.aired) <= 2_500
+
+    expect upload(1, flock(40, first: 1)) == "SAVED 1\n"
+    listener.listen_for(1m)
+    expect listener.tags_at(1) == flock(40, first: 1) and busiest_hour(listener.aired) <= 3_000
   })
 }
 
