@@ -106,18 +106,40 @@ test "a list isn't called saved while the disk is full" {
   })
 }
 
+// Each list comes from an office of its own, in two pieces.
+fn upload_at_once(lists: [(GateId, u32, List<Tag>)]) {
+  for i in 0..lists.size { udp_connect_to("office-{i}", 8090) }
+
+  receipts = simulate(only: [], () => tasks.map_index(lists.size, i => {
+    (gate, number, tags) = lists[i]
+    pieces = [0, 2].map(offset => frames.cut(gate, number, tags, offset, 2 + offset))
+    pieces.map(piece => send("office-{i}", Request.upload(piece).line(), 5s)).join("")
+  }))
+
+  expect receipts == lists.map(((_, number, _)) => "HELD {number} 2\nSAVED {number}\n")
+}
+
 test "lists that are uploaded for one gate at once aren't mixed" {
   with_server(() => {
-    for i in 0..3 { udp_connect_to("office-{i}", 8090) }
+    // Only their numbers tell apart uploads of the same length.
+    sizes = each([3, 4, 5], [5, 5, 5])
+    lists = List.filled_by(3, i => flock(sizes[i], 100 * i))
+    upload_at_once(List.filled_by(3, i => (u8(7), u32(i), lists[i])))
 
-    receipts = simulate(only: [], () => tasks.map_index(3, i => {
-      pieces =
-        [0, 2].map(offset => frames.cut(7, u32(i), flock(3 + i, 100 * i), offset, 2 + offset))
-      pieces.map(piece => send("office-{i}", Request.upload(piece).line(), 5s)).join("")
-    }))
+    sent = fragment_in(call(7))
+    expect lists.has(sent.tags) and status_of(7)[7] == "0/{sent.tags.size}"
+  })
+}
 
-    expect receipts == List.filled_by(3, i => "HELD {i} 2\nSAVED {i}\n")
-    expect status_of(7)[7] is "0/3" | "0/4" | "0/5"
+test "lists that are uploaded at once under one number each reach their own gate" {
+  with_server(() => {
+    upload_at_once(List.filled_by(3, i => (u8(i), u32(9), flock(5, 100 * i))))
+    power_loss()
+    start([])
+
+    var listener = Listener { began: Clock.monotonic(), calling: [0, 1, 2] }
+    listener.listen_for(1m)
+    for i in 0..3 { expect listener.tags_at(u8(i)) == flock(5, 100 * i) }
   })
 }
 
@@ -342,12 +364,16 @@ test "whatever fails, gates that compete stay within the allowance and out of an
 
 fn list_text(tags: [Tag]) -> Text { tags.map(tag => "{tag_text(tag)}\n").join("") }
 
-test "the office sends a long list, and sees it in the status" {
+test "the office sends a long list, sees it in the status, and its gate gets it" {
   with_server(() => {
     write_file("ewes.txt", list_text(flock(1_234)))
     sent = run_command("--port 8090 send 7 ewes.txt")
     expect sent.exit_code == 0 and sent.stdout == "saved 1,234 tags for gate 7\n"
     expect run_command("--port 8090 status").stdout.contains(" 0/1234 ")
+
+    var listener = Listener { began: Clock.monotonic() }
+    listener.listen_for(1m)
+    expect listener.tags_at(7) == flock(1_234)
   })
 }
 
