@@ -1,5 +1,5 @@
 import ./radio { hour, minute }
-import ./station { busiest_hour, flock, station_with }
+import ./station { Station, busiest_hour, flock, station_with }
 import ./yards
 
 fn delivery_to(state: State, gate: GateId) -> Delivery {
@@ -184,4 +184,47 @@ test "a gate that first calls after the hour's airtime has gone waits an hour at
   station.run_for(10 * minute)
   station.yards[1].distance = 2.0
   expect 45 * minute < station.finish(1) < hour
+}
+
+type FewGates = u8 where it < 5
+type Minutes = Int where 1 <= it <= 40
+
+// A gate starts or stops calling, and then some time passes.
+type Changes = List<(FewGates, Minutes)> where it.size <= 8
+
+fn come_and_go(edit station: Station, changes: Changes) {
+  distances: [yards.Kilometres; 5] = [24.0, 22.0, 20.0, 17.0, 13.0]
+  for (gate, minutes) in changes {
+    edit yard = station.yards[gate]
+    yard.distance = if yard.distance > 100.0 { distances[gate] } else { 500.0 }
+    station.run_for(minutes * minute)
+  }
+}
+
+// A reserve is only as large as the allowance can cover, so the claims about reserves would hold
+// even if gate 5 never had one. This looks at what goes on the air instead.
+test "after an hour of being active, a gate gets its whole share at once, whoever comes and goes" (
+  earlier: Changes,
+  later: Changes,
+  seed: u32,
+) {
+  var station = station_with([24.0, 500.0, 500.0, 500.0, 500.0, 500.0], seed)
+  for id in 0..5 { station.state.set_list(u8(id), flock(5_000), 1) }
+
+  come_and_go(edit station, earlier)
+  station.yards[5].distance = 1.0
+  while not station.state.gates.has(5) { station.run_for(1) }
+
+  due = station.now + hour + 20_000
+  come_and_go(edit station, later)
+  station.run_for(due - station.now)
+
+  station.state.set_list(5, flock(5_000), 1)
+  station.run_for(2 * minute)
+
+  // With six gates a share is 3 seconds, and what's left of it may be too little for a frame.
+  frame = station.state.wanted_setting(5) else panic("its list isn't finished")
+  expect station.aired.sum(it => if it.gate == 5 { it.airtime } else { 0 }) + frame.airtime()
+    > 3_000
+  expect busiest_hour(station.aired) <= 36_000
 }
