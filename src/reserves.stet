@@ -1,5 +1,6 @@
-// What's reserved for a gate, in terms of the saved state alone, and why it stays reserved as other
-// gates come and go. Only proofs use this.
+// What's reserved for a gate, in terms of the saved state alone. Only proofs use this. The claims
+// of State's methods say what each change does to a reserve, and `lasts_while_active` what time
+// does.
 import ./frames { GateId }
 import ./ledger { Allowance }
 import ./radio { Time }
@@ -54,29 +55,7 @@ proof fn seniors_are_ahead(state: State, terms: Terms, rank: Size, now: Time, co
     seniors_are_ahead(state, terms, rank, now, count - 1)
     prove terms.active[..rank].has(other)
       == (state.is_active(other, now) and state.is_senior(other, terms.active[rank]))
-    counts_once(state, terms, rank, now, other)
   }
-}
-
-proof fn counts_once(state: State, terms: Terms, rank: Size, now: Time, other: GateId) {
-  require rank <= terms.active.size
-  claim terms.active[..rank].sum(id => if id < other + 1 {
-    unspent(state, id, terms.allowance, now)
-  } else {
-    0
-  })
-    == terms.active[..rank].sum(id => if id < other {
-      unspent(state, id, terms.allowance, now)
-    } else {
-      0
-    })
-      + if terms.active[..rank].has(other) {
-        unspent(state, other, terms.allowance, now)
-      } else {
-        0
-      }
-
-  if rank > 0 { counts_once(state, terms, rank - 1, now, other) }
 }
 
 // ## As time passes, and other gates fall silent
@@ -112,50 +91,5 @@ proof fn seniors_gain_only_their_own(
 
   if count > 0 {
     seniors_gain_only_their_own(state, gate, allowance, now, later, count - 1)
-  }
-}
-
-// ## As other gates join or come back
-
-// If no gate has got ahead of this one, it loses only what a smaller share no longer gives it.
-pub proof fn lasts_unless_overtaken(
-  before: State,
-  after: State,
-  gate: GateId,
-  allowance: Allowance,
-  now: Time,
-) {
-  require identical(after.ledger, before.ledger)
-    and after.share(allowance) <= before.share(allowance)
-  require after.is_active(gate, now) and has_no_new_senior(before, after, gate, now)
-  claim reserved_for(after, gate, allowance, now)
-    >= min(reserved_for(before, gate, allowance, now), unspent(after, gate, allowance, now))
-
-  no_more_is_owed(before, after, gate, allowance, now, 256)
-}
-
-pub spec fn has_no_new_senior(before: State, after: State, gate: GateId, now: Time) -> Bool {
-  every other: GateId {
-    if after.is_active(other, now) and after.is_senior(other, gate) {
-      before.is_active(other, now) and before.is_senior(other, gate)
-    }
-  }
-}
-
-proof fn no_more_is_owed(
-  before: State,
-  after: State,
-  gate: GateId,
-  allowance: Allowance,
-  now: Time,
-  count: GateCount,
-) {
-  require identical(after.ledger, before.ledger)
-    and after.share(allowance) <= before.share(allowance)
-  require has_no_new_senior(before, after, gate, now)
-  claim owed(after, gate, allowance, now, count) <= owed(before, gate, allowance, now, count)
-
-  if count > 0 {
-    no_more_is_owed(before, after, gate, allowance, now, count - 1)
   }
 }

@@ -130,10 +130,6 @@ pub fn State.hear(edit self, report: Report, now: Time) {
       has >= had
         or (not (old @gates).has(report.gate) and has == reserves.unspent(self, id, allowance, now))
     }
-  } by {
-    if (old self).is_active(id, now) {
-      reserves.lasts_unless_overtaken(old self, self, id, allowance, now)
-    }
   }
 
   @now = now
@@ -400,10 +396,6 @@ pub fn State.settle(edit self, sent: Transmission, was_acknowledged: Bool) {
       every now: Time {
         reserved_for(self, id, allowance, now) >= reserved_for(old self, id, allowance, now)
       }
-    }
-  } by {
-    if (old self).is_active(id, now) {
-      reserves.lasts_unless_overtaken(old self, self, id, allowance, now)
     }
   }
 
