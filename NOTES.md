@@ -8,10 +8,14 @@
 - **What are an active gate and its reserved share?** A gate is active for 15 minutes after it was
   last heard, whether or not it has a list coming. Half of the allowance is split evenly among all
   the gates that have ever called, and each active gate's part is reserved for it.
+- **May a new gate make the others' reserves smaller?** It does, since the server isn't told how
+  many gates there are. With 36 seconds an hour, a lone gate's 18 become 9 when a second first
+  calls. No reserve falls below the unspent part of the new share on that account.
 
 ## Rules that must always hold
 1. The radio is never on the air for longer than the allowance in any hour, counting headers and
-   retries, even if the server restarts or the date is changed.
+   retries, even if the server restarts, the gateway is paused with orders waiting or the date is
+   changed.
 2. A gate's finished list is the one that was sent, with no tag skipped or repeated, however the
    fragments changed size, were lost or came twice.
 3. No gate uses up airtime that's reserved for another active gate.
@@ -38,5 +42,5 @@
   list was complete.
 - The server keeps 256 unfinished uploads, in memory. One more displaces the quietest.
 - The simulated gateway drops an order that may have waited over 5 seconds, and prints that it has.
-  After a pause that's every order that came meanwhile. The server counts each as a lost fragment.
+  After a longer pause, that's every order that came meanwhile. The server counts each as lost.
 - Simulated gates call every 30 seconds, and forget their lists when the gateway command stops.

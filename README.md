@@ -41,30 +41,56 @@ or play the gateway.
 ## What's proved
 - **The allowance.** Whatever is asked of the ledger, the frames that it books never add up to more
   than the allowance in any rolling hour, provided that each starts within 10 seconds of its
-  booking. Each frame that's prepared, retry or not, is booked for its whole length with its header.
-- **No tag is skipped or repeated.** Whatever pieces of a list a gate hears, of any sizes, in any
-  order and among other lists, it holds the start of that list, and exactly that list once it's
-  complete. That includes turning the fragments into bytes and back.
+  booking. Each frame that's prepared, retry or not, is booked to its own gate, for its whole length
+  with its header.
+- **Those 10 seconds.** The server hands a frame over at most once, after its booking is saved, and
+  only if the clock has just shown that the booking is under 5 seconds old. The simulated gateway
+  airs an order only if the clock has just shown that it has waited for 5 seconds at most. How the
+  gateway tells when an order came, and that it ignores repeats, are only tested.
+- **No tag is skipped or repeated.** Each frame holds one or more of its gate's saved tags, starting
+  where that gate has got to. Whatever pieces of a list a gate hears, of any sizes, in any order and
+  among other lists, it holds the start of that list, and exactly that list once it's complete. That
+  includes turning the fragments into bytes and back.
+- **Shares.** The active gates are exactly those that were heard in the last 15 minutes, and one
+  that becomes active ranks behind all the others. A share is half of the allowance, divided by the
+  number of gates that have ever called and rounded down, and is never 0.
 - **Reserves.** A gate's reserve is the unspent part of its share, as far as the allowance covers it
-  after the gates that have been active for longer. Booking a frame for one gate never reduces
-  another active gate's reserve. While the same gates are active with the same share, a reserve
-  doesn't shrink with time. A booking that fits in a gate's own reserve isn't refused once the radio
-  is free.
-- **Completion.** A new list isn't complete. After a report, it's complete exactly when that report
-  says that the gate holds all of that list.
+  after the gates that rank ahead. While the gate is active and the allowance is the same, its
+  reserve isn't reduced by another gate's frames, by time passing, or by a gate that falls silent or
+  comes back. A gate that has never called before can reduce it only to the unspent part of the new,
+  smaller share. That a gate has its whole share after an hour of being active is only tested.
+- **Frames do get booked.** When the server looks for a frame and the radio is free, it books one if
+  an active gate that isn't stalled lacks some tags, and either that gate's reserve covers its next
+  fragment or no airtime counts as spent. The frame may be another waiting gate's.
+- **Completion.** A new list isn't complete. After its gate's report, it's complete exactly when
+  that report says that the gate holds all of that list. A report or a new list changes no other
+  gate's list or progress, and sending or losing a frame changes nobody's. A gate's `complete` cell
+  in the status is `yes` only if its list is complete.
 
-Two rules are checked at every save: the radio's clock never goes back, and a list's tags never
-change under the same number.
+Four rules are proved of every change that the server saves, and are checked at each save too:
+- the airtime that counts as spent falls only as time passes
+- a list's tags never change under the same number
+- a list is only ever replaced by another
+- a gate's progress is for a list of the same number and length as its saved one, which the proof
+  about a frame's tags relies on
+
+That the radio's clock never goes back is only checked at each save.
+
+The proofs are about calls that don't panic, and take the store's word that it keeps what it's
+given. Nothing covers a process that's paused in the instant between reading the clock and sending
+or airing a frame, or a datagram that's held up before it reaches the gateway's socket.
 
 The rest is only tested:
-- that a frame goes out only after its booking is saved, in time and once, and that lists and
-  bookings outlast crashes, power losses and changes of date
+- that the server passes each datagram, the time and the allowance to the proved code. The tests run
+  it with up to five gates, and check the hour and the reserves by their own record of its frames
+- that lists and bookings outlast crashes, power losses and changes of date
 - the formula for a frame's airtime, against published figures
-- which gates are active, whose turn it is, which tags go next, and that lists finish at all
+- whose turn it is, who gets the spare airtime, and that lists finish at all
 - the choice of setting, which delivers at least 80% of what the best fixed one would, at ten
   distances from 1 to 26 km in the simulation
 - the forecasts, which were within a third of the simulated times, and mostly within a tenth
-- the status report, uploads and the commands
+- that an upload is saved as it was sent, and isn't mixed with another that's sent at the same time
+- the text of the datagrams, the rest of the status report, and the commands
 
 Nothing has been tried with a real radio.
 
@@ -96,6 +122,6 @@ and to acknowledge a fragment. It says how many tags the gate holds from the sta
 | radio, ledger, shares, schedule | A frame's airtime, the rolling hour, reserves and turns |
 | tags, frames, assembly, delivery | Lists, their fragments and their progress |
 | link, forecast, status | Choosing a setting, and reporting |
-| state | What's saved, and the steps that change it |
+| state, reserves | What's saved, the steps that change it, and what their claims mean by a reserve |
 | protocol, server, transmitter, uploads | The server's datagrams and tasks |
 | office, gateway, yards | The clients, and the simulated gates |
