@@ -285,7 +285,7 @@ fn listener_for(calling: List<GateId>) -> Listener {
 
 const longest_near_frame = 400
 
-test "a gate's share is kept for it, hour after hour, while a distant and a near one take the rest" {
+test "a gate's share is kept for over an hour, while a distant and a near one take the rest" {
   set_time_limit(120s)
   with_server(allowance: "12s", () => {
     var listener = listener_for(each<List<GateId>>([1, 2, 3], [3, 1, 2]))

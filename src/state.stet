@@ -346,7 +346,7 @@ pub fn State.book_next(edit self, allowance: Allowance, now: Time) -> Transmissi
     }
   }
 
-  // Once the radio is free, a frame is sent if an active gate is waiting, and either its reserve
+  // Once the radio is free, a frame is booked if an active gate is waiting, and either its reserve
   // covers its next fragment or nothing has been spent in the last hour.
   claim every id: GateId {
     if now >= old @ledger.idle_from
