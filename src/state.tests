@@ -123,6 +123,19 @@ test "a list that's replaced partway is never mixed with the new one" {
   expect station.yards[0].sorting_by == flock(300, first: 1)
 }
 
+test "after a backup is restored, a new list isn't taken for the one that its gate holds" {
+  var station = station_with([2.0])
+  station.state.set_list(0, flock(50), 100)
+  backup = copy station.state
+  station.state.set_list(0, flock(50, first: 1), 200)
+  _ = station.finish(0)
+
+  station.state = backup
+  station.state.set_list(0, flock(50, first: 2), 300)
+  _ = station.finish(0)
+  expect station.yards[0].sorting_by == flock(50, first: 2)
+}
+
 test "a gate that stops answering costs five frames, and its list goes on when it's back" {
   var station = station_with([2.0])
   station.run_for(10_000)
