@@ -1,3 +1,4 @@
+import random
 import ./radio { hour, minute }
 import ./station { Station, busiest_hour, flock, station_with }
 import ./yards
@@ -134,6 +135,36 @@ test "after a backup is restored, a new list isn't taken for the one that its ga
   station.state.set_list(0, flock(50, first: 2), 300)
   _ = station.finish(0)
   expect station.yards[0].sorting_by == flock(50, first: 2)
+}
+
+// Lists come in just two lengths, since a gate can tell lists apart by their lengths too.
+data Round { is_long: Bool, is_finished: Bool, ends_with: Mishap? }
+type Mishap = restored(backup: u8) | wiped | gate_reset
+type Rounds = List<Round> where it.size <= 8
+
+test "a finished list is the one that was sent, whatever the server or its gate has forgotten" (
+  rounds: Rounds,
+  seed: u32,
+) {
+  var station = station_with([2.0], seed), rng = random.new(seed), backups = List<State>()
+  for index, round in rounds {
+    tags = flock(if round.is_long { 80 } else { 50 }, first: index)
+    station.state.set_list(0, tags, u32(rng.below(1 << 32)))
+    if round.is_finished {
+      _ = station.finish(0)
+      expect station.yards[0].sorting_by == tags
+    } else {
+      station.run_for(1)
+    }
+
+    backups.push(copy station.state)
+    match round.ends_with {
+      some(:restored(backup)) => station.state = copy backups[backup % backups.size]
+      some(:wiped) => station.state = State()
+      some(:gate_reset) => station.yards[0] = yards.Yard(0, 2.0, seed)
+      none => {}
+    }
+  }
 }
 
 test "a gate that stops answering costs five frames, and its list goes on when it's back" {
