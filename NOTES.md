@@ -17,7 +17,7 @@
    retries, even if the server restarts, the gateway is paused with orders waiting or the date is
    changed.
 2. A gate's finished list is the one that was sent, with no tag skipped or repeated, however the
-   fragments changed size, were lost or came twice.
+   fragments changed size, were lost or came twice, and even if the data was wiped or restored.
 3. No gate uses up airtime that's reserved for another active gate.
 4. A list is reported as complete only when its gate has said that it holds all of it.
 5. A list that the office was told is saved isn't lost, and reaches its gate if the gate can hear.

@@ -50,7 +50,9 @@ or play the gateway.
 - **No tag is skipped or repeated.** Each frame holds one or more of its gate's saved tags, starting
   where that gate has got to. Whatever pieces of a list a gate hears, of any sizes, in any order and
   among other lists, it holds the start of that list, and exactly that list once it's complete. That
-  includes turning the fragments into bytes and back.
+  includes turning the fragments into bytes and back. It assumes that the other lists have other
+  numbers, which is proved only of the list that this one replaced. For the rest, such as one sent
+  before a backup was restored, it's left to a random 32-bit number, and only tested.
 - **Shares.** The active gates are exactly those that were heard in the last 15 minutes, and one
   that becomes active ranks behind all the others. A share is half of the allowance, divided by the
   number of gates that have ever called and rounded down, and is never 0.

@@ -211,6 +211,21 @@ test "a list goes out once its gate calls, and is complete only when all of it i
   })
 }
 
+test "a server that has lost its data doesn't take the list that a gate holds for a new one" {
+  with_server(() => {
+    var listener = Listener { began: Clock.monotonic() }
+    expect upload(7, flock(5)) == "SAVED 1\n"
+    listener.listen_for(1m)
+    kill()
+    _ = start_command("--port 8090 serve --data empty")
+    wait(1s)
+
+    expect status_of(7).is_empty() and upload(7, flock(5, first: 1)) == "SAVED 1\n"
+    listener.listen_for(1m)
+    expect listener.tags_at(7) == flock(5, first: 1)
+  })
+}
+
 test "a fragment that isn't acknowledged is sent again, smaller and at a sturdier speed" {
   with_server(() => {
     expect upload(7, flock(100)) == "SAVED 1\n"

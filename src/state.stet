@@ -141,9 +141,9 @@ pub fn State.hear(edit self, report: Report, now: Time) {
   _ = @deliveries.update(report.gate, delivery => delivery.hear(report))
 }
 
-// Replaces a gate's list, unless it's the same. Its lists are numbered in turn from `first_number`,
-// which should be random, so that they aren't taken for one that it got before the data was wiped.
-pub fn State.set_list(edit self, gate: GateId, tags: [Tag], first_number: u32) {
+// Replaces a gate's list, unless it's the same. Lists aren't numbered in turn, since the gate may
+// hold one that's newer than any here, if the data has been wiped or restored.
+pub fn State.set_list(edit self, gate: GateId, tags: [Tag], random_number: u32) {
   require 0 < tags.size <= frames.max_list_size
 
   // A different list is saved under a different number, and its delivery starts from nothing.
@@ -168,7 +168,7 @@ pub fn State.set_list(edit self, gate: GateId, tags: [Tag], first_number: u32) {
 
   previous = @lists.get(gate)
   if previous is some(list) and list.tags == tags { return }
-  number = previous.map(list => list.number +% 1) else first_number
+  number = if previous?.number == random_number { random_number +% 1 } else { random_number }
   @lists.put(gate, TagList { number, tags })
   @deliveries.put(gate, Delivery(number, tags.size))
 }
