@@ -106,6 +106,15 @@ test "a list isn't called saved while the disk is full" {
   })
 }
 
+test "a late copy of an upload doesn't bring back a list that has been replaced" {
+  with_server(() => {
+    expect send("office", "LIST 7 11 1 0 982000000000001") == "SAVED 11\n"
+    expect send("office", "LIST 7 12 2 0 982000000000002 982000000000003") == "SAVED 12\n"
+    expect send("office", "LIST 7 11 1 0 982000000000001") == "SAVED 11\n"
+    expect status_of(7)[7] == "0/2"
+  })
+}
+
 // Each list comes from an office of its own, in two pieces.
 fn upload_at_once(lists: [(GateId, u32, List<Tag>)]) {
   for i in 0..lists.size { udp_connect_to("office-{i}", 8090) }
