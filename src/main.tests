@@ -115,6 +115,36 @@ test "a late copy of an upload doesn't bring back a list that has been replaced"
   })
 }
 
+test "a gate's list is the one that was uploaded last, whichever datagrams come again" {
+  set_time_limit(120s)
+  with_server(() => {
+    restarts = each(false, true)
+    var lines = List<Text>(), tags = List<Tag>()
+    for number in 0..3 {
+      // There are three lists, of one or two pieces, and the office may send one more than once.
+      size = each(1, 2, 3)
+      tags = flock(size, first: size)
+      for offset in 0..size by 2 {
+        line = Request.upload(frames.cut(7, u32(number), tags, offset, 2)).line()
+        expect send("office", line).starts_with("SAVED") == (offset + 2 >= size)
+        lines.push(line)
+      }
+
+      if restarts {
+        power_loss()
+        start([])
+      }
+
+      for line in lines + lines.reversed() {
+        _ = send("office", line)
+        expect status_of(7)[7] == "0/{size}"
+      }
+    }
+
+    expect fragment_in(call(7)).tags == tags
+  })
+}
+
 // Each list comes from an office of its own, in two pieces.
 fn upload_at_once(lists: [(GateId, u32, List<Tag>)]) {
   for i in 0..lists.size { udp_connect_to("office-{i}", 8090) }
