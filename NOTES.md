@@ -41,6 +41,9 @@
 - A gate that reports fewer tags than before, or another list, is sent what it lacks, even if its
   list was complete.
 - The server keeps 256 unfinished uploads, in memory. One more displaces the quietest.
+- An upload with the number and tags of one of its gate's last 64 is a copy. It's answered `SAVED`
+  and changes nothing. Otherwise the upload that's last to arrive whole becomes the gate's list.
+- A list may have been saved even though `send` failed. Sending it again is safe.
 - The simulated gateway drops an order that may have waited over 5 seconds, and prints that it has.
   After a longer pause, that's every order that came meanwhile. The server counts each as lost.
 - Simulated gates call every 30 seconds, and forget their lists when the gateway command stops.

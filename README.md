@@ -91,7 +91,8 @@ The rest is only tested:
 - the choice of setting, which delivers at least 80% of what the best fixed one would, at ten
   distances from 1 to 26 km in the simulation
 - the forecasts, which were within a third of the simulated times, and mostly within a tenth
-- that an upload is saved as it was sent, and isn't mixed with another that's sent at the same time
+- that an upload is saved as it was sent, isn't mixed with another that's sent at the same time, and
+  isn't undone by a late copy of an earlier one
 - the text of the datagrams, the rest of the status report, and the commands
 
 Nothing has been tried with a real radio.
@@ -104,7 +105,7 @@ Each datagram is text. The server doesn't answer one that it can't read.
 | gateway | `HEARD hex` | It heard this report. Orders go to whoever sent the latest one |
 | server | `SEND number speed hex` | Transmit this fragment once for each `number`, within 5 seconds of its coming or never |
 | office | `STATUS` | The answer is the report above |
-| office | `LIST gate upload total offset tag…` | Part of a list. The office picks `upload`, a 32-bit number |
+| office | `LIST gate upload total offset tag…` | Part of a list. `upload` is a 32-bit number, which the office picks afresh each time that it sends a list |
 | server | `HELD upload count` | Go on from this offset |
 | server | `SAVED upload` | The whole list is on disk |
 | server | `REPEATED upload tag` | The list is refused, because it has this tag twice |
@@ -124,6 +125,6 @@ and to acknowledge a fragment. It says how many tags the gate holds from the sta
 | radio, ledger, shares, schedule | A frame's airtime, the rolling hour, reserves and turns |
 | tags, frames, assembly, delivery | Lists, their fragments and their progress |
 | link, forecast, status | Choosing a setting, and reporting |
-| state, reserves | What's saved, the steps that change it, and what their claims mean by a reserve |
+| state, history, reserves | What's saved, the steps that change it, and what their claims mean by a reserve |
 | protocol, server, transmitter, uploads | The server's datagrams and tasks |
 | office, gateway, yards | The clients, and the simulated gates |

@@ -30,7 +30,7 @@ fn accept_upload(piece: Fragment) -> Receipt {
   number = u32(Random.below(1 << 32))
   database.change(
     rules.no_caller(),
-    (state, _) => state.set_list(piece.gate, tags, number),
+    (state, _) => state.take_upload(piece.gate, piece.list, tags, number),
   ) catch e {
     Log.line("couldn't save gate {piece.gate}'s list: {e}")
     return :unsure

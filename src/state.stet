@@ -4,6 +4,7 @@ import server/store
 import ./delivery { Delivery }
 import ./forecast { Need }
 import ./frames { Fragment, GateId, Report, TagCount }
+import ./history { History }
 import ./ledger { Allowance, Booking, Ledger }
 import ./link { Attempt, Link, Setting }
 import ./radio { Time }
@@ -29,6 +30,7 @@ pub type State {
   pub readonly gates: store.Table<GateId, Gate> = store.Table(),
   pub readonly deliveries: store.Table<GateId, Delivery> = store.Table(),
   lists: store.Table<GateId, TagList> = store.Table(),
+  histories: store.Table<GateId, History> = store.Table(),
 }
 
 pub State is store.Tables
@@ -171,6 +173,23 @@ pub fn State.set_list(edit self, gate: GateId, tags: [Tag], random_number: u32) 
   number = if previous?.number == random_number { random_number +% 1 } else { random_number }
   @lists.put(gate, TagList { number, tags })
   @deliveries.put(gate, Delivery(number, tags.size))
+}
+
+// Makes a finished upload its gate's list, unless it's a copy of an earlier upload.
+pub fn State.take_upload(edit self, gate: GateId, upload: u32, tags: [Tag], random_number: u32) {
+  require 0 < tags.size <= frames.max_list_size
+
+  // Either it becomes the list, or its number has been used before and nothing changes.
+  claim (@lists.row(gate) is some(list) and list.tags == tags)
+    or (identical(self, old self) and @histories.row(gate) is some(it) and it.has_number(upload))
+  claim @lists.differs_only_at(old @lists, gate)
+  claim @deliveries.differs_only_at(old @deliveries, gate)
+  claim identical(@gates, old @gates) and identical(@ledger, old @ledger)
+
+  var history = @histories.get(gate) else History()
+  if not history.add(upload, tags) { return }
+  @histories.put(gate, history)
+  @set_list(gate, tags, random_number)
 }
 
 // ## Transmitting

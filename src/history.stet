@@ -1,0 +1,50 @@
+// A gate's latest finished uploads. The office and the network both repeat datagrams, and a late
+// copy of an upload mustn't be taken for a new one.
+import xxh
+import server/store
+import ./tags { Tag }
+
+const remembered_uploads = 64
+
+data Finished { number: u32, checksum: u64 }
+
+fn checksum_of(tags: [Tag]) -> u64 {
+  var hash = xxh.Xxh64()
+  for tag in tags { hash.add(u64(tag).be_bytes()) }
+
+  hash.digest()
+}
+
+pub type History { latest: List<Finished> = [] }
+
+pub History is store.Row
+
+pub fn History.new() -> History { History {} }
+
+pub spec fn History.has_number(self, number: u32) -> Bool { @latest.any(it => it.number == number) }
+
+// Returns false if it's a copy. Other tags under an old number are a new upload, since an office
+// that used a number twice would otherwise be told of a list that wasn't saved.
+pub fn History.add(edit self, number: u32, tags: [Tag]) -> Bool {
+  claim result or (old self).has_number(number)
+  claim @has_number(number)
+
+  upload = Finished { number, checksum: checksum_of(tags) }
+  if @latest.has(upload) { return false }
+  @latest.retain(it => it.number != number)
+  @latest = @latest.last_items(remembered_uploads - 1) + [upload]
+  true
+}
+
+test "a copy is known until 64 more uploads have come" {
+  var history = History()
+  for number in 0..64 { expect history.add(u32(number), [7]) }
+
+  expect not history.add(0, [7])
+  expect history.add(64, [7]) and not history.add(1, [7]) and history.add(0, [7])
+}
+
+test "an office that always uses the same number can go back to an earlier list" {
+  var history = History()
+  expect history.add(1, [7, 8]) and history.add(1, [8, 7]) and history.add(1, [7, 8])
+}
