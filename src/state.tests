@@ -113,6 +113,16 @@ test "a distant gate isn't starved when the shares are too small for even one of
   expect station.finish(0) < 6 * hour
 }
 
+test "no distant gate goes for a day without a frame while the others get one each hour" {
+  var station =
+    station_with(List.filled_by<yards.Kilometres>(14, i => if i < 10 { 22.0 } else { 2.0 }))
+  for id in 0..10 { station.state.set_list(u8(id), flock(5_000), 1) }
+
+  station.run_for(36 * hour)
+  served = Set.of(station.aired.filter(it => it.start > 12 * hour).map(it => it.gate))
+  expect served.size == 10
+}
+
 test "a list that's replaced partway is never mixed with the new one" {
   var station = station_with([17.0])
   station.state.set_list(0, flock(300), 1)
