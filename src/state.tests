@@ -123,6 +123,31 @@ test "no distant gate goes for a day without a frame while the others get one ea
   expect served.size == 10
 }
 
+type SmallAllowance = Int where 3_000 <= it <= 36_000
+
+// At worst a gate's own airtime has to come back, and then each of the others takes an hour's
+// spare.
+test "however small the shares are, each of five gates gets a frame in every six hours" (
+  distances: [Distance; 5],
+  allowance: SmallAllowance,
+  idle_gates: u8,
+  seed: u32,
+) {
+  set_time_limit(120s)
+  var station = station_with(
+    List.filled_by<yards.Kilometres>(5 + idle_gates % 16, i => F64(distances.get(i) else 1)),
+    seed,
+  )
+  station.allowance = allowance
+  for id in 0..5 { station.state.set_list(u8(id), flock(50_000), 1) }
+
+  station.run_for(9 * hour)
+  for id in 0..5 {
+    times = [0] + station.aired.filter(it => it.gate == id).map(it => Int(it.start)) + [9 * hour]
+    for i in 1..times.size { expect times[i] - times[i - 1] < 6 * hour }
+  }
+}
+
 test "a list that's replaced partway is never mixed with the new one" {
   var station = station_with([17.0])
   station.state.set_list(0, flock(300), 1)
