@@ -29,6 +29,7 @@
   is as recent as it was at the last save, however long the server was down.
 - The ledger is in the data folder, so wiping or restoring that forgets airtime. Wait an hour first.
 - Airtime that isn't reserved goes to the waiting gate that has had the least in the last hour.
+  In a tie, it goes to the one that has gone longest without a frame.
 - A silent gate's share is lent out. A gate that has just become active may so have to wait up to an
   hour for its reserve, and never gets it from a gate that was active first, however briefly.
 - A gate that has called is never forgotten, so it goes on making each share smaller.

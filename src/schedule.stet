@@ -4,8 +4,8 @@ import ./link { Setting }
 import ./radio { Time }
 import ./shares { Terms, reserve }
 
-// An active gate that's ready for a fragment, and the setting that it would like.
-pub data Candidate { rank: Size, setting: Setting }
+// An active gate that's ready for a fragment, the setting that it would like, and its last turn.
+pub data Candidate { rank: Size, setting: Setting, served_at: Time = 0 }
 
 // Shrinks a fragment that could never be booked while the other gates keep their reserves.
 pub fn within_allowance(setting: Setting, terms: Terms) -> Setting {
@@ -13,6 +13,8 @@ pub fn within_allowance(setting: Setting, terms: Terms) -> Setting {
 }
 
 // Books a fragment for the gate that has had the least airtime, among those that can afford one.
+// In a tie, as between gates that have had none for an hour, the one that has waited longest is
+// first.
 //
 // Only the first in line may use spare airtime. Otherwise a near gate's short frames would use it
 // up as it came back, and there would never be enough for a distant gate's long one.
@@ -69,8 +71,8 @@ pub fn book_turn(
 
   budget = shares.budget(ledger, terms, now)
   spending = ledger.spending(now)
-  line = candidates.sorted_by(candidate => spending[terms.active[candidate.rank]])
-  for place, Candidate { rank, setting: best } in line {
+  line = candidates.sorted_by(it => (spending[terms.active[it.rank]], it.served_at))
+  for place, Candidate { rank, setting: best, served_at } in line {
     invariant identical(ledger, old ledger)
     invariant if is_free {
       every it in line[..place] { it.setting.airtime() > reserve(ledger, terms, it.rank, now) }
@@ -91,7 +93,7 @@ pub fn book_turn(
 
     if setting.airtime() <= limit
         and shares.spend(edit ledger, terms, rank, setting.airtime(), now) {
-      return Candidate { rank, setting }
+      return Candidate { rank, setting, served_at }
     }
   }
 

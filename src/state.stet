@@ -19,7 +19,13 @@ pub const active_for = 15 * radio.minute
 // After this many unanswered fragments in a row, a gate gets no more until it's heard again.
 const max_misses = 5
 
-pub data Gate { heard_at: Time, active_since: Time, misses: Size = 0, link: Link = Link() }
+pub data Gate {
+  heard_at: Time,
+  active_since: Time,
+  misses: Size = 0,
+  link: Link = Link(),
+  served_at: Time = 0,  // When it was last sent a frame, which the ledger forgets after an hour.
+}
 
 // A list's tags are kept apart from its Delivery, which is saved again at each acknowledgment.
 data TagList { number: u32, tags: List<Tag> }
@@ -285,7 +291,9 @@ fn State.candidates(self, terms: Terms) -> List<Candidate> {
 
   var candidates = List<Candidate>()
   for rank, id in terms.active {
-    if @wanted_setting(id) is some(setting) { candidates.push(Candidate { rank, setting }) }
+    if @gates.get(id) is some(gate) and @wanted_setting(id) is some(setting) {
+      candidates.push(Candidate { rank, setting, served_at: gate.served_at })
+    }
   }
 
   candidates
@@ -381,7 +389,7 @@ pub fn State.book_next(edit self, allowance: Allowance, now: Time) -> Transmissi
   proof shares.the_rest_is_spare(@ledger, terms, now)
   proof reserves.terms_agree(self, terms, now)
   candidates = @candidates(terms)
-  Candidate { rank, setting } = try schedule.book_turn(edit @ledger, terms, candidates, now)
+  Candidate { rank, setting, .. } = try schedule.book_turn(edit @ledger, terms, candidates, now)
   @now = now
   gate = terms.active[rank]
   var delivery = @deliveries.get(gate) else panic("a candidate has a delivery")
@@ -419,6 +427,7 @@ pub fn State.settle(edit self, sent: Transmission, was_acknowledged: Bool) {
   }
 
   var gate = @gates.get(sent.gate) else panic("only a gate that has called is sent a frame")
+  gate.served_at = sent.booked_at
   gate.link.record(Attempt { setting: sent.setting, was_acknowledged })
   if not was_acknowledged { gate.misses += 1 }
   @gates.put(sent.gate, gate)
