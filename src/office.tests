@@ -16,3 +16,10 @@ test "the office keeps trying when its deadline passes between two readings of t
     with fake_net, Clock = FakeClock { step: 600 } {
   expect tries_before_giving_up() == 10
 }
+
+type Pause = Int where 0 <= it <= 2_000
+
+test "the office makes all of its tries, however long it's held up at each step" (pause: Pause)
+    with fake_net {
+  with Clock = FakeClock { step: pause } { expect tries_before_giving_up() == 10 }
+}
