@@ -46,10 +46,12 @@ fn ask(socket: net.Socket, request: Request, is_answer: fn([u8]) -> Bool) -> Lis
   for _ in 0..max_tries {
     _ = Udp.write(socket, request.line())
     deadline = Clock.monotonic() + reply_timeout
-    while Clock.monotonic() < deadline {
+    loop {
+      time_left = deadline - Clock.monotonic()
+      if time_left <= 0s { break }
       var reply = List<u8>()
       match tasks.limit_waits(
-        deadline - Clock.monotonic(),
+        time_left,
         () => Udp.receive(socket, edit reply, protocol.max_datagram_size),
       ) {
         :ok(_, _) => if is_answer(reply) { return reply }
