@@ -1,5 +1,5 @@
 import ./frames { Report }
-import ./station { flock }
+import ./station { flock, station_with }
 
 const noon = Moment.from_seconds(1_799_323_200)
 
@@ -25,6 +25,18 @@ test "the report has a line for each gate, whatever state it's in" {
     30    active   sf7    27    0/0   0.000s  4.500s    -       -        -
 
     """
+}
+
+test "a stalled gate's list isn't said to be seconds from complete" {
+  var station = station_with([2.0])
+  station.state.set_list(0, flock(1_000), 1)
+  station.run_for(10_000)
+  station.yards[0].distance = 500.0
+  station.run_for(10 * minute)
+
+  line = report(station.state, 36_000, station.now, noon).lines()[2]
+  expect line.contains(" stalled ")
+  expect line.ends_with("not until it calls")
 }
 
 expect forecast_text(1_500, noon) == "in 2s, at 2027-01-07T12:00:02Z"
