@@ -436,6 +436,8 @@ pub fn State.settle(edit self, sent: Transmission, was_acknowledged: Bool) {
 // ## Forecasts
 
 fn State.remaining_cost(self, id: GateId) -> link.Cost? {
+  claim (result is not none) == @is_waiting(id)
+
   gate = try @gates.get(id)
   left = (try @deliveries.get(id)).tags_left()
   if left > 0 { gate.link.cost(left) } else { none }
@@ -443,12 +445,31 @@ fn State.remaining_cost(self, id: GateId) -> link.Cost? {
 
 // The milliseconds until each list should be complete, for the gates that are active.
 pub fn State.forecast(self, allowance: Allowance, now: Time) -> Map<GateId, Int> {
+  // A time is promised for exactly the lists that `book_next` may send frames of.
+  claim every id: GateId { result.has(id) == (@is_active(id, now) and @is_waiting(id)) }
+
   terms = @terms(allowance, now)
   var needs = List<Need>()
   for rank, id in terms.active {
+    invariant every need in needs { need.rank < rank and @is_waiting(terms.active[need.rank]) }
+    invariant every done in 0..rank {
+      if @is_waiting(terms.active[done]) {
+        any need in needs { need.rank == done }
+      }
+    }
+
     if @remaining_cost(id) is some(cost) { needs.push(Need { rank, cost }) }
   }
 
   waits = forecast.time_to_finish(@ledger, terms, needs, now)
-  Map.of(needs, need => (terms.active[need.rank], waits[need.rank]))
+  var by_gate = Map<GateId, Int>()
+  for done, need in needs {
+    invariant every id: GateId {
+      by_gate.has(id) == needs[..done].any(it => terms.active[it.rank] == id)
+    }
+
+    by_gate[terms.active[need.rank]] = waits[need.rank]
+  }
+
+  by_gate
 }
