@@ -36,6 +36,7 @@
 - No frame takes more than half of the allowance.
 - A fragment whose acknowledgment is lost counts as lost. A stalled gate gets no more fragments
   until it's heard again, and after a restart nothing is sent until some gate calls.
+- A stalled gate's list has no forecast until it's heard. The others' forecasts still allow for it.
 - After 12 fragments without a try at the next faster speed, one is sent at that speed.
 - A new list replaces the gate's last one, even an unfinished one. Sending the same list again
   changes nothing. The gate sorts by its last finished list until the new one is whole.

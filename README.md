@@ -68,6 +68,8 @@ or play the gateway.
   that report says that the gate holds all of that list. A report or a new list changes no other
   gate's list or progress, and sending or losing a frame changes nobody's. A gate's `complete` cell
   in the status is `yes` only if its list is complete.
+- **Who has a forecast.** One is worked out for exactly the active gates that aren't stalled and
+  lack some tags. What it says is only tested.
 
 Four rules are proved of every change that the server saves, and are checked at each save too:
 - the airtime that counts as spent falls only as time passes

@@ -46,6 +46,11 @@ test "forecasts are within a third of how long the simulated lists take" {
   // Most are within a tenth, but 20 attempts can misjudge what a tag costs by a quarter.
   while station.aired.count(it => it.gate == 2) < 20 { station.run_for(1_000) }
 
+  // A gate that has just stalled has no forecast until its next call.
+  while station.state.gates.all().to_list().any(((_, gate)) => not gate.is_answering()) {
+    station.run_for(1_000)
+  }
+
   began = station.now
   waits = station.state.forecast(station.allowance, began)
   for id in [0, 1, 2].sorted_by(id => waits[u8(id)]) {

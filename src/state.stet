@@ -436,14 +436,15 @@ pub fn State.settle(edit self, sent: Transmission, was_acknowledged: Bool) {
 // ## Forecasts
 
 fn State.remaining_cost(self, id: GateId) -> link.Cost? {
-  claim (result is not none) == @is_waiting(id)
+  claim if @is_waiting(id) { result is not none }
 
   gate = try @gates.get(id)
   left = (try @deliveries.get(id)).tags_left()
   if left > 0 { gate.link.cost(left) } else { none }
 }
 
-// The milliseconds until each list should be complete, for the gates that are active.
+// The milliseconds until each list should be complete. A stalled gate may never call again, so it's
+// promised nothing. Most soon do, so the others' forecasts still allow for its airtime.
 pub fn State.forecast(self, allowance: Allowance, now: Time) -> Map<GateId, Int> {
   // A time is promised for exactly the lists that `book_next` may send frames of.
   claim every id: GateId { result.has(id) == (@is_active(id, now) and @is_waiting(id)) }
@@ -451,7 +452,7 @@ pub fn State.forecast(self, allowance: Allowance, now: Time) -> Map<GateId, Int>
   terms = @terms(allowance, now)
   var needs = List<Need>()
   for rank, id in terms.active {
-    invariant every need in needs { need.rank < rank and @is_waiting(terms.active[need.rank]) }
+    invariant every need in needs { need.rank < rank }
     invariant every done in 0..rank {
       if @is_waiting(terms.active[done]) {
         any need in needs { need.rank == done }
@@ -463,12 +464,12 @@ pub fn State.forecast(self, allowance: Allowance, now: Time) -> Map<GateId, Int>
 
   waits = forecast.time_to_finish(@ledger, terms, needs, now)
   var by_gate = Map<GateId, Int>()
-  for done, need in needs {
-    invariant every id: GateId {
-      by_gate.has(id) == needs[..done].any(it => terms.active[it.rank] == id)
+  for rank, id in terms.active {
+    invariant every it: GateId {
+      by_gate.has(it) == (terms.active[..rank].has(it) and @is_waiting(it))
     }
 
-    by_gate[terms.active[need.rank]] = waits[need.rank]
+    if @wanted_setting(id) is not none { by_gate[id] = waits[rank] }
   }
 
   by_gate
