@@ -44,15 +44,17 @@ or play the gateway.
   booking. Each frame that's prepared, retry or not, is booked to its own gate, for its whole length
   with its header.
 - **Those 10 seconds.** The server hands a frame over at most once, after its booking is saved, and
-  only if the clock has just shown that the booking is under 5 seconds old. The simulated gateway
-  airs an order only if the clock has just shown that it has waited for 5 seconds at most. How the
-  gateway tells when an order came, and that it ignores repeats, are only tested.
+  only if the clock has just shown that the booking is under 5 seconds old. That clock keeps pace
+  with the machine's steady one. The simulated gateway airs an order only if the clock has just
+  shown that it has waited for 5 seconds at most. How the gateway tells when an order came, and that
+  it ignores repeats, are only tested.
 - **No tag is skipped or repeated.** Each frame holds one or more of its gate's saved tags, starting
   where that gate has got to. Whatever pieces of a list a gate hears, of any sizes, in any order and
   among other lists, it holds the start of that list, and exactly that list once it's complete. That
   includes turning the fragments into bytes and back. It assumes that the other lists have other
   numbers, which is proved only of the list that this one replaced. For the rest, such as one sent
   before a backup was restored, it's left to a random 32-bit number, and only tested.
+  A simulated gate starts sorting by a list only once it holds all of it.
 - **Shares.** The active gates are exactly those that were heard in the last 15 minutes, and one
   that becomes active ranks behind all the others. A share is half of the allowance, divided by the
   number of gates that have ever called and rounded down, and is never 0.

@@ -24,6 +24,13 @@ pub fn Assembly.accept(edit self, fragment: Fragment) {
     @tags.size == max(old @tags.size, fragment.end())
   }
 
+  // Nor is the start of another list, whatever was held.
+  claim if fragment.list != old @list
+      and fragment.offset == 0
+      and fragment.end() <= fragment.total {
+    @list == fragment.list and @total == fragment.total and @tags == fragment.tags
+  }
+
   if fragment.end() > fragment.total { return }
   if fragment.list != @list or fragment.total != @total {
     if fragment.offset > 0 { return }

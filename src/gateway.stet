@@ -80,6 +80,7 @@ fn Gateway.receive(edit self, deadline: MonotonicTime) {
 
 // A late frame could fall in an hour that it wasn't booked for, so it's dropped.
 fn Gateway.transmit(edit self, order: Order, came_after: MonotonicTime) {
+  claim Yard.listen.calls.size <= 1
   claim before Yard.listen(_, speed, frame) {
     speed == order.speed
       and frame == order.frame

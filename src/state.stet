@@ -416,6 +416,13 @@ pub fn State.settle(edit self, sent: Transmission, was_acknowledged: Bool) {
   // Only a report moves a delivery on, and a lost frame's airtime isn't given back.
   claim identical(self, State { ..old self, gates: @gates })
 
+  // The gate has had its turn, and is one miss nearer to stalling only if it didn't answer.
+  claim (old @gates).row(sent.gate) is some(was)
+    and @gates.row(sent.gate) is some(settled)
+    and settled.served_at == sent.booked_at
+    and settled.misses == was.misses + (if was_acknowledged { 0 } else { 1 })
+    and (settled.heard_at, settled.active_since) == (was.heard_at, was.active_since)
+
   // It counts only against that gate, and reduces no reserve.
   claim @gates.differs_only_at(old @gates, sent.gate)
   claim every id: GateId {

@@ -20,7 +20,13 @@ pub fn RadioClock.new(resumed_from: Time) -> RadioClock {
   RadioClock { started: Clock.monotonic(), resumed_from }
 }
 
-pub fn RadioClock.now(self) -> Time { @resumed_from + (Clock.monotonic() - @started).ms() }
+pub fn RadioClock.now(self) -> Time {
+  // It keeps to the steady clock. If it ran fast, an hour would seem to be over early.
+  claim last Clock.monotonic returned steady
+    and ((result - @resumed_from) * 1_000 - (steady - @started).micros()).abs() < 1_000
+
+  @resumed_from + (Clock.monotonic() - @started).ms()
+}
 
 // ## What has been heard
 
