@@ -10,7 +10,19 @@
   the gates that have ever called, and each active gate's part is reserved for it.
 - **May a new gate make the others' reserves smaller?** It does, since the server isn't told how
   many gates there are. With 36 seconds an hour, a lone gate's 18 become 9 when a second first
-  calls. No reserve falls below the unspent part of the new share on that account.
+  calls. No reserve falls below the unspent part of the new share on that account. Calls under
+  all 256 numbers, even mistaken ones, leave each share at 0.07 seconds for good. The alternative is
+  a configured list of gates.
+- **Should a share always be large enough for a frame?** It isn't. One tag at sf12 takes 1.319
+  seconds, which is more than a share of 36 seconds once 14 gates have called. A distant gate then
+  can't use its reserve, and takes turns at the spare airtime. The alternative is to reserve more
+  than half of the allowance, or to refuse that many gates.
+- **Will the gateway ever be on another machine?** It's taken not to be. An order that's held up on
+  its way is aired when it comes, however late, and can take that hour over the allowance. Ruling
+  that out would need a deadline in each order, by a clock that both ends know.
+- **Should the time that the server is down count?** It doesn't, because the date isn't trusted.
+  After a restart, even next day, the status shows the last hour and the active gates as they were
+  at the last save, and lists wait for that airtime to come back.
 
 ## Rules that must always hold
 1. The radio is never on the air for longer than the allowance in any hour, counting headers and

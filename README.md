@@ -55,9 +55,10 @@ or play the gateway.
   numbers, which is proved only of the list that this one replaced. For the rest, such as one sent
   before a backup was restored, it's left to a random 32-bit number, and only tested.
   A simulated gate starts sorting by a list only once it holds all of it.
-- **Shares.** The active gates are exactly those that were heard in the last 15 minutes, and one
-  that becomes active ranks behind all the others. A share is half of the allowance, divided by the
-  number of gates that have ever called and rounded down, and is never 0.
+- **Shares.** The active gates are exactly those that were heard in the last 15 minutes, by a clock
+  that goes on from the last save after a restart. One that becomes active ranks behind all the
+  others. A share is half of the allowance, divided by the number of gates that have ever called and
+  rounded down. It's never 0, but may be too small for a distant gate's shortest frame.
 - **Reserves.** A gate's reserve is the unspent part of its share, as far as the allowance covers it
   after the gates that rank ahead. While the gate is active and the allowance is the same, its
   reserve isn't reduced by another gate's frames, by time passing, or by a gate that falls silent or
@@ -91,10 +92,13 @@ The rest is only tested:
   it with up to five gates, and check the hour and the reserves by their own record of its frames
 - that lists and bookings outlast crashes, power losses and changes of date
 - the formula for a frame's airtime, against published figures
-- whose turn it is, who gets the spare airtime, and that lists finish at all
+- whose turn it is, who gets the spare airtime, that no waiting gate is left out for long, and that
+  lists finish at all
 - the choice of setting, which delivers at least 80% of what the best fixed one would, at ten
   distances from 1 to 26 km in the simulation
-- the forecasts, which were within a third of the simulated times, and mostly within a tenth
+- the forecasts, which for three long lists were within a third of the simulated times, and mostly
+  within a tenth. They treat airtime as if any amount could be used, so a list's last fragment can
+  wait for an hour while it's forecast in seconds, and a very small allowance can double the time
 - that an upload is saved as it was sent, isn't mixed with another that's sent at the same time, and
   isn't undone by a late copy of an earlier one
 - the text of the datagrams, the rest of the status report, and the commands
