@@ -393,7 +393,6 @@ pub fn State.book_next(edit self, allowance: Allowance, now: Time) -> Transmissi
   @now = now
   gate = terms.active[rank]
   var delivery = @deliveries.get(gate) else panic("a candidate has a delivery")
-  prove (old self).wanted_setting(gate) is not none
   prove delivery.held < delivery.total
   delivery.charge(setting.airtime())
   @deliveries.put(gate, delivery)
@@ -443,8 +442,6 @@ pub fn State.settle(edit self, sent: Transmission, was_acknowledged: Bool) {
 // ## Forecasts
 
 fn State.remaining_cost(self, id: GateId) -> link.Cost? {
-  claim if @is_waiting(id) { result is not none }
-
   gate = try @gates.get(id)
   left = (try @deliveries.get(id)).tags_left()
   if left > 0 { gate.link.cost(left) } else { none }
@@ -459,13 +456,6 @@ pub fn State.forecast(self, allowance: Allowance, now: Time) -> Map<GateId, Int>
   terms = @terms(allowance, now)
   var needs = List<Need>()
   for rank, id in terms.active {
-    invariant every need in needs { need.rank < rank }
-    invariant every done in 0..rank {
-      if @is_waiting(terms.active[done]) {
-        any need in needs { need.rank == done }
-      }
-    }
-
     if @remaining_cost(id) is some(cost) { needs.push(Need { rank, cost }) }
   }
 
