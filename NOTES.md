@@ -1,28 +1,7 @@
 # Notes
 
 ## Open questions
-- **Whose airtime is limited?** Only the station's radio, which sends the fragments. Each gate has
-  its own transmitter, so its calls and acknowledgments aren't charged to the allowance.
-- **Which radio, and how large an allowance?** SPEC.md names neither. The radio is LoRa, and the
-  allowance is a setting, which is 1% of an hour unless it's given.
-- **What are an active gate and its reserved share?** A gate is active for 15 minutes after it was
-  last heard, whether or not it has a list coming. Half of the allowance is split evenly among all
-  the gates that have ever called, and each active gate's part is reserved for it.
-- **May a new gate make the others' reserves smaller?** It does, since the server isn't told how
-  many gates there are. With 36 seconds an hour, a lone gate's 18 become 9 when a second first
-  calls. No reserve falls below the unspent part of the new share on that account. Calls under
-  all 256 numbers, even mistaken ones, leave each share at 0.07 seconds for good. The alternative is
-  a configured list of gates.
-- **Should a share always be large enough for a frame?** It isn't. One tag at sf12 takes 1.319
-  seconds, which is more than a share of 36 seconds once 14 gates have called. A distant gate then
-  can't use its reserve, and takes turns at the spare airtime. The alternative is to reserve more
-  than half of the allowance, or to refuse that many gates.
-- **Will the gateway ever be on another machine?** It's taken not to be. An order that's held up on
-  its way is aired when it comes, however late, and can take that hour over the allowance. Ruling
-  that out would need a deadline in each order, by a clock that both ends know.
-- **Should the time that the server is down count?** It doesn't, because the date isn't trusted.
-  After a restart, even next day, the status shows the last hour and the active gates as they were
-  at the last save, and lists wait for that airtime to come back.
+None.
 
 ## Rules that must always hold
 1. The radio is never on the air for longer than the allowance in any hour, counting headers and
@@ -35,10 +14,21 @@
 5. A list that the office was told is saved isn't lost, and reaches its gate if the gate can hear.
 
 ## Other rules
+- Only the station's radio is charged to the allowance, and not a gate's calls or acknowledgments.
+- The radio is LoRa, with 36 seconds an hour unless another allowance is given.
+- A gate is active for 15 minutes after it was last heard, whether or not it has a list coming. Half
+  of the allowance is split evenly among all the gates that have ever called, and each active gate's
+  part is reserved for it.
+- A gate's first call may make every share smaller. With 36 seconds an hour, a lone gate's 18 become
+  9 when a second calls. Calls under all 256 numbers, even mistaken ones, leave each 0.07 for good.
+- A share needn't fit a frame. One tag at sf12 takes 1.319 seconds, which is more than a share of 36
+  seconds once 14 gates have called. A distant gate then takes turns at the spare airtime.
+- The gateway has to be on the server's machine, since orders carry no deadline. One that was held
+  up on its way would be aired however late, and could take that hour over the allowance.
 - A frame counts against the allowance until an hour and 10 seconds after its booked end. One that
   was booked but never sent, as after a crash or on a slow disk, still counts.
 - Time passes for the radio only while the server runs. After a restart, the airtime that was spent
-  is as recent as it was at the last save, however long the server was down.
+  and the gates' calls are as recent as at the last save, however long the server was down.
 - The ledger is in the data folder, so wiping or restoring that forgets airtime. Wait an hour first.
 - Airtime that isn't reserved goes to the waiting gate that has had the least in the last hour.
   In a tie, it goes to the one that has gone longest without a frame.
