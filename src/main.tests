@@ -1,5 +1,6 @@
 // These tests run the real main on a simulated disk, network and clock.
 import tasks
+import time as dates
 import server/scenarios {
   checkpoint, kill, move_clock, power_loss, read_file, udp_listen_at, run_command, start_command,
   write_file, send_sigterm, set_disk_fault, start, udp_connect_to, wait, write_bytes,
@@ -9,7 +10,7 @@ import ./frames { Fragment, GateId, Report, TagCount }
 import ./ledger { Booking }
 import ./protocol { Request }
 import ./station { busiest_hour, flock }
-import ./tags { Tag, tag_text }
+import ./tags { Tag, parse_tag, tag_text }
 import ./radio
 
 with scenarios
@@ -517,6 +518,79 @@ test "a paused gateway drops the orders that waited, and the list arrives all th
     expect running.stdout().lines()[..5].all(line => line.ends_with(" dropped as too late"))
     expect running.stdout().count("dropped") == 5
     expect read_file("yards/gate-7.txt") == list_text(flock(100))
+  })
+}
+
+// ## Forecasts
+
+fn ewes(size: Size) -> List<Tag> {
+  first = parse_tag("982000000000001") else panic("that's a tag")
+  List.filled_by<Tag>(size, i => first + i)
+}
+
+// The last cell of a gate's line in the status.
+fn completion_of(gate: GateId) -> Text { status_of(gate)[9..].join(" ") }
+
+fn forecast_of(gate: GateId) -> Moment {
+  date = completion_of(gate).cut_text(", at ").1 else panic("the gate has no forecast")
+  dates.parse(date) else panic("that isn't a date")
+}
+
+fn send_to_near_gate(tags: [Tag]) {
+  expect upload(1, tags) == "SAVED 1\n"
+  _ = start_command("--port 8090 gateway --gate 1=2")
+  wait(40s)
+}
+
+test "a last fragment that has to wait for airtime is forecast for when that comes back" {
+  set_time_limit(120s)
+  with_server(allowance: "3s", () => {
+    send_to_near_gate(ewes(300))
+    due = forecast_of(1)
+    expect status_of(1)[7] == "289/300" and 58m <= due - Clock.now() <= 62m
+
+    for _ in 0..6 { wait(5m) }
+
+    expect status_of(1)[7] == "289/300" and -2m <= forecast_of(1) - due <= 2m
+
+    for _ in 0..6 { wait(5m) }
+
+    expect completion_of(1) == "yes"
+  })
+}
+
+test "a list that just fits in the allowance is complete at once" {
+  with_server(allowance: "3s", () => {
+    send_to_near_gate(ewes(280))
+    expect status_of(1)[7..] == ["280/280", "2.789s", "yes"]
+  })
+}
+
+test "a last fragment that can go now is forecast in seconds" {
+  with_server(() => {
+    expect upload(1, ewes(300)) == "SAVED 1\n"
+    var sent = fragment_in(call(1))
+    while sent.offset < 289 {
+      _ = call(1, sent.list, sent.end())
+      sent = fragment_in(send("gateway", "", 1s))
+    }
+
+    expect status_of(1)[7] == "289/300" and forecast_of(1) - Clock.now() < 1m
+  })
+}
+
+test "airtime that's too little for a fragment is no progress in later hours either" {
+  set_time_limit(120s)
+  with_server(allowance: "3s", () => {
+    var listener = Listener { began: Clock.monotonic(), calling: [1, 2] }
+    listener.gates[1].fastest = :sf12
+    listener.listen_for(1m)
+    expect upload(1, ewes(22)) == "SAVED 1\n"
+    while listener.tags_at(1).is_empty() { listener.listen_for(10m) }
+
+    // The gate can use 2.250 seconds an hour, which carries one fragment of two tags.
+    expect status_of(1)[2] == "sf12" and status_of(1)[7] == "2/22"
+    expect forecast_of(1) - Clock.now() >= 9h
   })
 }
 
