@@ -12,6 +12,8 @@ None.
 3. No gate uses up airtime that's reserved for another active gate.
 4. A list is reported as complete only when its gate has said that it holds all of it.
 5. A list that the office was told is saved isn't lost, and reaches its gate if the gate can hear.
+6. While the gates stay as they are, no list is forecast to be complete before its next fragment
+   could be sent.
 
 ## Other rules
 - Only the station's radio is charged to the allowance, and not a gate's calls or acknowledgments.
@@ -38,7 +40,11 @@ None.
 - No frame takes more than half of the allowance.
 - A fragment whose acknowledgment is lost counts as lost. A stalled gate gets no more fragments
   until it's heard again, and after a restart nothing is sent until some gate calls.
-- A stalled gate's list has no forecast until it's heard. The others' forecasts still allow for it.
+- A forecast counts whole fragments, with their headers. Airtime that's too little for the fragment
+  that a gate would be sent is no progress for it, in this hour or a later one.
+- A forecast counts neither on a fragment that isn't yet acknowledged, nor on a try at a faster speed.
+- A stalled gate's list has no forecast until it's heard. The others' forecasts take it to call again
+  in a minute.
 - After 12 fragments without a try at the next faster speed, one is sent at that speed.
 - A new list replaces the gate's last one, even an unfinished one. Sending the same list again
   changes nothing. The gate sorts by its last finished list until the new one is whole.

@@ -1,74 +1,243 @@
 // Estimates when each list will be complete, if the gates and their losses stay as they are.
 //
-// It treats airtime as a fluid. In each hour, a gate that has a list gets its share and an equal
-// part of what's spare. Within the hour, airtime comes back in the pattern that the ledger has now,
-// since whatever comes back is spent at once, and so comes back again an hour later.
-import ./ledger { Ledger }
-import ./link { Cost }
-import ./radio { Time, hour }
-import ./shares { Budget, Terms }
+// It rehearses the server's turns, one whole fragment at a time. `schedule.book_turn` reads the
+// whole ledger for each turn, which is too slow for that, so this follows the same rules with
+// running totals. A test holds the two to the same times.
+import ./frames { GateId, TagCount }
+import ./ledger { Booking, Ledger }
+import ./link { Outlook, Setting }
+import ./radio { Time, hour, minute }
+import ./schedule
+import ./shares { Terms }
 
+// A forecast that's further off than this says only that it is.
+pub const horizon = 365 * 24 * hour
+
+// How long airtime takes to come back.
 const period = hour + ledger.max_delay
 
-// What the rest of an active gate's list should cost.
-pub data Need { rank: Size, cost: Cost }
+// A stalled gate is taken to call again after this long.
+const stall_time = minute
 
-// The airtime that a gate still needs, at the start of some hour.
-data Debt { rank: Size, airtime: Int }
+// The rehearsal goes in stretches of whole periods, each with at least this many turns. So that the
+// longest lists are quick to forecast, a stretch may stand for some that follow it.
+const turns_in_stretch = 2_000
 
-// Gates take turns, so each of the others gets as much as this one does, or all that it needs.
-fn is_covered(debt: Debt, debts: [Debt], budget: Budget) -> Bool {
-  debt.airtime <= budget.reserved[debt.rank]
-    or debts.sum(other => max(min(other.airtime, debt.airtime) - budget.reserved[other.rank], 0))
-      <= budget.spare
+// The rest of an active gate's list, and how it's being sent.
+pub data Need {
+  tags: TagCount,
+  best: Setting,
+  next: Setting,  // If this isn't the best, it's a probe, which is taken to be lost.
+  outlook: Outlook,
+  served_at: Time,
+  is_stalled: Bool,
 }
 
-// How long the radio is busy while this gate and the others each get up to `airtime`.
-fn busy_time(needs: [Need], airtime: Int) -> Int {
-  needs.sum(Need { cost, .. } => {
-    min(cost.airtime, airtime).mul_div(cost.elapsed, cost.airtime, :floor)
-      else panic("that's no more than cost.elapsed")
-  })
+// A list as the rehearsal has it.
+data Job {
+  need: Need,
+  shortest: Int = 0,    // The least airtime that its next fragment can go in.
+  luck: F64 = 0.5,      // Each fragment adds the success rate, and arrives if that takes this to 1.
+  tags_aired: Int = 0,  // In this stretch, with retries.
 }
 
-// Returns the milliseconds from now until each need is met, by rank.
-pub fn time_to_finish(ledger: Ledger, terms: Terms, needs: [Need], now: Time) -> Map<Size, Int> {
-  returns = [now] + ledger.bookings.map(booking => booking.expires()).filter(time => time > now)
-  whole_hour = shares.budget(Ledger(), terms, now)
-  var debts = needs.map(need => Debt { rank: need.rank, airtime: need.cost.airtime })
-  var hours = 0, waits = Map<Size, Int>()
-  while debts.min_by(debt => debt.airtime)?.airtime is some(least) {
-    // Skip to the next hour in which a list is finished.
-    hourly = terms.share + whole_hour.spare / debts.size
-    skipped = (least - 1) / hourly
-    for edit debt in debts { debt.airtime -= skipped * hourly }
+fn Job.new(need: Need, terms: Terms) -> Job {
+  var job = Job { need }
+  job.deliver(0, terms)
+  job
+}
 
-    hours += skipped
-    var spare = whole_hour.spare, unfinished = List<Debt>()
-    for debt in debts {
-      if not is_covered(debt, debts, whole_hour) {
-        unfinished.push(debt)
-        continue
-      }
+// The fragment that the gate is sent if it may use this much. It may be too long all the same.
+fn Job.fragment(self, terms: Terms, limit: Int) -> Setting {
+  wanted = schedule.within_allowance(
+    Setting { ..@need.next, tags: min(@need.next.tags, @need.tags) },
+    terms,
+  )
+  if wanted.airtime() <= limit { wanted } else { wanted.trimmed(terms.share) else wanted }
+}
 
-      spare -= max(debt.airtime - terms.share, 0)
-      at = returns.partition_point(
-        time => not is_covered(debt, debts, shares.budget(ledger, terms, time))
-      )
-      waits[debt.rank] = hours * period + max(returns[at] - now, busy_time(needs, debt.airtime))
+fn Job.deliver(edit self, tags: TagCount, terms: Terms) {
+  @need.tags -= tags
+  if @need.tags > 0 { @shortest = @fragment(terms, 0).airtime() }
+}
+
+// Losses are spread evenly among the fragments, and so are the waits for them. Returns how long
+// this one takes.
+fn Job.send(edit self, fragment: Setting, terms: Terms, now: Time) -> Int {
+  if @need.next == @need.best {
+    @luck += @need.outlook.success_rate
+    @tags_aired += fragment.tags
+  }
+
+  arrives = @luck >= 1.0
+  if arrives { @luck -= 1.0 }
+  @need.next = @need.best
+  @need.served_at = now
+  @deliver(if arrives { fragment.tags } else { 0 }, terms)
+  waiting = F64(fragment.airtime()) * @need.outlook.waiting
+  fragment.round_trip() + (waiting.to_int() else panic("a wait is finite"))
+}
+
+// How many tags would arrive in so many more stretches like this one.
+fn Job.tags_in(self, repeats: Int) -> Int {
+  (F64(repeats * @tags_aired) * @need.outlook.success_rate).to_int()
+    else panic("a rate is from 0 to 1")
+}
+
+fn Job.repeats_before_end(self, limit: Int) -> Int {
+  tags = @tags_in(limit)
+  if tags < @need.tags { limit } else { limit * @need.tags / (tags + 1) }
+}
+
+data Rehearsal {
+  terms: Terms,
+  began: Time,
+  now: Time,
+  skipped: Int = 0,  // The time in repeated stretches, which `now` and the bookings leave out.
+  bookings: Deque<Booking>,
+  spent: Int,
+  spending: [Int; 256],
+  jobs: List<Job?>,  // By rank.
+  lists_left: Size,
+  waits: Map<GateId, Int> = Map(),
+}
+
+fn Rehearsal.elapsed(self) -> Int { @now - @began + @skipped }
+
+// A waiting gate's place in line, and the airtime that it may use.
+data Turn { rank: Size, place: (Int, Int), limit: Int, shortest: Int }
+
+fn Rehearsal.next_turn(self) -> Turn? {
+  var spare = max(@terms.allowance - @spent, 0)
+  var first: Turn? = none, first_covered: Turn? = none
+  for rank, gate in @terms.active {
+    reserved = min(max(@terms.share - @spending[gate], 0), spare)
+    spare -= reserved
+    job = @jobs[rank] else continue
+    if job.need.is_stalled and @now < @began + stall_time { continue }
+    turn = Turn {
+      rank,
+      place: (@spending[gate], job.need.served_at),
+      limit: reserved,
+      shortest: job.shortest,
     }
 
-    count = unfinished.size
-    for edit debt in unfinished { debt.airtime -= terms.share + spare / count }
-
-    debts = unfinished
-    hours += 1
+    if turn.is_ahead_of(first) { first = turn }
+    if turn.fits() and turn.is_ahead_of(first_covered) { first_covered = turn }
   }
 
-  // With a large allowance, the radio's own pace is the limit.
-  for need in needs {
-    waits[need.rank] = max(waits[need.rank], busy_time(needs, need.cost.airtime))
+  // Only the first in line may use spare airtime.
+  var turn = try first
+  turn.limit += spare
+  if turn.fits() { turn } else { first_covered }
+}
+
+fn Turn.fits(self) -> Bool { @shortest <= @limit }
+
+fn Turn.is_ahead_of(self, other: Turn?) -> Bool { @place < (other else return true).place }
+
+fn Rehearsal.finish(edit self, rank: Size, wait: Int) {
+  @waits[@terms.active[rank]] = wait
+  @jobs[rank] = none
+  @lists_left -= 1
+}
+
+fn Rehearsal.take_turn(edit self, turn: Turn) {
+  edit job = @jobs[turn.rank] else panic("only a gate with a list has a turn")
+  fragment = job.fragment(@terms, turn.limit)
+  booking = Booking { gate: @terms.active[turn.rank], start: @now, airtime: fragment.airtime() }
+  @bookings.push_back(booking)
+  @spent += booking.airtime
+  @spending[booking.gate] += booking.airtime
+  @now += job.send(fragment, @terms, @now)
+  if job.need.tags == 0 { @finish(turn.rank, @elapsed()) }
+}
+
+// When some airtime next comes back, or the stalled gates call.
+fn Rehearsal.next_change(self) -> Time {
+  returns_at = @bookings.first()?.expires()
+  calls_at = @began + stall_time
+  if @now < calls_at { return min(returns_at else calls_at, calls_at) }
+  returns_at else panic("with nothing spent, the first in line can go")
+}
+
+fn Rehearsal.is_over(self) -> Bool { @elapsed() > horizon or @lists_left == 0 }
+
+// Returns the stretch's length.
+fn Rehearsal.play_stretch(edit self) -> Int {
+  start = @now
+  var length = period, turns = 0
+  while not @is_over() {
+    if @now >= start + length {
+      if turns >= turns_in_stretch { break }
+      length += period
+    } else if @bookings.first() is some(oldest) and oldest.expires() <= @now {
+      @spent -= oldest.airtime
+      @spending[oldest.gate] -= oldest.airtime
+      @bookings.pop_front()
+    } else if @next_turn() is some(turn) {
+      @take_turn(turn)
+      turns += 1
+    } else {
+      @now = @next_change()
+    }
   }
 
-  waits
+  length
+}
+
+// How many times the last stretch, which began with so many lists, can stand for another. The first
+// may be unlike the rest, and none stands for more time than came before it. A list that ends
+// changes the others' pace, so only one in eight may, in the stretch or its repeats.
+fn Rehearsal.safe_repeats(self, length: Int, lists: Size) -> Int {
+  may_end = lists / 8 - (lists - @lists_left)
+  if may_end < 0 { return 0 }
+  limit = @elapsed() / length - 1
+  @jobs.filter_map(job => job?.repeats_before_end(limit)).sorted()[may_end]
+}
+
+// Moves each list on as if the last stretch came so many more times.
+fn Rehearsal.repeat_stretch(edit self, length: Int, repeats: Int) {
+  for rank in 0..@jobs.size {
+    edit job = @jobs[rank] else continue
+    tags = job.tags_in(repeats)
+    job.tags_aired = 0
+    if tags < job.need.tags {
+      job.deliver(tags, @terms)
+    } else {
+      rest = repeats * length * job.need.tags / tags
+      @finish(rank, @elapsed() + rest)
+    }
+  }
+
+  @skipped += repeats * length
+}
+
+// Returns the milliseconds from now until each need is met. `needs` are by rank.
+pub fn time_to_finish(ledger: Ledger, terms: Terms, needs: [Need?], now: Time) -> Map<GateId, Int> {
+  require needs.size == terms.active.size
+
+  var rehearsal = Rehearsal {
+    terms,
+    began: now,
+    now: max(now, ledger.idle_from),
+    bookings: Deque.of(ledger.bookings.filter(booking => now < booking.expires())),
+    spent: ledger.spent(now),
+    spending: ledger.spending(now),
+    jobs: needs.map(it => it.map(need => Job(need, terms))),
+    lists_left: needs.count(it => it is not none),
+  }
+
+  loop {
+    lists = rehearsal.lists_left
+    length = rehearsal.play_stretch()
+    if rehearsal.is_over() { break }
+    rehearsal.repeat_stretch(length, rehearsal.safe_repeats(length, lists))
+  }
+
+  for rank in 0..needs.size {
+    if rehearsal.jobs[rank] is not none { rehearsal.finish(rank, rehearsal.elapsed()) }
+  }
+
+  rehearsal.waits
 }

@@ -1,44 +1,175 @@
-import random
 import ./frames { GateId, Report }
 import ./ledger { Allowance, Booking }
 import ./link
 import ./radio { minute }
+import ./schedule { Candidate }
 import ./station { Station, flock, station_with }
-import ./yards { Kilometres }
 
 const two_gates = Terms { allowance: 36_000, share: 9_000, active: [4, 5] }
 
-fn need(rank: Size, airtime: link.Span) -> Need {
-  Need { rank, cost: Cost { airtime, elapsed: airtime } }
+// These take 0.985 and 8.692 seconds.
+const near = Setting { speed: :sf9, tags: 31 }
+const distant = Setting { speed: :sf12, tags: 39 }
+
+fn need(tags: TagCount, setting: Setting, success_rate: F64 = 1.0) -> Need {
+  outlook = Outlook { success_rate, waiting: 0.0 }
+  Need { tags, best: setting, next: setting, outlook, served_at: 0, is_stalled: false }
 }
 
 test "a list waits for the hours that it needs, and speeds up once another is finished" {
-  // Each gets 18 seconds an hour, and then the second gets 27.
-  waits = time_to_finish(Ledger(), two_gates, [need(0, 36_000), need(1, 91_000)], 0)
-  expect waits[0] == period + 36_000 and waits[1] == 4 * period + 2_000
+  // Each gets 18 fragments an hour, and then the second gets 27.
+  waits =
+    time_to_finish(Ledger(), two_gates, [need(36 * near.tags, near), need(91 * near.tags, near)], 0)
+  expect waits[4] == period + near.airtime() + 35 * near.round_trip()
+  expect waits[5] == 4 * (period + near.airtime()) + near.round_trip()
 }
 
-test "a list that its reserve covers goes now, and any other waits for airtime to come back" {
+// Gate 5 has had 9 seconds at each of so many times, ten minutes apart.
+fn ledger_with(bookings: Size) -> Ledger {
   var ledger = Ledger()
-  for i in 0..3 {
+  for i in 0..bookings {
     expect ledger.book(Booking { gate: 5, start: 10 * minute * i, airtime: 9_000 }, 36_000)
   }
 
-  now = 30 * minute
-  expect time_to_finish(ledger, two_gates, [need(0, 9_000)], now)[0] == 9_000
-  expect time_to_finish(ledger, two_gates, [need(1, 10_000)], now)[1] == 40 * minute + 19_000
+  ledger
 }
 
-type Milliseconds = Int where 1 <= it <= 1 << 40
+test "a list that its reserve covers goes now, and any other waits for airtime to come back" {
+  ledger = ledger_with(3)
+  now = 30 * minute
+  expect time_to_finish(ledger, two_gates, [need(9 * near.tags, near), none], now)[4]
+    == 9 * near.round_trip()
+  expect time_to_finish(ledger, two_gates, [none, need(10 * near.tags, near)], now)[5]
+    == 40 * minute + 19_000 + near.round_trip()
+}
+
+test "a lost fragment or a probe costs a whole fragment's airtime" {
+  // A gate that's alone in sending gets three of these an hour.
+  tags = 3 * distant.tags
+  (list, hours) = each(
+    (need(tags, distant, success_rate: 0.9), 0),
+    (need(tags, distant, success_rate: 0.5), 1),
+    (need(tags, distant, success_rate: 0.2), 4),
+    (Need { ..need(tags, distant), next: Setting { ..distant, speed: :sf11 } }, 1),
+  )
+  expect time_to_finish(Ledger(), two_gates, [list, none], 0)[4] / period == hours
+}
+
+test "a stalled gate holds up no list that can go now, but is allowed for in later hours" {
+  stalled = Need { ..need(10_000, near), is_stalled: true }
+  (fragments, hours) = each((18, 0), (18 + 5 * 18, 5))
+  waits =
+    time_to_finish(ledger_with(1), two_gates, [stalled, need(fragments * near.tags, near)], minute)
+  expect waits[5] / period == hours
+}
+
+type ListSize = Int where 1 <= it <= frames.max_list_size
 
 test "no list is promised sooner than the allowance could carry it" (
-  airtimes: [Milliseconds; 4],
+  lists: [(ListSize, Setting); 4],
   allowance: Allowance,
 ) {
-  terms = Terms { allowance, share: shares.share_of(allowance, 6), active: [1, 2, 3, 4, 5] }
-  waits = time_to_finish(Ledger(), terms, List.filled_by(4, i => need(i, airtimes[i])), 0)
-  for rank, airtime in airtimes { expect waits[rank] >= (airtime - 1) / allowance * hour }
+  terms = Terms { allowance, share: shares.share_of(allowance, 6), active: [0, 1, 2, 3, 4] }
+  needs = List.filled_by(5, i => lists.get(i).map(((tags, setting)) => need(tags, setting)))
+  waits = time_to_finish(Ledger(), terms, needs, 0)
+  for gate, (tags, setting) in lists {
+    airtime = tags / setting.tags * setting.airtime()
+    expect waits[u8(gate)] > min((airtime - 1) / allowance * hour, horizon)
+  }
 }
+
+// ## Against the server's own scheduler
+
+data Sender { tags: TagCount, setting: Setting, served_at: Time = 0 }
+
+// Sends the lists with no losses, and returns when each one was finished.
+fn send_until(
+  edit ledger: Ledger,
+  terms: Terms,
+  edit senders: [Sender],
+  from: Time,
+  until: Time,
+) -> Map<GateId, Int> {
+  var now = from, finished = Map<GateId, Int>()
+  while now < until and senders.any(it => it.tags > 0) {
+    var candidates = List<Candidate>()
+    for rank, Sender { tags, setting, served_at } in senders {
+      if tags == 0 { continue }
+      candidates.push(Candidate {
+        rank,
+        setting: Setting { ..setting, tags: min(setting.tags, tags) },
+        served_at,
+      })
+    }
+
+    turn = schedule.book_turn(edit ledger, terms, candidates, now) else {
+      now = ledger.next_change(now) else panic("something has been spent")
+      continue
+    }
+
+    edit sender = senders[turn.rank]
+    sender.served_at = now
+    sender.tags -= turn.setting.tags
+    now += turn.setting.round_trip()
+    if sender.tags == 0 { finished[terms.active[turn.rank]] = now - from }
+  }
+
+  finished
+}
+
+fn needs_of(senders: [Sender]) -> List<Need?> {
+  senders.map(it => if it.tags > 0 {
+    some(Need { ..need(it.tags, it.setting), served_at: it.served_at })
+  } else {
+    none
+  })
+}
+
+type ShortList = Int where 0 <= it <= 400
+
+test "with no losses, each list is forecast for just when the scheduler finishes it" (
+  gates: [(Setting, ShortList, ShortList); 5],
+  allowance: SmallAllowance,
+  silent_gates: u8,
+  minutes: u8,
+) {
+  set_time_limit(120s)
+  share = shares.share_of(allowance, 5 + silent_gates % 4)
+  var ledger = Ledger(), senders = gates.map(((setting, tags, _)) => Sender { tags, setting })
+
+  // The last two gates are silent at first, so their shares may have been lent out.
+  now = Int(minutes) * minute
+  _ = send_until(
+    edit ledger,
+    Terms { allowance, share, active: [9, 3, 5] },
+    edit senders[..3],
+    0,
+    now,
+  )
+  for rank, (_, _, more) in gates { senders[rank].tags += more }
+
+  terms = Terms { allowance, share, active: [9, 3, 5, 0, 7] }
+  waits = time_to_finish(ledger, terms, needs_of(senders), now)
+  expect waits == send_until(edit ledger, terms, edit senders, now, now + horizon)
+}
+
+test "lists that are too long to rehearse in full are forecast to within a twentieth" {
+  set_time_limit(120s)
+  allowance: Allowance = each(3_000, 12_000, 36_000, 100_000)
+  terms = Terms { allowance, share: shares.share_of(allowance, 4), active: [0, 1, 2, 3] }
+  var ledger = Ledger()
+  var senders = [
+    Sender { tags: 100_000, setting: Setting { speed: :sf7, tags: 5 } },
+    Sender { tags: 40_000, setting: Setting { speed: :sf9, tags: 8 } },
+    Sender { tags: 8_000, setting: Setting { speed: :sf12, tags: 2 } },
+    Sender { tags: 0, setting: near },
+  ]
+  waits = time_to_finish(ledger, terms, needs_of(senders), 0)
+  times = send_until(edit ledger, terms, edit senders, 0, horizon)
+  for gate in terms.active[..3] { expect 20 * (waits[gate] - times[gate]).abs() <= times[gate] }
+}
+
+// ## Against the simulated station
 
 test "forecasts are within a third of how long the simulated lists take" {
   set_time_limit(120s)
@@ -61,8 +192,6 @@ test "forecasts are within a third of how long the simulated lists take" {
     expect 3 * (waits[u8(id)] - (station.now - began)).abs() <= station.now - began
   }
 }
-
-// ## Whole fragments
 
 type Distance = Int where 1 <= it <= 25
 type FlockSize = Int where 1 <= it <= 3_000

@@ -118,24 +118,22 @@ pub fn Link.next_setting(self) -> Setting {
 // The chance that a fragment will be acknowledged.
 fn Link.chance(self, setting: Setting) -> F64 { expected_chance(weigh_guesses(@attempts), setting) }
 
-pub type Span = Int where it > 0
+// - `success_rate`: the share of fragments that get through at the best speed.
+// - `waiting`: the time that goes in waiting for lost ones, for each millisecond on the air.
+pub data Outlook { success_rate: F64, waiting: F64 }
 
-// In milliseconds. `elapsed` adds the waits for acknowledgments to the airtime.
-pub data Cost { airtime: Span, elapsed: Span }
-
-// Estimates what so many tags will cost, from what the latest ones did, with their retries and
-// probes. One expected attempt is added in, so that there's an answer before any has succeeded.
-pub fn Link.cost(self, tags: Span) -> Cost {
+// Judges by what the latest attempts took, with their retries and probes, against what the
+// acknowledged ones would take at the best speed. One expected attempt is added in, so that there's
+// an answer before any has succeeded.
+pub fn Link.outlook(self) -> Outlook {
   outcomes = @attempts.map(it => (it.setting, if it.was_acknowledged { 1.0 } else { 0.0 }))
-  var delivered = 0.0, airtime = 0.0, elapsed = 0.0
+  var useful = 0.0, airtime = 0.0, waited = 0.0
   for (setting, chance) in outcomes + [(@best, @chance(@best))] {
-    delivered += chance * F64(setting.tags)
+    useful += chance * F64(Setting { ..setting, speed: @best.speed }.airtime())
     airtime += F64(setting.airtime())
-    elapsed += chance * F64(setting.round_trip()) + (1.0 - chance) * F64(setting.timeout())
+    waited += (1.0 - chance) * F64(setting.timeout() - setting.round_trip())
   }
 
-  Cost {
-    airtime: (airtime * F64(tags) / delivered).ceil().to_int() else panic("a chance is above 0"),
-    elapsed: (elapsed * F64(tags) / delivered).ceil().to_int() else panic("a chance is above 0"),
-  }
+  // A gate that has just slowed down may have done better before than this speed can.
+  Outlook { success_rate: min(useful / airtime, 1.0), waiting: waited / airtime }
 }

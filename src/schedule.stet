@@ -1,4 +1,5 @@
-// Decides which gate's fragment goes next, and books its airtime.
+// Decides which gate's fragment goes next, and books its airtime. forecast.stet rehearses these
+// rules, so a change to them belongs there too.
 import ./ledger { Booking, Ledger }
 import ./link { Setting }
 import ./radio { Time }

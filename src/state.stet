@@ -441,10 +441,18 @@ pub fn State.settle(edit self, sent: Transmission, was_acknowledged: Bool) {
 
 // ## Forecasts
 
-fn State.remaining_cost(self, id: GateId) -> link.Cost? {
+fn State.need_of(self, id: GateId) -> Need? {
   gate = try @gates.get(id)
-  left = (try @deliveries.get(id)).tags_left()
-  if left > 0 { gate.link.cost(left) } else { none }
+  tags = (try @deliveries.get(id)).tags_left()
+  if tags == 0 { return none }
+  Need {
+    tags,
+    best: gate.link.best,
+    next: gate.link.next_setting(),
+    outlook: gate.link.outlook(),
+    served_at: gate.served_at,
+    is_stalled: not gate.is_answering(),
+  }
 }
 
 // The milliseconds until each list should be complete. A stalled gate may never call again, so it's
@@ -454,19 +462,14 @@ pub fn State.forecast(self, allowance: Allowance, now: Time) -> Map<GateId, Int>
   claim every id: GateId { result.has(id) == (@is_active(id, now) and @is_waiting(id)) }
 
   terms = @terms(allowance, now)
-  var needs = List<Need>()
-  for rank, id in terms.active {
-    if @remaining_cost(id) is some(cost) { needs.push(Need { rank, cost }) }
-  }
-
-  waits = forecast.time_to_finish(@ledger, terms, needs, now)
+  waits = forecast.time_to_finish(@ledger, terms, terms.active.map(id => @need_of(id)), now)
   var by_gate = Map<GateId, Int>()
   for rank, id in terms.active {
     invariant every it: GateId {
       by_gate.has(it) == (terms.active[..rank].has(it) and @is_waiting(it))
     }
 
-    if @wanted_setting(id) is not none { by_gate[id] = waits[rank] }
+    if @wanted_setting(id) is not none { by_gate[id] = waits[id] }
   }
 
   by_gate

@@ -1,12 +1,11 @@
 // The report that STATUS answers with: the airtime that's been spent, and a line for each gate.
 import unicode
+import ./forecast
 import ./frames { GateId }
 import ./ledger { Allowance }
-import ./radio { Time, hour, minute }
+import ./radio { Time, minute }
 import ./state { Gate, State }
 import ./shares
-
-const day = 24 * hour
 
 const headings: List<Text> = [
   "gate", "state", "speed", "size", "lost", "hour", "reserved", "tags", "airtime", "complete",
@@ -15,7 +14,7 @@ const headings: List<Text> = [
 fn seconds(ms: Int) -> Text { "{ms / 1_000}.{(ms % 1_000).zero_pad(3)}s" }
 
 fn forecast_text(wait: Int, date: Moment) -> Text {
-  if wait > 365 * day { return "in over a year" }
+  if wait > forecast.horizon { return "in over a year" }
   minutes = wait.ceil_div(minute)
   length = if wait < minute {
     "{wait.ceil_div(1_000)}s"
