@@ -594,6 +594,24 @@ test "airtime that's too little for a fragment is no progress in later hours eit
   })
 }
 
+test "after a restart, a list has no forecast until a gate is heard" {
+  with_server(() => {
+    expect upload(2, ewes(5)) == "SAVED 1\n"
+    running = start_command("--port 8090 gateway --gate 1=2 --gate 2=2")
+    wait(5s)
+    running.signal(:term)
+    kill()
+    start([])
+
+    expect upload(1, ewes(300)) == "SAVED 1\n"
+    expect status_of(1)[1] == "active" and status_of(1)[7] == "0/300"
+    expect completion_of(1) == "not until it calls" and completion_of(2) == "yes"
+
+    _ = call(1)
+    expect status_of(1)[7] == "0/300" and completion_of(1).starts_with("in ")
+  })
+}
+
 // ## The gateway alone
 
 // The test plays the server.
