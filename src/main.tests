@@ -612,6 +612,36 @@ test "after a restart, a list has no forecast until a gate is heard" {
   })
 }
 
+type Event = it_calls | another_calls | stop | crash | power_cut | short_wait | long_wait
+type Events = List<Event> where it.size <= 5
+
+test "whatever came before, a new list has a forecast just when it goes out with no further call" (
+  events: Events,
+) {
+  set_time_limit(120s)
+  with_server(() => {
+    _ = call(1)
+    for event in events {
+      match event {
+        :it_calls => _ = call(1)
+        :another_calls => _ = call(2)
+        :stop => send_sigterm()
+        :crash => kill()
+        :power_cut => power_loss()
+        :short_wait => wait(1m)
+        :long_wait => wait(16m, jumps: 4)
+      }
+
+      if event is :stop | :crash | :power_cut { start([]) }
+    }
+
+    expect upload(1, ewes(300)) == "SAVED 1\n"
+    shown = completion_of(1)
+    goes_out = send("gateway", "", 1m).starts_with("SEND")
+    expect if goes_out { shown.starts_with("in ") } else { shown == "not until it calls" }
+  })
+}
+
 // ## The gateway alone
 
 // The test plays the server.
