@@ -40,6 +40,7 @@ None.
 - No frame takes more than half of the allowance.
 - A fragment whose acknowledgment is lost counts as lost. A stalled gate gets no more fragments
   until it's heard again, and after a restart nothing is sent until some gate calls.
+- After a restart, every unfinished list shows `not until it calls` until some gate is heard.
 - A forecast counts whole fragments, with their headers. Airtime that's too little for the fragment
   that a gate would be sent is no progress for it, in this hour or a later one.
 - A forecast counts neither on a fragment that isn't yet acknowledged, nor on a try at a faster speed.

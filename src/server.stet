@@ -54,10 +54,11 @@ fn Server.handle(self, datagram: Datagram) {
       news.wake_all()
     }
     :upload(piece) => @reply(datagram.sender, accept_upload(piece).line(piece.list))
-    :status => @reply(
-      datagram.sender,
-      status.report(database.state(), @allowance, @clock.now(), Clock.now()),
-    )
+    :status => {
+      has_gateway = Hearing.gateway() is not none
+      report = status.report(database.state(), @allowance, @clock.now(), Clock.now(), has_gateway)
+      @reply(datagram.sender, report)
+    }
   }
 }
 

@@ -55,12 +55,19 @@ fn list_cells(state: State, id: GateId, wait: Int?, date: Moment) -> List<Text> 
   ["{delivery.held}/{delivery.total}", seconds(delivery.airtime), complete]
 }
 
-// `date` is only for showing when a list should be complete.
-pub fn report(state: State, allowance: Allowance, now: Time, date: Moment) -> Text {
+// `date` is only for showing when a list should be complete. With no gateway to send through, no
+// list has a forecast.
+pub fn report(
+  state: State,
+  allowance: Allowance,
+  now: Time,
+  date: Moment,
+  has_gateway: Bool,
+) -> Text {
   terms = state.terms(allowance, now)
   budget = shares.budget(state.ledger, terms, now)
   spending = state.ledger.spending(now)
-  waits = state.forecast(allowance, now)
+  waits = if has_gateway { state.forecast(allowance, now) } else { Map<GateId, Int>() }
 
   var ids = (state.gates.all().keys() + state.deliveries.all().keys()).sorted()
   ids.dedup()

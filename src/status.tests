@@ -16,7 +16,7 @@ test "the report has a line for each gate, whatever state it's in" {
   state.settle(sent, true)
   for gate in [2, 4, 5] { state.set_list(u8(gate), flock(5_000), 1) }
 
-  expect report(state, 36_000, now, noon) == """
+  expect report(state, 36_000, now, noon, has_gateway: true) == """
     spent 0.216s of 36.000s in the last hour, share 4.500s, spare 22.500s
     gate  state    speed  size  lost  hour    reserved  tags    airtime  complete
     1     active   sf7    34    0/1   0.216s  4.284s    20/20   0.216s   yes
@@ -35,7 +35,7 @@ test "a stalled gate's list isn't said to be seconds from complete" {
   station.yards[0].distance = 500.0
   station.run_for(10 * minute)
 
-  line = report(station.state, 36_000, station.now, noon).lines()[2]
+  line = report(station.state, 36_000, station.now, noon, has_gateway: true).lines()[2]
   expect line.contains(" stalled ")
   expect line.ends_with("not until it calls")
 }
