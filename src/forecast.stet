@@ -37,12 +37,13 @@ pub data Need {
 data Job {
   need: Need,
   shortest: Int = 0,    // The least airtime that its next fragment can go in.
-  luck: F64 = 0.5,      // Each fragment adds the success rate, and arrives if that takes this to 1.
+  luck: F64,            // Each fragment adds the success rate, and arrives if that takes this to 1.
   tags_aired: Int = 0,  // In this stretch, with retries.
 }
 
 fn Job.new(need: Need, terms: Terms) -> Job {
-  var job = Job { need }
+  // This rounds the number of tries that a list should take to the nearest.
+  var job = Job { need, luck: need.outlook.success_rate / 2.0 }
   job.deliver(0, terms)
   job
 }

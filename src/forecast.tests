@@ -50,6 +50,7 @@ test "a lost fragment or a probe costs a whole fragment's airtime" {
     (need(tags, distant, success_rate: 0.9), 0),
     (need(tags, distant, success_rate: 0.5), 1),
     (need(tags, distant, success_rate: 0.2), 4),
+    (need(distant.tags, distant, success_rate: 0.25), 1),
     (Need { ..need(tags, distant), next: Setting { ..distant, speed: :sf11 } }, 1),
   )
   expect time_to_finish(Ledger(), two_gates, [list, none], 0)[4] / period == hours
