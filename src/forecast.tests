@@ -1,9 +1,11 @@
+import random
 import ./frames { GateId, Report }
 import ./ledger { Allowance, Booking }
 import ./link
 import ./radio { minute }
 import ./schedule { Candidate }
 import ./station { Station, flock, station_with }
+import ./yards { Kilometres }
 
 const two_gates = Terms { allowance: 36_000, share: 9_000, active: [4, 5] }
 
@@ -275,4 +277,63 @@ test "a lone list isn't forecast sooner than it would be complete with no more l
       none => now = state.ledger.next_change(now) else panic("something has been spent")
     }
   }
+}
+
+// ## Lists that are forecast in under a minute and take over ten
+
+// What a forecast takes to stay as it is.
+data Conditions { losses: Size, lists: Size, terms: Terms, links: List<(Bool, radio.Speed)> }
+
+fn conditions_at(station: Station) -> Conditions {
+  gates = station.state.gates.all().to_list()
+  Conditions {
+    losses: station.losses,
+    lists: station.state.deliveries.size(),
+    terms: station.state.terms(station.allowance, station.now),
+    links: gates.map(((_, gate)) => (gate.is_answering(), gate.link.best.speed)),
+  }
+}
+
+type Promise = not_made | made(at: Time, conditions: Conditions) | broken
+
+// Gives lists to two to six gates, ten minutes apart, and looks every ten seconds for six hours.
+fn promises_in_run(allowance: Allowance, seed: u32) -> List<Promise> {
+  var rng = random.new(seed)
+  count = 2 + rng.below(5)
+  var station = station_with(List.filled_by<Kilometres>(count, _ => F64(1 + rng.below(25))), seed)
+  station.allowance = allowance
+  var promises = List<Promise>()
+  while station.now < 6 * hour {
+    if promises.size < count and station.now >= promises.size * 10 * minute {
+      station.state.set_list(u8(promises.size), flock(1 + rng.below(allowance / 30)), 1)
+      promises.push(:not_made)
+    }
+
+    for gate, wait in station.state.forecast(allowance, station.now) {
+      if wait < minute and promises[gate] is :not_made {
+        promises[gate] = :made(station.now, conditions_at(station))
+      }
+    }
+
+    for gate in 0..promises.size {
+      if promises[gate] is :made(at, conditions)
+          and station.now > at + 10 * minute
+          and station.state.deliveries.get(u8(gate))?.is_complete() == false {
+        expect conditions_at(station) != conditions
+        promises[gate] = :broken
+      }
+    }
+
+    station.run_for(10_000)
+  }
+
+  promises
+}
+
+// README.md gives the figure.
+test "a list that's forecast in under a minute takes over ten only after a loss or a change" {
+  set_time_limit(120s)
+  allowance: Allowance = each(3_000, 12_000, 36_000)
+  promises = List.filled_by(100, seed => promises_in_run(allowance, u32(seed))).flat_map(it => it)
+  expect 100 * promises.count(it => it is :broken) <= 7 * promises.size
 }

@@ -13,6 +13,7 @@ pub data Station {
   now: Time = 0,
   next_calls: Time = 0,
   aired: List<Booking> = [],  // Every frame, timed from its bytes.
+  losses: Size = 0,
 }
 
 pub fn flock(size: Size, first: Tag = 0) -> List<Tag> {
@@ -33,7 +34,9 @@ fn Station.step(edit self) {
   }
 
   sent = @state.book_next(@allowance, @now) else {
-    @now += 5_000
+    // Like the server, it looks again as soon as any airtime comes back.
+    later = @now + 5_000
+    @now = min(@state.ledger.next_change(@now) else later, later)
     return
   }
 
@@ -42,7 +45,7 @@ fn Station.step(edit self) {
   @aired.push(Booking { gate: sent.gate, start: @now, airtime })
   answer = @yards[sent.gate].listen(speed, sent.frame)
   @now += if answer is none { sent.setting.timeout() } else { sent.setting.round_trip() }
-  if answer is some(report) { @state.hear(report, @now) }
+  if answer is some(report) { @state.hear(report, @now) } else { @losses += 1 }
   @state.settle(sent, answer is some(report) and sent.is_acknowledged_by(report))
 }
 
