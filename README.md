@@ -31,12 +31,26 @@ each finished list to tmp/yards. The status is something like this:
 | lost | How many of its latest fragments weren't acknowledged |
 | hour, reserved | Its airtime in the last hour, and what's still reserved for it |
 | tags, airtime | How much of its list it holds, and all the airtime that the list has had |
-| complete | A forecast, which is rough until the gate has had some 20 fragments |
+| complete | A forecast, which is rough until the gate has had some 20 fragments; `yes`; or `not until it calls` |
 
 A list has a 15-digit tag on each line, and 1 to 100,000 tags. Gates are numbered from 0 to 255.
 The allowance may be from `3s` to `1h`. Every command takes `--port`, which is 1700 by default.
 The server listens only on 127.0.0.1 and has no sign-in, so anyone on the machine can send a list
 or play the gateway.
+
+## How far to trust a forecast
+A forecast counts whole fragments, with their headers, in the order that the server would send them.
+A list that has to wait for airtime is forecast no sooner than that comes back. A list shows
+`not until it calls` while its gate isn't `active`, and after a restart until some gate is heard.
+
+A forecast takes the gates and their losses to stay as they are, and future losses are a guess. When
+the hour's airtime is nearly gone, one lost fragment can turn seconds into an hour. So can another
+gate's loss, change of speed or new list. Only `yes` means that the gate has its list.
+
+In simulated runs with two to six gates at 1 to 25 km, up to 7% of lists were at some point forecast
+in under a minute and took over ten: 27, 28 and 25 of 407, at allowances of 3, 12 and 36 seconds.
+Each followed a loss or a change among the gates. About seven in ten of those forecasts were made
+before the gate's first fragment, when nothing was known of its losses.
 
 ## What's proved
 - **The allowance.** Whatever is asked of the ledger, the frames that it books never add up to more
@@ -71,8 +85,8 @@ or play the gateway.
   that report says that the gate holds all of that list. A report or a new list changes no other
   gate's list or progress, and sending or losing a frame changes nobody's. A gate's `complete` cell
   in the status is `yes` only if its list is complete.
-- **Who has a forecast.** One is worked out for exactly the active gates that aren't stalled and
-  lack some tags. What it says is only tested.
+- **Who has a forecast.** When forecasts are worked out, it's for exactly the active gates that
+  aren't stalled and lack some tags. When that's done, and what they say, are only tested.
 
 Four rules are proved of every change that the server saves, and are checked at each save too:
 - the airtime that counts as spent falls only as time passes
@@ -97,8 +111,11 @@ The rest is only tested:
 - the choice of setting, which delivers at least 80% of what the best fixed one would, at ten
   distances from 1 to 26 km in the simulation
 - the forecasts, which for three long lists were within a third of the simulated times, and mostly
-  within a tenth. They treat airtime as if any amount could be used, so a list's last fragment can
-  wait for an hour while it's forecast in seconds, and a very small allowance can double the time
+  within a tenth
+- that no list is forecast before its next fragment could be sent, and none after a restart until a
+  gate is heard
+- that with no losses, a forecast is just the time that the server's scheduler takes, or within a
+  twentieth of it for lists of many thousands of fragments
 - that an upload is saved as it was sent, isn't mixed with another that's sent at the same time, and
   isn't undone by a late copy of an earlier one
 - the text of the datagrams, the rest of the status report, and the commands
