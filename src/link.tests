@@ -65,6 +65,7 @@ test "losses that no setting would cure don't drive a near gate to a slow speed"
 test "whatever has happened, a chance is above 0 and below 1" (attempts: [Attempt], next: Setting) {
   link = Link { attempts: attempts.last_items(remembered_attempts), best: next }
   expect 0.0 < link.chance(next) < 1.0
+  expect 0.0 < link.outlook().success_rate <= 1.0 and link.outlook().waiting > 0.0
 }
 
 expect Setting { speed: :sf12, tags: 40 }.trimmed(2_794) == Setting { speed: :sf12, tags: 9 }
