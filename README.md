@@ -111,7 +111,7 @@ The rest is only tested:
 - the choice of setting, which delivers at least 80% of what the best fixed one would, at ten
   distances from 1 to 26 km in the simulation
 - the forecasts, which for three long lists were within a third of the simulated times, and mostly
-  within a tenth
+  within a tenth. In one wider trial, with 25 seeds, 4 forecasts of 225 were over a third too long
 - that no list is forecast before its next fragment could be sent, and none after a restart until a
   gate is heard
 - that with no losses, a forecast is just the time that the server's scheduler takes, or within a
