@@ -14,6 +14,11 @@ None.
 5. A list that the office was told is saved isn't lost, and reaches its gate if the gate can hear.
 6. While the gates stay as they are, no list is forecast to be complete before its next fragment
    could be sent.
+7. A gate only ever sorts by exactly the tags of a list that the office sent it, and shows `yes` only
+   for the latest. That holds however changes are resized, lost, repeated, overtaken by a new list,
+   or met by a gate or a server that has lost its memory.
+8. Changes, with their headers and retries, never exceed the allowance or use another active gate's
+   reserve.
 
 ## Other rules
 - Only the station's radio is charged to the allowance, and not a gate's calls or acknowledgments.
@@ -47,13 +52,28 @@ None.
 - A stalled gate's list has no forecast until it's heard. The others' forecasts take it to call again
   in a minute.
 - After 12 fragments without a try at the next faster speed, one is sent at that speed.
-- A new list replaces the gate's last one, even an unfinished one. Sending the same list again
-  changes nothing. The gate sorts by its last finished list until the new one is whole.
+- A new list replaces the gate's last one, even an unfinished one. Sending the same tags again, in
+  any order, changes nothing. The gate sorts by its last finished list until it holds all of the new
+  one, or all of the changes.
+- A whole list goes on the air in the order that it was uploaded. The gateway writes each finished
+  list in ascending order.
+- A change is one tag added or removed, counted from the finished list that the gate last said it
+  sorts by. Changes are sent if there are fewer of them than the new list has tags.
+- A gate's latest report decides between changes and the whole list, even midway and in either
+  direction. One in the short form, or that names a list that the server doesn't have, means whole.
+- The server has two lists for a gate at most: the latest, and the finished one that its changes are
+  counted from. So a gate is sent the whole list if it finished another that was replaced before the
+  server heard so.
+- Going back to the list that the gate sorts by takes one frame with no tags, which needs airtime
+  like any other. The list shows `yes` once the gate has confirmed it.
+- Changes that a gate refuses, because it sorts by another list, count as a lost fragment.
+- A list's `airtime` includes changes that were given up for the whole list.
 - A gate that reports fewer tags than before, or another list, is sent what it lacks, even if its
   list was complete.
 - The server keeps 256 unfinished uploads, in memory. One more displaces the quietest.
-- An upload with the number and tags of one of its gate's last 64 is a copy. It's answered `SAVED`
-  and changes nothing. Otherwise the upload that's last to arrive whole becomes the gate's list.
+- An upload with the number and tags of one of its gate's last 64, in the same order, is a copy. It's
+  answered `SAVED` and changes nothing. Otherwise the upload that's last to arrive whole becomes the
+  gate's list.
 - A list may have been saved even though `send` failed. Sending it again is safe.
 - The simulated gateway drops an order that may have waited over 5 seconds, and prints that it has.
   After a longer pause, that's every order that came meanwhile. The server counts each as lost.
