@@ -504,6 +504,15 @@ test "near and distant gates end up with the office's lists, through a power los
   })
 }
 
+test "the gateway writes a finished list in ascending order" {
+  with_server(() => {
+    expect upload(7, flock(100).reversed()) == "SAVED 1\n"
+    _ = start_command("--port 8090 gateway --gate 7=1 --out yards")
+    wait(1m)
+    expect read_file("yards/gate-7.txt") == list_text(flock(100))
+  })
+}
+
 test "a paused gateway drops the orders that waited, and the list arrives all the same" {
   with_server(() => {
     running = start_command("--port 8090 gateway --gate 7=1 --out yards")

@@ -11,7 +11,7 @@ import ./radio { Time }
 import ./reserves { reserved_for }
 import ./schedule { Candidate }
 import ./shares { Terms }
-import ./tags { Tag }
+import ./tags { Tag, differences }
 
 // How long a gate stays active after it was last heard.
 pub const active_for = 15 * radio.minute
@@ -29,6 +29,10 @@ pub data Gate {
 
 // A list's tags are kept apart from its Delivery, which is saved again at each acknowledgment.
 data TagList { number: u32, tags: List<Tag> }
+
+spec fn TagList.has_just(self, tags: [Tag]) -> Bool {
+  every tag: Tag { @tags.has(tag) == tags.has(tag) }
+}
 
 pub type State {
   pub readonly now: Time = 0,  // The radio's clock resumes from here after a restart.
@@ -149,14 +153,14 @@ pub fn State.hear(edit self, report: Report, now: Time) {
   _ = @deliveries.update(report.gate, delivery => delivery.hear(report))
 }
 
-// Replaces a gate's list, unless it's the same. Lists aren't numbered in turn, since the gate may
-// hold one that's newer than any here, if the data has been wiped or restored.
+// Replaces a gate's list, unless it has the same tags. Lists aren't numbered in turn, since the
+// gate may hold one that's newer than any here, if the data has been wiped or restored.
 pub fn State.set_list(edit self, gate: GateId, tags: [Tag], random_number: u32) {
   require 0 < tags.size <= frames.max_list_size
 
   // A different list is saved under a different number, and its delivery starts from nothing.
   spec was = (old @lists).row(gate)
-  claim if was is some(same) and same.tags == tags {
+  claim if was is some(same) and same.has_just(tags) {
     identical(self, old self)
   } else {
     @lists.row(gate) is some(list)
@@ -175,7 +179,7 @@ pub fn State.set_list(edit self, gate: GateId, tags: [Tag], random_number: u32) 
   claim identical(self, State { ..old self, lists: @lists, deliveries: @deliveries })
 
   previous = @lists.get(gate)
-  if previous is some(list) and list.tags == tags { return }
+  if previous is some(list) and differences(list.tags, tags).is_empty() { return }
   number = if previous?.number == random_number { random_number +% 1 } else { random_number }
   @lists.put(gate, TagList { number, tags })
   @deliveries.put(gate, Delivery(number, tags.size))
@@ -186,7 +190,7 @@ pub fn State.take_upload(edit self, gate: GateId, upload: u32, tags: [Tag], rand
   require 0 < tags.size <= frames.max_list_size
 
   // Either it becomes the list, or its number has been used before and nothing changes.
-  claim (@lists.row(gate) is some(list) and list.tags == tags)
+  claim (@lists.row(gate) is some(list) and list.has_just(tags))
     or (identical(self, old self) and @histories.row(gate) is some(it) and it.has_number(upload))
   claim @lists.differs_only_at(old @lists, gate)
   claim @deliveries.differs_only_at(old @deliveries, gate)

@@ -33,6 +33,16 @@ test "the same list keeps its progress, and a different one starts afresh under 
   expect delivery_to(state, 1) == Delivery(51, 3)
 }
 
+test "the same tags in another order change nothing, whether or not the list is finished" {
+  var state = State {}
+  state.set_list(1, [11, 12, 10], random_number: 50)
+  state.hear(Report { gate: 1, list: 50, held: each(0, 2, 3) }, 0)
+  before = copy state
+  state.set_list(1, each([10, 11, 12], [12, 11, 10]), random_number: 90)
+  expect state.lists.get(1) == before.lists.get(1)
+  expect delivery_to(state, 1) == delivery_to(before, 1)
+}
+
 // ## The rules of every save
 
 fn rule_broken_by(change: fn(edit State)) -> Text? {

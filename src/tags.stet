@@ -28,6 +28,20 @@ pub fn first_repeat(tags: [Tag]) -> Tag? {
   none
 }
 
+// The tags that are in just one of two lists, in ascending order.
+pub fn differences(first: [Tag], second: [Tag]) -> List<Tag> {
+  claim every tag: Tag { result.has(tag) == (first.has(tag) != second.has(tag)) }
+  claim result.is_sorted()
+
+  in_first = Set.of(first)
+  in_second = Set.of(second)
+  (
+    first.filter(tag => not in_second.has(tag)) + second.filter(tag => not in_first.has(tag))
+  ).sorted()
+}
+
+expect differences([5, 1, 3], [4, 3, 2]) == [1, 2, 4, 5] and differences([2, 1], [1, 2]).is_empty()
+
 expect first_repeat([3, 1, 2]) is none and first_repeat([3, 1, 2, 1, 3]) == 1
 
 expect parse_tag("982 000123456789") == 982 * serials + 123_456_789

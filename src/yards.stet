@@ -45,14 +45,14 @@ pub fn Yard.call(edit self) -> Report? { @report(:sf12) }
 pub fn Yard.listen(edit self, speed: Speed, frame: [u8]) -> Report? {
   // The gate never starts sorting by part of a list.
   claim @sorting_by == old @sorting_by
-    or (@sorting_by == @incoming.tags and @sorting_by.size == @incoming.total)
+    or (@sorting_by == @incoming.tags.sorted() and @sorting_by.size == @incoming.total)
 
   fragment = try frames.decode_fragment(frame)
   if fragment.gate != @gate or not @survives(speed, frame.size) { return none }
   finished = if @incoming.is_complete() { some(@incoming.list) } else { none }
   @incoming.accept(fragment)
   if @incoming.is_complete() and finished != @incoming.list {
-    @sorting_by = @incoming.tags
+    @sorting_by = @incoming.tags.sorted()
     @lists_finished += 1
   }
 
