@@ -6,14 +6,28 @@ pub const max_list_size = 100_000
 pub type GateId = u8
 pub type TagCount = Int where 0 <= it <= max_list_size
 
-// A gate's call, and its acknowledgment too: "I hold the first `held` tags of this list."
-pub data Report { gate: GateId, list: u32, held: TagCount }
+// How a list goes to its gate. Changes are cut into fragments just as a list's tags are. Their
+// first entry is the number of the list that they're counted from, and each of the rest is a tag.
+pub type Kind = whole | changes
+
+// A gate's call, and its acknowledgment too: "I hold the first `held` entries of this list." A gate
+// that takes changes also says which list it sorts by, once it has one.
+pub data Report {
+  gate: GateId,
+  list: u32,
+  held: TagCount,
+  kind: Kind = :whole,
+  sorts_by: u32? = none,
+} where kind is :whole or sorts_by is not none
 
 // Some of a list's `total` tags, which start at `offset`. A fragment says where its tags belong,
 // and has no number of its own, so the next one may be any size.
 pub data Fragment { gate: GateId, list: u32, total: TagCount, offset: TagCount, tags: List<Tag> }
 
+pub data Frame { kind: Kind, fragment: Fragment }
+
 pub const report_size = 8
+const long_report_size = 12
 const header_size = 11
 const tag_size = 6
 
@@ -23,6 +37,10 @@ pub const max_fragment_tags = 40
 pub type FragmentTags = Int where 1 <= it <= max_fragment_tags
 
 pub fn fragment_size(tags: FragmentTags) -> Int { header_size + tag_size * tags }
+
+pub fn size_of_report(sorts_by: u32?) -> Int {
+  if sorts_by is none { report_size } else { long_report_size }
+}
 
 // Where the next fragment would start.
 pub fn Fragment.end(self) -> Int { @offset + @tags.size }
@@ -46,16 +64,42 @@ fn count_at(bytes: [u8], at: Size) -> TagCount? {
   TagCount.of(Int(high) * 65_536 + try bytes.be16(at + 1))
 }
 
+// Changes set the top bit of the first count. That puts it out of range, so a gate that doesn't
+// take changes can't mistake them for a list.
+const kind_at = 5
+const changes_mark = 128
+
+fn mark(edit bytes: [u8], kind: Kind) {
+  require kind_at < bytes.size and bytes[kind_at] < changes_mark
+
+  if kind is :changes { bytes[kind_at] += changes_mark }
+}
+
+fn unmark(edit bytes: [u8]) -> Kind {
+  require kind_at < bytes.size
+
+  if bytes[kind_at] < changes_mark { return :whole }
+  bytes[kind_at] -= changes_mark
+  :changes
+}
+
 pub fn Report.encode(self) -> List<u8> {
+  claim result.size == size_of_report(@sorts_by)
+
   var bytes: List<u8> = [@gate]
   bytes.put_be32(@list)
   put_count(edit bytes, @held)
+  if @sorts_by is some(number) { bytes.put_be32(number) }
+  mark(edit bytes, @kind)
   bytes
 }
 
-pub fn decode_report(bytes: [u8]) -> Report? {
-  if bytes.size != report_size { return none }
-  Report { gate: bytes[0], list: try bytes.be32(1), held: try count_at(bytes, 5) }
+pub fn decode_report(marked: [u8]) -> Report? {
+  sorts_by = marked.be32(report_size)
+  if marked.size != size_of_report(sorts_by) { return none }
+  var bytes = copy marked
+  kind = if sorts_by is none { Kind.whole } else { unmark(edit bytes) }
+  Report { gate: bytes[0], list: try bytes.be32(1), held: try count_at(bytes, 5), kind, sorts_by }
 }
 
 // The number in the six bytes where a fragment's tag at `index` belongs.
@@ -113,6 +157,29 @@ pub fn decode_fragment(bytes: [u8]) -> Fragment? {
     offset: try count_at(bytes, 8),
     tags: try decode_tags(bytes, (bytes.size - header_size) / tag_size),
   }
+}
+
+pub fn Frame.encode(self) -> List<u8> {
+  claim result.size == header_size + tag_size * @fragment.tags.size
+
+  var bytes = @fragment.encode()
+  mark(edit bytes, @kind)
+  bytes
+}
+
+pub fn decode_frame(marked: [u8]) -> Frame? {
+  if marked.size < header_size { return none }
+  var bytes = copy marked
+  kind = unmark(edit bytes)
+  Frame { kind, fragment: try decode_fragment(bytes) }
+}
+
+pub proof fn a_frame_reads_back(frame: Frame) { claim decode_frame(frame.encode()) == frame }
+
+// A gate that knows only whole lists reads those as it always has, and reads nothing in changes.
+pub proof fn changes_never_read_as_a_list(frame: Frame) {
+  claim decode_fragment(frame.encode())
+    == if frame.kind is :whole { some(frame.fragment) } else { none }
 }
 
 pub proof fn a_fragment_reads_back(fragment: Fragment) {
