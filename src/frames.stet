@@ -6,8 +6,7 @@ pub const max_list_size = 100_000
 pub type GateId = u8
 pub type TagCount = Int where 0 <= it <= max_list_size
 
-// How a list goes to its gate. Changes are cut into fragments just as a list's tags are. Their
-// first entry is the number of the list that they're counted from, and each of the rest is a tag.
+// How a list goes to its gate. The entries of changes.stet are cut into fragments just as tags are.
 pub type Kind = whole | changes
 
 // A gate's call, and its acknowledgment too: "I hold the first `held` entries of this list." A gate

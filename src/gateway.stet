@@ -3,7 +3,8 @@
 import io
 import net
 import tasks
-import ./frames { Report }
+import ./changes
+import ./frames { Frame, Report }
 import ./protocol { Order, Request }
 import ./tags { tag_text }
 import ./yards { Yard }
@@ -78,6 +79,14 @@ fn Gateway.receive(edit self, deadline: MonotonicTime) {
   }
 }
 
+fn contents_of(frame: Frame) -> Text {
+  Frame { kind, fragment } = frame
+  if kind is :whole { return "tags {fragment.offset + 1} to {fragment.end()}" }
+  first = changes.count_in(fragment.offset) + 1
+  last = changes.count_in(fragment.end())
+  if first > last { "no changes" } else { "changes {first} to {last}" }
+}
+
 // A late frame could fall in an hour that it wasn't booked for, so it's dropped.
 fn Gateway.transmit(edit self, order: Order, came_after: MonotonicTime) {
   claim Yard.listen.calls.size <= 1
@@ -88,10 +97,9 @@ fn Gateway.transmit(edit self, order: Order, came_after: MonotonicTime) {
       and now - came_after <= 5s
   }
 
-  fragment = frames.decode_fragment(order.frame) else return
-  at = @yards.find_where(yard => yard.gate == fragment.gate) else return
-  title =
-    "gate {fragment.gate}: tags {fragment.offset + 1} to {fragment.end()} at {order.speed.name}"
+  frame = frames.decode_frame(order.frame) else return
+  at = @yards.find_where(yard => yard.gate == frame.fragment.gate) else return
+  title = "gate {frame.fragment.gate}: {contents_of(frame)} at {order.speed.name}"
   if Clock.monotonic() - came_after > Duration.from_ms(protocol.transmit_within) {
     return Console.print("{title}, dropped as too late")
   }
@@ -99,8 +107,8 @@ fn Gateway.transmit(edit self, order: Order, came_after: MonotonicTime) {
   lists_before = @yards[at].lists_finished
   answer = @yards[at].listen(order.speed, order.frame)
   airtime = radio.airtime(order.speed, order.frame.size)
-  quiet_at =
-    Clock.monotonic() + Duration.from_ms(airtime + radio.airtime(order.speed, frames.report_size))
+  report_size = frames.size_of_report(@yards[at].list_number)
+  quiet_at = Clock.monotonic() + Duration.from_ms(airtime + radio.airtime(order.speed, report_size))
   while Clock.monotonic() < quiet_at { @receive(quiet_at) }
 
   Console.print("{title}, {airtime} ms, {if answer is none { "lost" } else { "acknowledged" }}")

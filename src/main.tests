@@ -670,10 +670,32 @@ fn order_line(number: Int, speed: radio.Speed = :sf7, tags: Size = 2) -> Text {
 
 test "the gateway puts an order on the air once, however often it arrives" {
   with_gateway(running => {
-    expect send("server", order_line(1), 1s) == "HEARD 0700000005000002\n"
+    expect send("server", order_line(1), 1s) == "HEARD 070000000500000200000005\n"
     expect send("server", order_line(1), 1s) == ""
     expect running.stdout()
       == "gate 7: tags 1 to 2 at sf7, 62 ms, acknowledged\ngate 7 has a new list of 2 tags\n"
+  })
+}
+
+test "the gateway prints the changes that it airs" {
+  with_gateway(running => {
+    _ = send("server", order_line(1), 1s)
+    for number, fragment in [
+      frames.cut(7, 6, [5, 1, 2, 3], 0, 3),
+      frames.cut(7, 6, [5, 1, 2, 3], 3, 1),
+      frames.cut(7, 8, [6], 0, 1),
+    ] {
+      frame = frames.Frame { kind: :changes, fragment }.encode()
+      _ = send("server", protocol.Order { number: number + 2, speed: :sf7, frame }.line(), 1s)
+    }
+
+    expect running.stdout().lines()[2..] == [
+      "gate 7: changes 1 to 2 at sf7, 67 ms, acknowledged",
+      "gate 7: changes 3 to 3 at sf7, 52 ms, acknowledged",
+      "gate 7 has a new list of 5 tags",
+      "gate 7: no changes at sf7, 52 ms, acknowledged",
+      "gate 7 has a new list of 5 tags",
+    ]
   })
 }
 

@@ -2,7 +2,8 @@
 // numbers, and sees only which of its fragments are acknowledged.
 import random
 import ./assembly { Assembly }
-import ./frames { GateId, Report }
+import ./changes
+import ./frames { Frame, GateId, Kind, Report }
 import ./radio { Speed }
 import ./tags { Tag }
 
@@ -15,10 +16,16 @@ pub type Yard {
   pub readonly gate: GateId,
   pub distance: Kilometres,
   incoming: Assembly = Assembly(),
+  kind: Kind = :whole,                      // What `incoming` holds.
   pub readonly sorting_by: List<Tag> = [],  // The last finished list stays in use until the next.
+  pub readonly list_number: u32? = none,    // That list's number on the air.
   pub readonly lists_finished: Size = 0,
   rng: random.Rng,
 }
+  // Unfinished changes are always for the list that the gate sorts by.
+  claim if @kind is :changes and @incoming.tags.size > 0 and @list_number != @incoming.list {
+    changes.are_counted_from(@incoming.tags, @list_number)
+  }
 
 pub fn Yard.new(gate: GateId, distance: Kilometres, seed: u32) -> Yard {
   Yard { gate, distance, rng: random.new(u64(seed) * 256 + gate) }
@@ -34,27 +41,58 @@ fn Yard.survives(edit self, speed: Speed, size: Size) -> Bool {
 
 // Returns the gate's report, if that reaches the gateway.
 fn Yard.report(edit self, speed: Speed) -> Report? {
-  if not @survives(speed, frames.report_size) { return none }
-  Report { gate: @gate, list: @incoming.list, held: @incoming.tags.size }
+  if not @survives(speed, frames.size_of_report(@list_number)) { return none }
+  Report {
+    gate: @gate,
+    list: @incoming.list,
+    held: @incoming.tags.size,
+    kind: @kind,
+    sorts_by: @list_number,
+  }
 }
 
 // A gate calls at the sturdiest speed, since it doesn't know which will get through.
 pub fn Yard.call(edit self) -> Report? { @report(:sf12) }
 
-// Returns the gate's acknowledgment, if the frame is for this gate and neither of them is lost.
-pub fn Yard.listen(edit self, speed: Speed, frame: [u8]) -> Report? {
-  // The gate never starts sorting by part of a list.
-  claim @sorting_by == old @sorting_by
-    or (@sorting_by == @incoming.tags.sorted() and @sorting_by.size == @incoming.total)
-
-  fragment = try frames.decode_fragment(frame)
-  if fragment.gate != @gate or not @survives(speed, frame.size) { return none }
-  finished = if @incoming.is_complete() { some(@incoming.list) } else { none }
-  @incoming.accept(fragment)
-  if @incoming.is_complete() and finished != @incoming.list {
-    @sorting_by = @incoming.tags.sorted()
-    @lists_finished += 1
+fn Yard.accept(edit self, frame: Frame) {
+  Frame { kind, fragment } = frame
+  if @list_number == fragment.list { return }
+  is_start = fragment.offset == 0
+  if is_start and kind is :changes and not changes.are_counted_from(fragment.tags, @list_number) {
+    return
   }
 
+  // A list and its changes have the same number, so the assembly can't tell them apart.
+  if kind != @kind {
+    if not is_start { return }
+    @incoming = Assembly()
+    @kind = kind
+  }
+
+  @incoming.accept(fragment)
+  if not @incoming.is_complete() or @list_number == @incoming.list { return }
+  @sorting_by = match kind {
+    :whole => @incoming.tags.sorted()
+    :changes => changes.apply(@incoming.tags, @sorting_by)
+  }
+
+  @list_number = @incoming.list
+  @lists_finished += 1
+}
+
+// Returns the gate's acknowledgment, if the frame is for this gate and neither of them is lost.
+pub fn Yard.listen(edit self, speed: Speed, bytes: [u8]) -> Report? {
+  // The gate never starts sorting by part of a list, or takes only some of the changes. It applies
+  // those to no list but the one that they were counted from.
+  claim @sorting_by == old @sorting_by
+    or (@incoming.is_complete() and match @kind {
+      :whole => @sorting_by == @incoming.tags.sorted()
+      :changes => changes.are_counted_from(@incoming.tags, old @list_number)
+        and @sorting_by == changes.apply(@incoming.tags, old @sorting_by)
+    })
+
+  frame = try frames.decode_frame(bytes)
+  if frame.fragment.gate != @gate or not @survives(speed, bytes.size) { return none }
+  @accept(frame)
   @report(speed)
 }
