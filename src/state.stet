@@ -1,6 +1,7 @@
 // What the server saves. Nothing here waits, so it can be tested without a disk or a network.
 import server/saved_state
 import server/store
+import ./changes { Changes }
 import ./delivery { Delivery }
 import ./forecast { Need }
 import ./frames { Fragment, GateId, Report, TagCount }
@@ -24,14 +25,30 @@ pub data Gate {
   active_since: Time,
   misses: Size = 0,
   link: Link = Link(),
-  served_at: Time = 0,  // When it was last sent a frame, which the ledger forgets after an hour.
+  served_at: Time = 0,    // When it was last sent a frame, which the ledger forgets after an hour.
+  sorts_by: u32? = none,  // The list that its last report named, if that was the longer form.
 }
 
 // A list's tags are kept apart from its Delivery, which is saved again at each acknowledgment.
-data TagList { number: u32, tags: List<Tag> }
+//
+// Its changes are kept even if there are too many to send. They stand for the gate's finished list,
+// which the next changes are counted from if this one is never finished.
+data TagList { number: u32, tags: List<Tag>, changes: Changes? = none }
 
 spec fn TagList.has_just(self, tags: [Tag]) -> Bool {
   every tag: Tag { @tags.has(tag) == tags.has(tag) }
+}
+
+// Whether the tag is in the list that the changes are counted from.
+spec fn TagList.base_has(self, tag: Tag) -> Bool {
+  @changes is some(changes) and @tags.has(tag) != changes.tags.has(tag)
+}
+
+// The changes for the next list, which differs from this one by `step`.
+fn TagList.changes_after(self, step: [Tag], is_finished: Bool) -> Changes? {
+  if is_finished { return Changes { base: @number, tags: step } }
+  earlier = try @changes
+  Changes { base: earlier.base, tags: differences(earlier.tags, step) }
 }
 
 pub type State {
@@ -124,6 +141,7 @@ pub fn State.hear(edit self, report: Report, now: Time) {
     and @gates.row(report.gate) is some(heard)
     and heard.heard_at == now
     and heard.misses == 0
+    and heard.sorts_by == report.sorts_by
   claim @gates.differs_only_at(old @gates, report.gate)
   claim if (old self).is_active(report.gate, now) {
     @gates.row(report.gate)?.active_since == (old @gates).row(report.gate)?.active_since
@@ -149,6 +167,7 @@ pub fn State.hear(edit self, report: Report, now: Time) {
   if not gate.is_active(now) { gate.active_since = @end_of_line(now) }
   gate.heard_at = now
   gate.misses = 0
+  gate.sorts_by = report.sorts_by
   @gates.put(report.gate, gate)
   _ = @deliveries.update(report.gate, delivery => delivery.hear(report))
 }
@@ -173,15 +192,44 @@ pub fn State.set_list(edit self, gate: GateId, tags: [Tag], random_number: u32) 
       and not delivery.is_complete()
   }
 
+  // Its changes lead from the list that it replaced if that was finished, and otherwise from the
+  // same list as before.
+  claim if @lists.row(gate) is some(list) and was != list {
+    if was is some(last) and (old @deliveries).row(gate) is some(it) and it.is_complete() {
+      list.changes?.base == last.number
+        and every tag: Tag { list.base_has(tag) == last.tags.has(tag) }
+    } else if was is some(last) {
+      list.changes?.base == last.changes?.base
+        and every tag: Tag { list.base_has(tag) == last.base_has(tag) }
+    } else {
+      list.changes is none
+    }
+  }
+
+  // No report from before can confirm it, whether that's the gate's last or names that list.
+  claim if @lists.row(gate) is some(list) and was != list {
+    list.changes?.base != list.number and @gates.row(gate)?.sorts_by != list.number
+  }
+
   // No other gate's list or delivery changes, nor anything else.
   claim @lists.differs_only_at(old @lists, gate)
   claim @deliveries.differs_only_at(old @deliveries, gate)
   claim identical(self, State { ..old self, lists: @lists, deliveries: @deliveries })
 
   previous = @lists.get(gate)
-  if previous is some(list) and differences(list.tags, tags).is_empty() { return }
-  number = if previous?.number == random_number { random_number +% 1 } else { random_number }
-  @lists.put(gate, TagList { number, tags })
+  var changes: Changes? = none
+  if previous is some(list) {
+    step = differences(list.tags, tags)
+    if step.is_empty() { return }
+    changes = list.changes_after(step, @deliveries.get(gate)?.is_complete() == true)
+  }
+
+  sorts_by = @gates.get(gate)?.sorts_by
+  in_use = [previous?.number, previous?.changes?.base, sorts_by]
+  var number = random_number
+  while in_use.has(number) { number = number +% 1 }
+
+  @lists.put(gate, TagList { number, tags, changes })
   @deliveries.put(gate, Delivery(number, tags.size))
 }
 

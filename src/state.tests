@@ -43,6 +43,37 @@ test "the same tags in another order change nothing, whether or not the list is 
   expect delivery_to(state, 1) == delivery_to(before, 1)
 }
 
+// Gate 1 has finished this as list 50.
+fn state_with_list(tags: [Tag]) -> State {
+  var state = State {}
+  state.set_list(1, tags, random_number: 50)
+  state.hear(Report { gate: 1, list: 50, held: tags.size, sorts_by: 50 }, 0)
+  state
+}
+
+test "changes are counted from the finished list, however many unfinished ones follow it" {
+  var state = state_with_list([12, 10, 11])
+  expect state.lists.get(1)?.changes is none
+  state.set_list(1, [10, 11, 12, 13], random_number: 60)
+  state.set_list(1, [20], random_number: 70)
+  state.set_list(1, [14, 12, 11], random_number: 80)
+  expect state.lists.get(1)?.changes == Changes { base: 50, tags: [10, 14] }
+
+  // Nothing is kept of the lists before that one.
+  state.hear(Report { gate: 1, list: 80, held: 3, sorts_by: 80 }, 0)
+  state.set_list(1, [11, 12], random_number: 90)
+  expect state.lists.get(1)
+    == TagList { number: 90, tags: [11, 12], changes: Changes { base: 80, tags: [14] } }
+}
+
+test "a new list doesn't get a number that its gate is known to have had" {
+  var state = state_with_list([10])
+  state.set_list(1, [11], random_number: 50)
+  state.hear(Report { gate: 1, list: 52, held: 1, sorts_by: 52 }, 0)
+  state.set_list(1, [10], random_number: 50)
+  expect delivery_to(state, 1).list == 53
+}
+
 // ## The rules of every save
 
 fn rule_broken_by(change: fn(edit State)) -> Text? {
@@ -279,11 +310,11 @@ type FewGates = u8 where it < 5
 type Minutes = Int where 1 <= it <= 40
 
 // A gate starts or stops calling, and then some time passes.
-type Changes = List<(FewGates, Minutes)> where it.size <= 8
+type Moves = List<(FewGates, Minutes)> where it.size <= 8
 
-fn come_and_go(edit station: Station, changes: Changes) {
+fn come_and_go(edit station: Station, moves: Moves) {
   distances: [yards.Kilometres; 5] = [24.0, 22.0, 20.0, 17.0, 13.0]
-  for (gate, minutes) in changes {
+  for (gate, minutes) in moves {
     edit yard = station.yards[gate]
     yard.distance = if yard.distance > 100.0 { distances[gate] } else { 500.0 }
     station.run_for(minutes * minute)
@@ -293,8 +324,8 @@ fn come_and_go(edit station: Station, changes: Changes) {
 // A reserve is only as large as the allowance can cover, so the claims about reserves would hold
 // even if gate 5 never had one. This looks at what goes on the air instead.
 test "after an hour of being active, a gate gets its whole share at once, whoever comes and goes" (
-  earlier: Changes,
-  later: Changes,
+  earlier: Moves,
+  later: Moves,
   seed: u32,
 ) {
   var station = station_with([24.0, 500.0, 500.0, 500.0, 500.0, 500.0], seed)
