@@ -23,7 +23,7 @@ const stall_time = minute
 // longest lists are quick to forecast, a stretch may stand for some that follow it.
 const turns_in_stretch = 2_000
 
-// The rest of an active gate's list, and how it's being sent.
+// The rest of an active gate's list, and how it's being sent. An entry of changes counts as a tag.
 pub data Need {
   tags: TagCount,
   best: Setting,

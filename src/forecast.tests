@@ -205,11 +205,13 @@ type SmallAllowance = Int where 3_000 <= it <= 36_000
 fn could_send(station: Station, gate: GateId, time: Time) -> Bool {
   var state = copy station.state
   for id in state.terms(station.allowance, station.now).active {
-    delivery = state.deliveries.get(id)
-    held = (if id == gate { delivery?.held } else { delivery?.total }) else 0
-    for heard_at in station.now..=time by 10 * minute {
-      state.hear(Report { gate: id, list: delivery?.list else 0, held }, heard_at)
+    var report = Report { gate: id, list: 0, held: 0 }
+    if state.deliveries.get(id) is some(it) {
+      sorts_by = if id == gate { state.gates.get(id)?.sorts_by } else { some(it.list) }
+      report = Report { gate: id, list: it.list, held: it.held, kind: it.kind, sorts_by }
     }
+
+    for heard_at in station.now..=time by 10 * minute { state.hear(report, heard_at) }
   }
 
   state.book_next(station.allowance, time)?.gate == gate

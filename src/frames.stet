@@ -44,6 +44,10 @@ pub fn size_of_report(sorts_by: u32?) -> Int {
 // Where the next fragment would start.
 pub fn Fragment.end(self) -> Int { @offset + @tags.size }
 
+pub spec fn Fragment.is_part_of(self, entries: [Tag]) -> Bool {
+  @end() <= @total == entries.size and @tags == entries[@offset..@end()]
+}
+
 // Cuts out `size` tags, or as many as are left.
 pub fn cut(gate: GateId, list: u32, tags: [Tag], offset: TagCount, size: Size) -> Fragment {
   require offset <= tags.size <= max_list_size

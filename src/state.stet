@@ -2,9 +2,9 @@
 import server/saved_state
 import server/store
 import ./changes { Changes }
-import ./delivery { Delivery }
+import ./delivery { Delivery, Shortcut }
 import ./forecast { Need }
-import ./frames { Fragment, GateId, Report, TagCount }
+import ./frames { Frame, GateId, Kind, Report, TagCount }
 import ./history { History }
 import ./ledger { Allowance, Booking, Ledger }
 import ./link { Attempt, Link, Setting }
@@ -51,6 +51,25 @@ fn TagList.changes_after(self, step: [Tag], is_finished: Bool) -> Changes? {
   Changes { base: earlier.base, tags: differences(earlier.tags, step) }
 }
 
+// Changes are only sent if there are fewer of them than the list has tags.
+fn TagList.shortcut(self) -> Shortcut? {
+  changes = try @changes
+  if changes.tags.size >= @tags.size { return none }
+  Shortcut { base: changes.base, changes: changes.tags.size }
+}
+
+fn TagList.cut(self, gate: GateId, kind: Kind, offset: TagCount, size: Size) -> Frame {
+  fragment = match kind {
+    :whole => frames.cut(gate, @number, @tags, offset, size)
+    :changes => {
+      changes = @changes else panic("a list with a shortcut has changes")
+      frames.cut(gate, @number, changes.entries(), offset, size)
+    }
+  }
+
+  Frame { kind, fragment }
+}
+
 pub type State {
   pub readonly now: Time = 0,  // The radio's clock resumes from here after a restart.
   pub readonly ledger: Ledger = Ledger(),
@@ -66,10 +85,11 @@ pub const database = saved_state.Database<State>.new()
 
 pub fn State.new() -> State { State {} }
 
-// A gate has a delivery exactly when it has a list, and they agree on its number and length.
+// A gate has a delivery exactly when it has a list, and they agree on its number, its length
+// and its shortcut.
 fn State.is_in_step(self, gate: GateId) -> Bool {
-  @lists.read(gate, list => (list.number, Int(list.tags.size)))
-    == @deliveries.read(gate, delivery => (delivery.list, Int(delivery.total)))
+  @lists.read(gate, list => (list.number, Int(list.tags.size), list.shortcut()))
+    == @deliveries.read(gate, delivery => (delivery.list, Int(delivery.total), delivery.shortcut))
 }
 
 pub proof fn a_new_state_is_in_step(gate: GateId) { claim State().is_in_step(gate) }
@@ -108,6 +128,17 @@ pub fn Gate.is_active(self, now: Time) -> Bool { now < @heard_at + active_for }
 
 pub fn Gate.is_answering(self) -> Bool { @misses < max_misses }
 
+// An unfinished list goes as changes just when the gate last said that it sorts by the list that
+// they're counted from, and there are fewer of them than tags.
+spec fn State.has_right_kind(self, gate: GateId) -> Bool {
+  list = @lists.row(gate) else return true
+  delivery = @deliveries.row(gate) else return false
+  is_shorter = list.changes is some(changes)
+    and @gates.row(gate)?.sorts_by == changes.base
+    and changes.tags.size < list.tags.size
+  delivery.is_complete() or (delivery.kind is :changes) == is_shorter
+}
+
 // When a gate that's heard now counts as having become active. Several are often heard in the same
 // millisecond, and one that tied could rank ahead of an earlier one, and take its reserve.
 fn State.end_of_line(self, now: Time) -> Time {
@@ -127,10 +158,17 @@ pub fn State.hear(edit self, report: Report, now: Time) {
     none => @deliveries.row(report.gate) is none
     some(was) => @deliveries.row(report.gate) is some(delivery)
       and (delivery.list, delivery.total, delivery.airtime) == (was.list, was.total, was.airtime)
-      and delivery.held
-        == (if report.list == was.list and report.held <= was.total { report.held } else { 0 })
-      and delivery.is_complete() == (report.list == was.list and report.held == was.total)
+      and delivery.is_complete()
+        == (report.sorts_by == was.list
+          or (report.sorts_by is none and report.list == was.list and report.held == was.total))
   }
+
+  claim if @deliveries.row(report.gate) is some(it) and not it.is_complete() {
+    is_progress = report.list == it.list and report.kind == it.kind and report.held < it.entries()
+    it.held == if is_progress { report.held } else { 0 }
+  }
+
+  claim if (old self).is_in_step(report.gate) { @has_right_kind(report.gate) }
 
   // No other gate's delivery changes, nor any list or booking.
   claim @deliveries.differs_only_at(old @deliveries, report.gate)
@@ -190,6 +228,7 @@ pub fn State.set_list(edit self, gate: GateId, tags: [Tag], random_number: u32) 
       and delivery.total == tags.size
       and delivery.held == 0
       and not delivery.is_complete()
+      and @has_right_kind(gate)
   }
 
   // Its changes lead from the list that it replaced if that was finished, and otherwise from the
@@ -229,8 +268,9 @@ pub fn State.set_list(edit self, gate: GateId, tags: [Tag], random_number: u32) 
   var number = random_number
   while in_use.has(number) { number = number +% 1 }
 
-  @lists.put(gate, TagList { number, tags, changes })
-  @deliveries.put(gate, Delivery(number, tags.size))
+  next = TagList { number, tags, changes }
+  @deliveries.put(gate, Delivery(number, tags.size, next.shortcut(), sorts_by))
+  @lists.put(gate, next)
 }
 
 // Makes a finished upload its gate's list, unless it's a copy of an earlier upload.
@@ -315,7 +355,7 @@ pub fn State.terms(self, allowance: Allowance, now: Time) -> Terms {
 // The gate lacks some of its list, and hasn't left five fragments in a row unanswered.
 spec fn State.is_waiting(self, id: GateId) -> Bool {
   @deliveries.row(id) is some(delivery)
-    and delivery.held < delivery.total
+    and not delivery.is_complete()
     and @gates.row(id) is some(gate)
     and gate.misses < 5
 }
@@ -324,7 +364,7 @@ fn State.wanted_setting(self, id: GateId) -> Setting? {
   claim (result is not none) == @is_waiting(id)
 
   gate = try @gates.get(id)
-  left = (try @deliveries.get(id)).tags_left()
+  left = (try @deliveries.get(id)).entries_left()
   if left == 0 or not gate.is_answering() { return none }
   setting = gate.link.next_setting()
   Setting { ..setting, tags: min(setting.tags, left) }
@@ -351,11 +391,12 @@ fn State.candidates(self, terms: Terms) -> List<Candidate> {
   candidates
 }
 
-// A frame whose airtime has been booked. It's acknowledged once the gate holds `end` tags of
-// `list`.
+// A frame whose airtime has been booked. It's acknowledged once the gate holds `end` entries of
+// this kind for `list`, or sorts by that list.
 pub data Transmission {
   gate: GateId,
   list: u32,
+  kind: Kind,
   end: TagCount,
   setting: Setting,
   frame: List<u8>,
@@ -363,23 +404,30 @@ pub data Transmission {
 }
 
 pub fn Transmission.is_acknowledged_by(self, report: Report) -> Bool {
-  report.gate == @gate and report.list == @list and report.held >= @end
+  holds_it = report.list == @list and report.kind == @kind and report.held >= @end
+  report.gate == @gate and (holds_it or report.sorts_by == @list)
 }
 
-spec fn State.progress(self, gate: GateId) -> (u32, TagCount, TagCount)? {
+spec fn State.progress(self, gate: GateId) -> (u32, Kind, TagCount, TagCount, Shortcut?)? {
   delivery = @deliveries.row(gate) else return none
-  (delivery.list, delivery.held, delivery.total)
+  (delivery.list, delivery.kind, delivery.held, delivery.total, delivery.shortcut)
 }
 
-// The fragment is for this gate, and has at least one of its saved tags, from where it has got to.
-spec fn State.is_next_for(self, gate: GateId, fragment: Fragment) -> Bool {
+// The frame is for this gate, and has at least one entry of its saved list or changes, from where
+// it has got to.
+spec fn State.is_next_for(self, gate: GateId, frame: Frame) -> Bool {
   list = @lists.row(gate) else return false
-  held = @deliveries.row(gate)?.held else return false
+  delivery = @deliveries.row(gate) else return false
+  Frame { kind, fragment } = frame
   fragment.gate == gate
     and fragment.list == list.number
-    and fragment.total == list.tags.size
-    and held == fragment.offset < fragment.end() <= list.tags.size
-    and fragment.tags == list.tags[held..fragment.end()]
+    and kind == delivery.kind
+    and delivery.held == fragment.offset < fragment.end()
+    and match kind {
+      :whole => fragment.is_part_of(list.tags)
+      :changes =>
+        list.changes is some(changes) and fragment.is_part_of([Int(changes.base)] + changes.tags)
+    }
 }
 
 // Returns the next frame to send, if any gate is waiting and can afford one.
@@ -403,13 +451,14 @@ pub fn State.book_next(edit self, allowance: Allowance, now: Time) -> Transmissi
     (old self).is_active(sent.gate, now) and (old self).is_waiting(sent.gate)
   }
 
-  // The frame's bytes read back as that gate's next tags, and it's those that have to be
+  // The frame's bytes read back as that gate's next entries, and it's those that have to be
   // acknowledged.
   claim if result is some(sent) and (old self).is_in_step(sent.gate) {
-    frames.decode_fragment(sent.frame) is some(fragment)
-      and (old self).is_next_for(sent.gate, fragment)
-      and sent.list == fragment.list
-      and sent.end == fragment.end()
+    frames.decode_frame(sent.frame) is some(frame)
+      and (old self).is_next_for(sent.gate, frame)
+      and sent.list == frame.fragment.list
+      and sent.kind == frame.kind
+      and sent.end == frame.fragment.end()
   }
 
   // Sending a frame doesn't move any delivery on, or change any list or gate.
@@ -445,19 +494,19 @@ pub fn State.book_next(edit self, allowance: Allowance, now: Time) -> Transmissi
   @now = now
   gate = terms.active[rank]
   var delivery = @deliveries.get(gate) else panic("a candidate has a delivery")
-  prove delivery.held < delivery.total
+  prove delivery.held < delivery.entries()
   delivery.charge(setting.airtime())
   @deliveries.put(gate, delivery)
   proof reserves.terms_agree(self, terms, now)
-  held = delivery.held
-  fragment = @lists.read(gate, list => frames.cut(gate, list.number, list.tags, held, setting.tags))
+  frame = @lists.read(gate, list => list.cut(gate, delivery.kind, delivery.held, setting.tags))
     else panic("a delivery has a list")
   Transmission {
     gate,
-    list: fragment.list,
-    end: fragment.end(),
+    list: frame.fragment.list,
+    kind: frame.kind,
+    end: frame.fragment.end(),
     setting,
-    frame: fragment.encode(),
+    frame: frame.encode(),
     booked_at: now,
   }
 }
@@ -495,7 +544,7 @@ pub fn State.settle(edit self, sent: Transmission, was_acknowledged: Bool) {
 
 fn State.need_of(self, id: GateId) -> Need? {
   gate = try @gates.get(id)
-  tags = (try @deliveries.get(id)).tags_left()
+  tags = (try @deliveries.get(id)).entries_left()
   if tags == 0 { return none }
   Need {
     tags,

@@ -19,7 +19,7 @@ test "a list is complete only while its gate says that it holds all of that list
 
   // The gate has lost its memory.
   state.hear(Report { gate: 1, list: 0, held: 0 }, 0)
-  expect delivery_to(state, 1).tags_left() == 3
+  expect delivery_to(state, 1).entries_left() == 3
 }
 
 test "the same list keeps its progress, and a different one starts afresh under another number" {
@@ -72,6 +72,42 @@ test "a new list doesn't get a number that its gate is known to have had" {
   state.hear(Report { gate: 1, list: 52, held: 1, sorts_by: 52 }, 0)
   state.set_list(1, [10], random_number: 50)
   expect delivery_to(state, 1).list == 53
+}
+
+fn next_frame(edit state: State, now: Time) -> Frame? {
+  frames.decode_frame((try state.book_next(36_000, now)).frame)
+}
+
+test "the gate's last report decides between changes and the whole list" {
+  var state = state_with_list([10, 11, 12])
+  state.set_list(1, [10, 11, 12, 13, 14], random_number: 60)
+  steps: List<(Report, Kind, List<Tag>)> = [
+    (Report { gate: 1, list: 50, held: 3, sorts_by: 50 }, :changes, [50, 13, 14]),
+    (Report { gate: 1, list: 60, held: 2, kind: :changes, sorts_by: 50 }, :changes, [14]),
+    (
+      Report { gate: 1, list: 60, held: 2, kind: :changes, sorts_by: 49 },
+      :whole,
+      [10, 11, 12, 13, 14],
+    ),
+    (Report { gate: 1, list: 60, held: 3 }, :whole, [13, 14]),
+    (Report { gate: 1, list: 60, held: 2, sorts_by: 50 }, :changes, [50, 13, 14]),
+    // Holding all of the changes isn't enough, if the gate hasn't taken them.
+    (Report { gate: 1, list: 60, held: 3, kind: :changes, sorts_by: 50 }, :changes, [50, 13, 14]),
+  ]
+
+  for index, (report, kind, entries) in steps {
+    state.hear(report, index * minute)
+    frame = next_frame(edit state, index * minute) else panic("the list isn't complete")
+    expect frame.kind == kind and frame.fragment.tags == entries
+  }
+}
+
+test "a fragment isn't acknowledged by as many entries of the other kind" {
+  var state = state_with_list([10, 11, 12])
+  state.set_list(1, [10, 11, 12, 13], random_number: 60)
+  sent = state.book_next(36_000, 0) else panic("gate 1 is waiting")
+  expect not sent.is_acknowledged_by(Report { gate: 1, list: 60, held: 2, sorts_by: 50 })
+  expect sent.is_acknowledged_by(Report { gate: 1, list: 60, held: 4, sorts_by: 60 })
 }
 
 // ## The rules of every save

@@ -44,7 +44,7 @@ fn link_cells(gate: Gate, now: Time) -> List<Text> {
 
 fn list_cells(state: State, id: GateId, wait: Int?, date: Moment) -> List<Text> {
   // The last cell says "yes" only if that gate holds all of its list.
-  claim if result.last() == "yes" { state.deliveries.row(id) is some(it) and it.held == it.total }
+  claim if result.last() == "yes" { state.deliveries.row(id) is some(it) and it.is_complete() }
 
   delivery = state.deliveries.get(id) else return ["-", "-", "-"]
   complete: Text = match wait {
@@ -52,7 +52,7 @@ fn list_cells(state: State, id: GateId, wait: Int?, date: Moment) -> List<Text> 
     none => if delivery.is_complete() { "yes" } else { "not until it calls" }
   }
 
-  ["{delivery.held}/{delivery.total}", seconds(delivery.airtime), complete]
+  ["{delivery.tags_held()}/{delivery.total}", seconds(delivery.airtime), complete]
 }
 
 // `date` is only for showing when a list should be complete. With no gateway to send through, no
