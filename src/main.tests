@@ -538,7 +538,7 @@ fn ewes(size: Size) -> List<Tag> {
 }
 
 // The last cell of a gate's line in the status.
-fn completion_of(gate: GateId) -> Text { status_of(gate)[9..].join(" ") }
+fn completion_of(gate: GateId) -> Text { status_of(gate)[10..].join(" ") }
 
 fn forecast_of(gate: GateId) -> Moment {
   date = completion_of(gate).cut_text(", at ").1 else panic("the gate has no forecast")
@@ -571,7 +571,7 @@ test "a last fragment that has to wait for airtime is forecast for when that com
 test "a list that just fits in the allowance is complete at once" {
   with_server(allowance: "3s", () => {
     send_to_near_gate(ewes(280))
-    expect status_of(1)[7..] == ["280/280", "2.789s", "yes"]
+    expect status_of(1)[7..] == ["280/280", "whole", "2.789s", "yes"]
   })
 }
 

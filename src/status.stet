@@ -1,5 +1,7 @@
 // The report that STATUS answers with: the airtime that's been spent, and a line for each gate.
 import unicode
+import ./changes
+import ./delivery { Delivery }
 import ./forecast
 import ./frames { GateId }
 import ./ledger { Allowance }
@@ -8,7 +10,8 @@ import ./state { Gate, State }
 import ./shares
 
 const headings: List<Text> = [
-  "gate", "state", "speed", "size", "lost", "hour", "reserved", "tags", "airtime", "complete",
+  "gate", "state", "speed", "size", "lost", "hour", "reserved", "tags", "changes", "airtime",
+  "complete",
 ]
 
 fn seconds(ms: Int) -> Text { "{ms / 1_000}.{(ms % 1_000).zero_pad(3)}s" }
@@ -42,17 +45,27 @@ fn link_cells(gate: Gate, now: Time) -> List<Text> {
   ]
 }
 
+fn changes_cell(delivery: Delivery) -> Text {
+  total = delivery.total_changes() else return "whole"
+  "{changes.count_in(delivery.held)}/{total}"
+}
+
 fn list_cells(state: State, id: GateId, wait: Int?, date: Moment) -> List<Text> {
   // The last cell says "yes" only if that gate holds all of its list.
   claim if result.last() == "yes" { state.deliveries.row(id) is some(it) and it.is_complete() }
 
-  delivery = state.deliveries.get(id) else return ["-", "-", "-"]
+  delivery = state.deliveries.get(id) else return ["-", "-", "-", "-"]
   complete: Text = match wait {
     some(ms) => forecast_text(ms, date)
     none => if delivery.is_complete() { "yes" } else { "not until it calls" }
   }
 
-  ["{delivery.tags_held()}/{delivery.total}", seconds(delivery.airtime), complete]
+  [
+    "{delivery.tags_held()}/{delivery.total}",
+    changes_cell(delivery),
+    seconds(delivery.airtime),
+    complete,
+  ]
 }
 
 // `date` is only for showing when a list should be complete. With no gateway to send through, no

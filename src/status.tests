@@ -18,14 +18,30 @@ test "the report has a line for each gate, whatever state it's in" {
 
   expect report(state, 36_000, now, noon, has_gateway: true) == """
     spent 0.216s of 36.000s in the last hour, share 4.500s, spare 22.500s
-    gate  state    speed  size  lost  hour    reserved  tags    airtime  complete
-    1     active   sf7    34    0/1   0.216s  4.284s    20/20   0.216s   yes
-    2     active   sf7    27    0/0   0.000s  4.500s    0/5000  0.000s   in 6h03m, at 2027-01-07T18:02:44Z
-    4     silent   sf7    27    0/0   0.000s  -         0/5000  0.000s   not until it calls
-    5     unheard  -      -     -     0.000s  -         0/5000  0.000s   not until it calls
-    30    active   sf7    27    0/0   0.000s  4.500s    -       -        -
+    gate  state    speed  size  lost  hour    reserved  tags    changes  airtime  complete
+    1     active   sf7    34    0/1   0.216s  4.284s    20/20   whole    0.216s   yes
+    2     active   sf7    27    0/0   0.000s  4.500s    0/5000  whole    0.000s   in 6h03m, at 2027-01-07T18:02:44Z
+    4     silent   sf7    27    0/0   0.000s  -         0/5000  whole    0.000s   not until it calls
+    5     unheard  -      -     -     0.000s  -         0/5000  whole    0.000s   not until it calls
+    30    active   sf7    27    0/0   0.000s  4.500s    -       -        -        -
 
     """
+}
+
+test "changes are counted as they arrive, and the list's tags only once they all have" {
+  var state = State()
+  state.set_list(1, flock(100), 1)
+  state.hear(Report { gate: 1, list: 1, held: 100, sorts_by: 1 }, 0)
+  state.set_list(1, flock(165), 2)
+  (held, sorts_by, cells) = each(
+    (0, 1, "0/165 0/65"),
+    (1, 1, "0/165 0/65"),
+    (28, 1, "0/165 27/65"),
+    (66, 2, "165/165 65/65"),
+  )
+  state.hear(Report { gate: 1, list: 2, held, kind: :changes, sorts_by: u32(sorts_by) }, 0)
+  line = report(state, 36_000, 0, noon, has_gateway: true).lines()[2]
+  expect line.words().list()[7..9].join(" ") == cells
 }
 
 test "a stalled gate's list isn't said to be seconds from complete" {
