@@ -651,6 +651,209 @@ test "whatever came before, a new list has a forecast just when it goes out with
   })
 }
 
+// ## Changes
+
+fn ewes_from(first: Size, last: Size) -> List<Tag> { ewes(last)[first - 1..] }
+
+// The test plays the gateway for a simulated gate 1, and loses only what it means to.
+data Relay {
+  yard: Yard = Yard(1, 1.0, seed: 1),
+  orders: List<Text> = [],  // Those that haven't been aired yet.
+  aired: List<frames.Frame> = [],
+}
+
+fn Relay.pass_on(edit self, report: Report) {
+  for line in send("gateway", Request.heard(report).line(), 500ms).lines() { @orders.push(line) }
+}
+
+fn Relay.report(edit self) -> Report {
+  loop {
+    if @yard.call() is some(report) { return report }
+  }
+}
+
+// Returns the gate's acknowledgment.
+fn Relay.air_next(edit self) -> Report {
+  order = protocol.parse_order(@orders.remove(0)) else panic("that isn't an order")
+  @aired.push(frames.decode_frame(order.frame) else panic("that isn't a frame"))
+  wait(Duration.from_ms(radio.airtime(order.speed, order.frame.size)))
+  loop {
+    if @yard.listen(order.speed, order.frame) is some(report) { return report }
+  }
+}
+
+fn Relay.air_all(edit self) {
+  while not @orders.is_empty() { @pass_on(@air_next()) }
+}
+
+// The gate has missed any orders so far. It calls, and hears all that the server then sends.
+fn Relay.catch_up(edit self) {
+  @orders.clear()
+  @pass_on(@report())
+  if @orders.is_empty() { @orders.push(send("gateway", "", 5s)) }
+  @air_all()
+}
+
+fn Relay.send_list(edit self, tags: [Tag]) {
+  expect upload(1, tags, size: tags.size) == "SAVED 1\n"
+  for line in send("gateway", "").lines() { @orders.push(line) }
+}
+
+// Gate 1's `tags`, `changes` and `complete`.
+fn progress() -> Text { "{status_of(1)[7..9].join(" ")} {completion_of(1)}" }
+
+fn list_seconds() -> F64 {
+  status_of(1)[9].trim_suffix("s").to_float() else panic("that isn't an airtime")
+}
+
+fn with_3000_ewes(allowance: Str = "1h", scenario: fn(edit Relay)) {
+  with_server(allowance, () => {
+    var relay = Relay {}
+    relay.send_list(ewes(3_000))
+    relay.catch_up()
+    expect progress() == "3000/3000 whole yes" and status_of(1)[2] == "sf7"
+    relay.aired.clear()
+    scenario(edit relay)
+  })
+}
+
+test "one more tag takes one short fragment" {
+  with_3000_ewes(allowance: "36s", (edit relay) => {
+    relay.send_list(ewes(3_001))
+    expect progress().starts_with("0/3001 0/1 in ") and forecast_of(1) - Clock.now() < 1m
+    relay.pass_on(relay.air_next())
+    expect progress() == "3001/3001 1/1 yes" and list_seconds() < 0.1
+    expect relay.yard.sorting_by == ewes(3_001)
+  })
+}
+
+test "tags are added and removed together, and the same tags in another order send nothing" {
+  with_3000_ewes(scenario: (edit relay) => {
+    relay.send_list(ewes_from(26, 3_040).reversed())
+    relay.air_all()
+    expect progress() == "3015/3015 65/65 yes" and list_seconds() < 1.0
+    expect relay.yard.sorting_by == ewes_from(26, 3_040)
+
+    cells = status_of(1)
+    relay.send_list(ewes_from(26, 3_040))
+    relay.pass_on(relay.report())
+    expect relay.orders.is_empty() and send("gateway", "", 2m) == "" and status_of(1) == cells
+  })
+}
+
+test "changes are sent only if there are fewer of them than tags" {
+  with_3000_ewes(scenario: (edit relay) => {
+    (first, cells) = each((1_500, "1501/1501 1499/1499 yes"), (1_501, "1500/1500 whole yes"))
+    relay.send_list(ewes_from(first, 3_000))
+    relay.air_all()
+    expect progress() == cells and relay.yard.sorting_by == ewes_from(first, 3_000)
+  })
+}
+
+// Sends tags 1 to 3,200, and returns how many changes were in the one fragment that's acknowledged.
+fn Relay.begin_200_changes(edit self) -> Int {
+  @send_list(ewes(3_200))
+  @pass_on(@air_next())
+  @aired[0].fragment.tags.size - 1
+}
+
+test "a restart keeps the progress of changes, and the list that the next are counted from" {
+  with_3000_ewes(scenario: (edit relay) => {
+    held = relay.begin_200_changes()
+    power_loss()
+    start([])
+    expect held > 0 and progress() == "0/3200 {held}/200 not until it calls"
+    expect relay.yard.sorting_by == ewes(3_000)
+
+    if each(true, false) {
+      tags = ewes_from(2, 3_000) + ewes_from(5_000, 5_000)
+      relay.send_list(tags)
+      relay.catch_up()
+      expect progress() == "3000/3000 2/2 yes" and relay.yard.sorting_by == tags
+    } else {
+      relay.catch_up()
+      expect relay.aired[1].fragment.offset == relay.aired[0].fragment.end()
+      expect progress() == "3200/3200 200/200 yes" and relay.yard.sorting_by == ewes(3_200)
+    }
+  })
+}
+
+test "going back to the list that the gate sorts by puts no tag on the air, but is confirmed" {
+  with_3000_ewes(scenario: (edit relay) => {
+    base = relay.yard.list_number else panic("the gate has a list")
+    _ = relay.begin_200_changes()
+    relay.send_list(ewes(3_000))
+    expect progress().starts_with("0/3000 0/0 in ")
+
+    relay.catch_up()
+    expect relay.aired.size == 2 and relay.aired[1].fragment.tags == [Int(base)]
+    expect progress() == "3000/3000 0/0 yes" and relay.yard.sorting_by == ewes(3_000)
+  })
+}
+
+test "a late report doesn't confirm a list that the gate has moved on from" {
+  with_3000_ewes(scenario: (edit relay) => {
+    early = relay.report()
+    relay.send_list(ewes(3_001))
+    _ = relay.air_next()
+    relay.send_list(ewes(3_000))
+    relay.pass_on(early)
+    expect progress().starts_with("0/3000 0/0 in ")
+
+    // The gate hears that there are no changes from a list that it no longer sorts by.
+    relay.orders.push(send("gateway", "", 5s))
+    relay.pass_on(relay.air_next())
+    expect progress().starts_with("0/3000 whole in ") and relay.yard.sorting_by == ewes(3_001)
+    relay.pass_on(early)
+    expect completion_of(1) != "yes"
+
+    relay.catch_up()
+    expect progress() == "3000/3000 whole yes" and relay.yard.sorting_by == ewes(3_000)
+  })
+}
+
+test "a gate that loses its memory partway through changes is sent the whole list" {
+  with_3000_ewes(scenario: (edit relay) => {
+    earlier = list_seconds()
+    _ = relay.begin_200_changes()
+    relay.yard = Yard(1, 1.0, seed: 1)
+    relay.catch_up()
+    expect progress() == "3200/3200 whole yes"
+    expect relay.yard.sorting_by == ewes(3_200) and relay.yard.lists_finished == 1
+
+    // The list's airtime includes the changes that were given up.
+    expect status_of(1)[5] == "{(earlier + list_seconds()).to_fixed(3)}s"
+  })
+}
+
+test "a gate that sends only short reports is sent whole lists" {
+  set_time_limit(120s)
+  with_server(allowance: "1h", () => {
+    // A listener panics at any frame that isn't a fragment of a whole list.
+    var listener = Listener { began: Clock.monotonic(), calling: [1] }
+    for size in [3_000, 3_001] {
+      expect upload(1, ewes(size), size: size) == "SAVED 1\n"
+      listener.listen_for(2m)
+      expect progress() == "{size}/{size} whole yes" and listener.tags_at(1) == ewes(size)
+    }
+  })
+}
+
+test "the gateway writes the list that changes lead to, in ascending order" {
+  set_time_limit(120s)
+  with_server(allowance: "1h", () => {
+    _ = start_command("--port 8090 gateway --gate 1=1 --out yards")
+    for tags in [ewes(3_000), ewes_from(26, 3_040).reversed()] {
+      write_file("ewes.txt", list_text(tags))
+      expect run_command("--port 8090 send 1 ewes.txt").exit_code == 0
+      wait(1m)
+    }
+
+    expect progress() == "3015/3015 65/65 yes"
+    expect read_file("yards/gate-1.txt") == list_text(ewes_from(26, 3_040))
+  })
+}
+
 // ## The gateway alone
 
 // The test plays the server.
