@@ -1,7 +1,10 @@
 # Notes
 
 ## Open questions
-None.
+- Is it enough that `yes` goes by the last report to arrive? A gate may confirm the latest list and
+  then lose its memory, and a late copy of that report shows `yes` until its next call. So can one
+  from before the data was restored. Reports carry no time, so the server can't tell which is late.
+  For now it takes the gate's word, as it always has, and spends no airtime on asking again.
 
 ## Rules that must always hold
 1. The radio is never on the air for longer than the allowance in any hour, counting headers and

@@ -74,8 +74,8 @@ test "a new list doesn't get a number that its gate is known to have had" {
   expect delivery_to(state, 1).list == 53
 }
 
-fn next_frame(edit state: State, now: Time) -> Frame? {
-  frames.decode_frame((try state.book_next(36_000, now)).frame)
+fn next_frame(edit state: State, now: Time, allowance: Allowance = 36_000) -> Frame? {
+  frames.decode_frame((try state.book_next(allowance, now)).frame)
 }
 
 test "the gate's last report decides between changes and the whole list" {
@@ -290,6 +290,167 @@ test "a gate that stops answering costs five frames, and its list goes on when i
   station.yards[0].distance = 2.0
   _ = station.finish(0)
   expect station.yards[0].sorting_by == flock(100)
+}
+
+// ## Changes, whatever goes wrong
+
+type Fate = arrives | frame_lost | answer_lost
+
+// A list has each of eight mobs whose bit is set, so lists often overlap or come back.
+type Event =
+  | list(mobs: u8)
+  | swap_mob(u8)
+  | frame(Fate, entries: frames.FragmentTags)
+  | late_report(u8)
+  | calls
+  | catches_up
+  | mishap(Mishap)
+
+type Events = List<Event> where it.size <= 24
+
+fn tags_in(mobs: u8) -> List<Tag> {
+  flock(90).filter(tag => tag % 9 == 8 or (mobs & (1 << (tag % 9))) != 0)
+}
+
+// One gate and its server, and the test's own record of what has passed between them.
+data Trial {
+  rng: random.Rng,
+  state: State = State(),
+  yard: yards.Yard = yards.Yard(0, 1.0, 1),
+  now: Time = 0,
+  mobs: u8 = 0,
+  latest: List<Tag>? = none,
+  lists: List<List<Tag>> = [[]],
+  reports: List<(Report, List<Tag>)> = [],  // With what the gate sorted by then.
+  reports_before_mishap: Size = 0,
+  backups: List<(State, List<Tag>?)> = [],
+  // The server's last word from the gate was said before one of them lost its memory.
+  is_in_doubt: Bool = false,
+}
+
+fn Trial.send_list(edit self, mobs: u8) {
+  @mobs = mobs
+  var tags = tags_in(mobs)
+  @latest = tags
+  @lists.push(tags)
+  @rng.shuffle(edit tags)
+  @state.set_list(0, tags, u32(@rng.below(1 << 32)))
+}
+
+fn Trial.pass_on(edit self, report: Report?, is_lost: Bool = false) {
+  sent = report else return
+  @reports.push((sent, @yard.sorting_by))
+  if is_lost { return }
+  @state.hear(sent, @now)
+  @is_in_doubt = false
+}
+
+// The frame is cut down to so many entries, as another setting would have it.
+fn Trial.send_frame(edit self, fate: Fate, entries: Size) {
+  @now += 1_000
+  var frame = next_frame(edit @state, @now, allowance: hour) else return
+  frame.fragment.tags.truncate(entries)
+  if fate is not :frame_lost {
+    @pass_on(@yard.listen(:sf7, frame.encode()), fate is :answer_lost)
+  }
+}
+
+fn Trial.is_complete(self) -> Bool { @state.deliveries.get(0)?.is_complete() == true }
+
+fn Trial.expect_rules(self) {
+  expect @lists.has(@yard.sorting_by)
+  if @is_complete() and not @is_in_doubt { expect @latest == @yard.sorting_by }
+}
+
+fn Trial.catch_up(edit self) {
+  for _ in 0..10 {
+    @pass_on(@yard.call())
+    @send_frame(:arrives, 40)
+    @expect_rules()
+  }
+
+  expect @is_complete() == (@latest is not none)
+}
+
+fn Trial.play(edit self, event: Event) {
+  @backups.push((copy @state, copy @latest))
+  match event {
+    :list(mobs) => @send_list(mobs)
+    :swap_mob(mob) => @send_list(@mobs ^ (1 << (mob % 8)))
+    :frame(fate, entries) => @send_frame(fate, entries)
+    :late_report(back) => if @reports.size > 0 {
+      at = @reports.size - 1 - back % @reports.size
+      (report, sorted_by) = @reports[at]
+      @state.hear(report, @now)
+      @is_in_doubt = at < @reports_before_mishap
+      if @is_complete() { expect @latest == sorted_by }
+    }
+    :calls => @pass_on(@yard.call())
+    :catches_up => @catch_up()
+    :mishap(mishap) => {
+      match mishap {
+        :restored(backup) => {
+          (state, latest) = @backups[backup % @backups.size]
+          @state = copy state
+          @latest = latest
+        }
+        :wiped => {
+          @state = State()
+          @latest = none
+        }
+        :gate_reset => @yard = yards.Yard(0, 1.0, 1)
+      }
+
+      @is_in_doubt = true
+      @reports_before_mishap = @reports.size
+    }
+  }
+}
+
+test "a gate sorts only by a list that was sent, and is complete only with the latest" (
+  events: Events,
+  seed: u32,
+) {
+  set_time_limit(120s)
+  var trial = Trial { rng: random.new(seed) }
+  for event in [Event.list(255), :catches_up] + events + [:catches_up] {
+    trial.play(event)
+    trial.expect_rules()
+  }
+}
+
+// The server hears the same three reports if the gate has its list, and it's the second that's
+// late.
+test "a late report from before a gate lost its memory is believed only until its next call" {
+  var trial = Trial { rng: random.new(0) }
+  for event in [Event.list(255), :catches_up, :mishap(:gate_reset), :calls, :late_report(1)] {
+    trial.play(event)
+  }
+
+  expect trial.is_complete() and trial.yard.sorting_by.is_empty()
+  trial.play(:calls)
+  expect not trial.is_complete()
+}
+
+test "distant gates' changes stay within the allowance, and out of a near gate's reserve" {
+  var station = station_with([2.0, 22.0, 24.0], seed: each(1, 2, 3))
+  for id in 0..3 { station.state.set_list(u8(id), flock(400), 1) }
+  for id in 0..3 { _ = station.finish(u8(id)) }
+  for id in 1..3 { station.state.set_list(u8(id), flock(1_000), 2) }
+
+  began = station.now
+  station.run_for(3 * hour)
+  expect 18_000 < busiest_hour(station.aired.filter(it => it.start >= began)) <= 30_000
+
+  station.state.set_list(0, flock(800), 2)
+  expect station.finish(0) < minute
+  for id, size in [800, 1_000, 1_000] {
+    _ = station.finish(u8(id))
+    expect station.yards[id].sorting_by == flock(size)
+    expect delivery_to(station.state, u8(id)).total_changes() == size - 400
+  }
+
+  expect busiest_hour(station.aired) <= 36_000
 }
 
 // ## Reserves
