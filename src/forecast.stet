@@ -31,6 +31,7 @@ pub data Need {
   outlook: Outlook,
   served_at: Time,
   is_stalled: Bool,
+  report_size: radio.FrameSize = frames.report_size,
 }
 
 // A list as the rehearsal has it.
@@ -76,7 +77,7 @@ fn Job.send(edit self, fragment: Setting, terms: Terms, now: Time) -> Int {
   @need.served_at = now
   @deliver(if arrives { fragment.tags } else { 0 }, terms)
   waiting = F64(fragment.airtime()) * @need.outlook.waiting
-  fragment.round_trip() + (waiting.to_int() else panic("a wait is finite"))
+  fragment.round_trip(@need.report_size) + (waiting.to_int() else panic("a wait is finite"))
 }
 
 // How many tags would arrive in so many more stretches like this one.

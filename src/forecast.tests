@@ -4,6 +4,7 @@ import ./ledger { Allowance, Booking }
 import ./link
 import ./radio { minute }
 import ./schedule { Candidate }
+import ./state { State }
 import ./station { Station, flock, station_with }
 import ./yards { Kilometres }
 
@@ -170,6 +171,22 @@ test "lists that are too long to rehearse in full are forecast to within a twent
   waits = time_to_finish(ledger, terms, needs_of(senders), 0)
   times = send_until(edit ledger, terms, edit senders, 0, horizon)
   for gate in terms.active[..3] { expect 20 * (waits[gate] - times[gate]).abs() <= times[gate] }
+}
+
+test "changes are forecast by those that are left, and the longer reports that answer them" {
+  var state = State()
+  state.set_list(1, flock(3_000), 1)
+  state.hear(Report { gate: 1, list: 1, held: 3_000, sorts_by: 1 }, 0)
+  state.set_list(1, flock(5_000), 2)
+  gate = state.gates.get(1) else panic("it has called")
+  held = each(0, 1_000, 2_000)
+  state.hear(Report { gate: 1, list: 2, held, kind: :changes, sorts_by: 1 }, 0)
+
+  rest = Need { ..need(2_001 - held, gate.link.best), outlook: gate.link.outlook() }
+  terms = state.terms(hour, 0)
+  wait = state.forecast(hour, 0)[1]
+  expect wait == time_to_finish(Ledger(), terms, [Need { ..rest, report_size: 12 }], 0)[1]
+  expect wait > time_to_finish(Ledger(), terms, [rest], 0)[1]
 }
 
 // ## Against the simulated station

@@ -15,9 +15,12 @@ pub data Setting { speed: Speed, tags: FragmentTags }
 pub fn Setting.airtime(self) -> Airtime { radio.airtime(@speed, frames.fragment_size(@tags)) }
 
 // From the start of a fragment to the end of its acknowledgment.
-pub fn Setting.round_trip(self) -> Int { @airtime() + radio.airtime(@speed, frames.report_size) }
+pub fn Setting.round_trip(self, report_size: radio.FrameSize = frames.report_size) -> Int {
+  @airtime() + radio.airtime(@speed, report_size)
+}
 
-// How long to wait before a fragment counts as lost.
+// How long to wait before a fragment counts as lost. A long report takes 164 ms of the second at
+// most.
 pub fn Setting.timeout(self) -> Int { @round_trip() + 1_000 }
 
 // Returns the largest fragment that's no larger than this one, and takes no longer than `limit`.

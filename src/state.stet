@@ -553,6 +553,7 @@ fn State.need_of(self, id: GateId) -> Need? {
     outlook: gate.link.outlook(),
     served_at: gate.served_at,
     is_stalled: not gate.is_answering(),
+    report_size: frames.size_of_report(gate.sorts_by),
   }
 }
 
