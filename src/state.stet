@@ -245,7 +245,7 @@ pub fn State.set_list(edit self, gate: GateId, tags: [Tag], random_number: u32) 
     }
   }
 
-  // No report from before can confirm it, whether that's the gate's last or names that list.
+  // It can't be confirmed by a late report of that list, or of the one that the gate last named.
   claim if @lists.row(gate) is some(list) and was != list {
     list.changes?.base != list.number and @gates.row(gate)?.sorts_by != list.number
   }
@@ -500,6 +500,7 @@ pub fn State.book_next(edit self, allowance: Allowance, now: Time) -> Transmissi
   proof reserves.terms_agree(self, terms, now)
   frame = @lists.read(gate, list => list.cut(gate, delivery.kind, delivery.held, setting.tags))
     else panic("a delivery has a list")
+  proof frames.a_frame_reads_back(frame)
   Transmission {
     gate,
     list: frame.fragment.list,

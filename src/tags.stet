@@ -28,16 +28,21 @@ pub fn first_repeat(tags: [Tag]) -> Tag? {
   none
 }
 
+pub spec fn has_no_repeats(tags: [Tag]) -> Bool {
+  every tag: Tag { tags.count(it => it == tag) <= 1 }
+}
+
 // The tags that are in just one of two lists, in ascending order.
 pub fn differences(first: [Tag], second: [Tag]) -> List<Tag> {
   claim every tag: Tag { result.has(tag) == (first.has(tag) != second.has(tag)) }
   claim result.is_sorted()
+  claim if has_no_repeats(first) and has_no_repeats(second) { has_no_repeats(result) }
 
   in_first = Set.of(first)
   in_second = Set.of(second)
-  (
-    first.filter(tag => not in_second.has(tag)) + second.filter(tag => not in_first.has(tag))
-  ).sorted()
+  only_first = first.filter(tag => not in_second.has(tag))
+  only_second = second.filter(tag => not in_first.has(tag))
+  (only_first + only_second).sorted()
 }
 
 expect differences([5, 1, 3], [4, 3, 2]) == [1, 2, 4, 5] and differences([2, 1], [1, 2]).is_empty()

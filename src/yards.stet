@@ -2,10 +2,10 @@
 // numbers, and sees only which of its fragments are acknowledged.
 import random
 import ./assembly { Assembly }
-import ./changes
-import ./frames { Frame, GateId, Kind, Report }
+import ./changes { Changes }
+import ./frames { Frame, GateId, Kind, Report, TagCount }
 import ./radio { Speed }
-import ./tags { Tag }
+import ./tags { Tag, has_no_repeats }
 
 // The share of frames that are lost to other radios, whatever their speed or size.
 const interference = 0.02
@@ -95,4 +95,65 @@ pub fn Yard.listen(edit self, speed: Speed, bytes: [u8]) -> Report? {
   if frame.fragment.gate != @gate or not @survives(speed, bytes.size) { return none }
   @accept(frame)
   @report(speed)
+}
+
+// ## A gate sorts by exactly the tags of a list that it was sent
+
+pub data Sent { tags: List<Tag>, changes: Changes? }
+
+// Each list's changes lead to it from the list that they name, as `State.set_list` claims.
+spec fn add_up(lists: Map<u32, Sent>) -> Bool {
+  every _, list in lists {
+    has_no_repeats(list.tags)
+      and (list.changes is not some(it)
+        or (has_no_repeats(it.tags) and lists.get(it.base) is some(base) and every tag: Tag {
+          it.tags.has(tag) == (base.tags.has(tag) != list.tags.has(tag))
+        }))
+  }
+}
+
+// It's a piece of one of the lists or of its changes, of any size and from anywhere in them.
+spec fn is_cut_from(frame: Frame, lists: Map<u32, Sent>) -> Bool {
+  list = lists.get(frame.fragment.list) else return false
+  match frame.kind {
+    :whole => frame.fragment.is_part_of(list.tags)
+    :changes => list.changes is some(it) and frame.fragment.is_part_of([Int(it.base)] + it.tags)
+  }
+}
+
+// It has each tag of the list that it names once and no other, or else no list at all.
+spec fn Yard.sorts_by_one_of(self, lists: Map<u32, Sent>) -> Bool {
+  number = @list_number else return @sorting_by.is_empty()
+  lists.get(number) is some(list)
+    and has_no_repeats(@sorting_by)
+    and every tag: Tag { @sorting_by.has(tag) == list.tags.has(tag) }
+}
+
+spec fn Yard.holds_the_start_of_one_of(self, lists: Map<u32, Sent>) -> Bool {
+  fragment = frames.Fragment {
+    gate: @gate,
+    list: @incoming.list,
+    total: @incoming.total,
+    offset: 0,
+    tags: @incoming.tags,
+  }
+
+  @incoming.total == 0 or is_cut_from(Frame { kind: @kind, fragment }, lists)
+}
+
+// The pieces may come in any order, any number of times or never. A gate that has lost its memory
+// is a new one, and `lists` includes any that the server has forgotten.
+pub fn sorts_only_by_a_sent_list(lists: Map<u32, Sent>, heard: [Frame]) -> ProofOnly<Bool> {
+  proved require add_up(lists) and every frame in heard { is_cut_from(frame, lists) }
+  claim result
+
+  var yard = Yard(0, 1.0, 0)
+  for frame in heard {
+    invariant yard.sorts_by_one_of(lists)
+    invariant yard.holds_the_start_of_one_of(lists)
+
+    yard.accept(frame)
+  }
+
+  proof_only(yard.sorts_by_one_of(lists))
 }
