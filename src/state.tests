@@ -102,6 +102,21 @@ test "the gate's last report decides between changes and the whole list" {
   }
 }
 
+// These rows have only the fields that were saved before there were changes.
+test "an older list carries on in its own order, or has changes counted from it once it's finished" {
+  var state = State {}
+  state.lists.put(1, TagList { number: 50, tags: [12, 11, 10] })
+  state.deliveries.put(1, Delivery(50, 3))
+  state.hear(Report { gate: 1, list: 50, held: 1 }, 0)
+  state.set_list(1, [10, 11, 12], random_number: 60)
+  expect next_frame(edit state, 0)?.fragment.tags == [11, 10]
+
+  state.hear(Report { gate: 1, list: 50, held: 3 }, minute)
+  state.set_list(1, [10, 11], random_number: 60)
+  state.hear(Report { gate: 1, list: 50, held: 3, sorts_by: 50 }, minute)
+  expect next_frame(edit state, minute)?.fragment.tags == [50, 12]
+}
+
 test "a fragment isn't acknowledged by as many entries of the other kind" {
   var state = state_with_list([10, 11, 12])
   state.set_list(1, [10, 11, 12, 13], random_number: 60)
@@ -430,6 +445,20 @@ test "a late report from before a gate lost its memory is believed only until it
   expect trial.is_complete() and trial.yard.sorting_by.is_empty()
   trial.play(:calls)
   expect not trial.is_complete()
+}
+
+test "the longest list takes the most changes that it can be sent" {
+  set_time_limit(120s)
+  var trial = Trial { rng: random.new(0) }
+  for number, tags in [flock(99_999), flock(100_000, first: 7 * 49_999)] {
+    trial.state.set_list(0, tags, u32(number))
+    trial.play(:calls)
+    while not trial.is_complete() { trial.send_frame(:arrives, 40) }
+
+    expect trial.yard.sorting_by == tags
+  }
+
+  expect delivery_to(trial.state, 0).total_changes() == 99_999
 }
 
 test "distant gates' changes stay within the allowance, and out of a near gate's reserve" {

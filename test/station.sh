@@ -36,6 +36,13 @@ eventually has_lines 2 ' yes$'
 cmp ewes.txt yards/gate-1.txt
 cmp rams.txt yards/gate-2.txt
 
+# A list that differs by a few tags goes as changes, whatever its order.
+seq 982000000000026 982000000000240 > ewes.txt
+sort -r ewes.txt > race.txt
+paddock send 1 race.txt
+eventually has_lines 1 ' 215/215  *65/65 .* yes$'
+cmp ewes.txt yards/gate-1.txt
+
 eventually reports_what_was_aired
 
 # An order that lies in a paused gateway's socket never goes on the air.
@@ -54,6 +61,11 @@ seq 982000000000001 982000000100000 > longest.txt
 paddock send 255 longest.txt
 (cat longest.txt; echo 982000000100001) > too-long.txt
 if paddock send 255 too-long.txt; then exit 1; fi
+
+# A list of that length goes as changes too, if there are fewer of them.
+seq 982000000000061 982000000100060 > with-rams.txt
+paddock send 2 with-rams.txt
+has_lines 1 ' 0/100000  *0/99940 '
 
 # Every gate has a list, and they all call at once.
 for gate in $(seq 0 254); do paddock send "$gate" longest.txt > /dev/null; done
