@@ -3,7 +3,8 @@
 A UDP server that sends lists of ear tags to sorting gates over a slow radio, without going over
 the radio's allowance in any rolling hour. From each gate's losses, it picks the speed and fragment
 size that should deliver the most tags for their airtime. It reports the airtime spent, and when
-each list should be complete. The same program has the office's commands and a simulated gateway.
+each list should be complete. A gate that has a list is sent only the tags that have changed. The
+same program has the office's commands and a simulated gateway.
 
 ## Try it
 
@@ -20,9 +21,9 @@ it. This example puts gate 1 at 2 km and gate 2 at 22 km. The gateway prints eac
 each finished list to tmp/yards. The status is something like this:
 
     spent 26.354s of 36.000s in the last hour, share 9.000s, spare 3.651s
-    gate  state   speed  size  lost  hour     reserved  tags     airtime  complete
-    1     active  sf7    38    0/9   3.005s   5.995s    300/300  3.005s   yes
-    2     active  sf12   19    5/8   23.349s  0.000s    52/300   23.349s  in 4h01m, at 2027-01-07T23:54:50Z
+    gate  state   speed  size  lost  hour     reserved  tags     changes  airtime  complete
+    1     active  sf7    38    0/9   3.005s   5.995s    300/300  whole    3.005s   yes
+    2     active  sf12   19    5/8   23.349s  0.000s    52/300   whole    23.349s  in 4h01m, at 2027-01-07T23:54:50Z
 
 | Column | Meaning |
 |-|-|
@@ -30,13 +31,32 @@ each finished list to tmp/yards. The status is something like this:
 | speed, size | The best setting for now: from `sf7` (fast) to `sf12` (sturdy), and tags to a fragment |
 | lost | How many of its latest fragments weren't acknowledged |
 | hour, reserved | Its airtime in the last hour, and what's still reserved for it |
-| tags, airtime | How much of its list it holds, and all the airtime that the list has had |
+| tags | How much of its list it holds, which is 0 while changes are under way |
+| changes | How many of the changes it holds, as in `27/65`; `whole` for a list that goes whole; or `-` with no list |
+| airtime | All that the list has had, including changes that were given up for the whole list |
 | complete | A forecast, which is rough until the gate has had some 20 fragments; `yes`; or `not until it calls` |
 
 A list has a 15-digit tag on each line, and 1 to 100,000 tags. Gates are numbered from 0 to 255.
 The allowance may be from `3s` to `1h`. Every command takes `--port`, which is 1700 by default.
 The server listens only on 127.0.0.1 and has no sign-in, so anyone on the machine can send a list
 or play the gateway.
+
+## Changes or the whole list
+Always give `send` the whole list. Its order doesn't matter, so sending a gate the same tags again
+changes nothing, and the gateway writes each finished list in ascending order.
+
+    seq 982000000000003 982000000000301 > tmp/ewes.txt
+    tmp/main send 1 tmp/ewes.txt
+
+That removes two of gate 1's tags and adds one, which takes one short fragment. Changes are counted
+from the finished list that the gate last said it sorts by, and it goes on sorting by that until it
+holds them all. Going back to that list takes one frame with no tags, for the gate to confirm.
+
+The whole list is sent if there would be at least as many changes as it has tags, if the gate sorts
+by no list or by one that the server doesn't have, or if it sends the short form of report. The
+server switches by itself, even midway. For each gate it saves just the latest list and its changes.
+
+Data that was saved before there were changes still opens. An older build can't open it afterwards.
 
 ## How far to trust a forecast
 A forecast counts whole fragments, with their headers, in the order that the server would send them.
@@ -55,20 +75,31 @@ before the gate's first fragment, when nothing was known of its losses.
 ## What's proved
 - **The allowance.** Whatever is asked of the ledger, the frames that it books never add up to more
   than the allowance in any rolling hour, provided that each starts within 10 seconds of its
-  booking. Each frame that's prepared, retry or not, is booked to its own gate, for its whole length
-  with its header.
+  booking. Each frame that's prepared, of tags or changes, retry or not, is booked to its own gate,
+  for its whole length with its header.
 - **Those 10 seconds.** The server hands a frame over at most once, after its booking is saved, and
   only if the clock has just shown that the booking is under 5 seconds old. That clock keeps pace
   with the machine's steady one. The simulated gateway airs an order only if the clock has just
   shown that it has waited for 5 seconds at most. How the gateway tells when an order came, and that
   it ignores repeats, are only tested.
-- **No tag is skipped or repeated.** Each frame holds one or more of its gate's saved tags, starting
-  where that gate has got to. Whatever pieces of a list a gate hears, of any sizes, in any order and
-  among other lists, it holds the start of that list, and exactly that list once it's complete. That
-  includes turning the fragments into bytes and back. It assumes that the other lists have other
-  numbers, which is proved only of the list that this one replaced. For the rest, such as one sent
-  before a backup was restored, it's left to a random 32-bit number, and only tested.
-  A simulated gate starts sorting by a list only once it holds all of it.
+- **No tag is skipped or repeated.** Each frame holds one or more entries of its gate's saved list
+  or changes, starting where that gate has got to. Whatever pieces of a list a gate hears, of any
+  sizes, in any order and among other lists, it holds the start of that list, and exactly that list
+  once it's complete. That includes turning the fragments into bytes and back. It assumes that the
+  other lists have other numbers, which is proved only of the list that this one replaced, the one
+  that its changes are counted from, and the one that the gate last named as finished. For the rest,
+  such as one sent before a backup was restored, it's left to a random 32-bit number, and only
+  tested.
+- **Counting changes.** Giving a gate its current list's tags, in any order, changes nothing. A new
+  list's changes are just the tags in which it differs from the last of that gate's lists to be
+  complete when it was replaced. After a new list or a report, an unfinished list goes as changes
+  exactly when the gate last said that it sorts by that one, and there are fewer changes than tags.
+- **Taking changes.** A simulated gate's tags change only once it holds all of a list or all of its
+  changes, and it applies those only to the list that they name. Whatever pieces of lists and their
+  changes it takes in, of any sizes and in any order, it sorts by no list, or by each tag of one of
+  them once and no other. That assumes that no two lists share a number and that none repeats a tag.
+  A frame of changes never reads as part of a whole list. That a gate does take its changes, and
+  what it then reports, are only tested.
 - **Shares.** The active gates are exactly those that were heard in the last 15 minutes, by a clock
   that goes on from the last save after a restart. One that becomes active ranks behind all the
   others. A share is half of the allowance, divided by the number of gates that have ever called and
@@ -79,21 +110,21 @@ before the gate's first fragment, when nothing was known of its losses.
   comes back. A gate that has never called before can reduce it only to the unspent part of the new,
   smaller share. That a gate has its whole share after an hour of being active is only tested.
 - **Frames do get booked.** When the server looks for a frame and the radio is free, it books one if
-  an active gate that isn't stalled lacks some tags, and either that gate's reserve covers its next
-  fragment or no airtime counts as spent. The frame may be another waiting gate's.
+  an active gate that isn't stalled has an unfinished list, and either that gate's reserve covers
+  its next fragment or no airtime counts as spent. The frame may be another waiting gate's.
 - **Completion.** A new list isn't complete. After its gate's report, it's complete exactly when
-  that report says that the gate holds all of that list. A report or a new list changes no other
-  gate's list or progress, and sending or losing a frame changes nobody's. A gate's `complete` cell
-  in the status is `yes` only if its list is complete.
+  that report says that the gate sorts by that list or, in the short form, that it holds all of it.
+  A report or a new list changes no other gate's list or progress, and sending or losing a frame
+  changes nobody's. A gate's `complete` cell in the status is `yes` only if its list is complete.
 - **Who has a forecast.** When forecasts are worked out, it's for exactly the active gates that
-  aren't stalled and lack some tags. When that's done, and what they say, are only tested.
+  aren't stalled and have unfinished lists. When that's done, and what they say, are only tested.
 
 Four rules are proved of every change that the server saves, and are checked at each save too:
 - the airtime that counts as spent falls only as time passes
-- a list's tags never change under the same number
+- a list's tags and changes never change under the same number
 - a list is only ever replaced by another
-- a gate's progress is for a list of the same number and length as its saved one, which the proof
-  about a frame's tags relies on
+- a gate's progress is for a list of the same number and length as its saved one, and for as many
+  changes from the same list, which the proof about a frame's entries relies on
 
 That the radio's clock never goes back is only checked at each save.
 
@@ -104,7 +135,11 @@ or airing a frame, or a datagram that's held up before it reaches the gateway's 
 The rest is only tested:
 - that the server passes each datagram, the time and the allowance to the proved code. The tests run
   it with up to five gates, and check the hour and the reserves by their own record of its frames
-- that lists and bookings outlast crashes, power losses and changes of date
+- that lists, changes and bookings outlast crashes, power losses and changes of date
+- that a server and a gate together end up with the latest list, and show `yes` for no other, when
+  frames and reports are lost or late and either side loses its memory. A report from before such a
+  loss is believed until the gate's next call, even if it's a late copy
+- that a list which repeats a tag is refused
 - the formula for a frame's airtime, against published figures
 - whose turn it is, who gets the spare airtime, that no waiting gate is left out for long, and that
   lists finish at all
@@ -138,17 +173,31 @@ Each datagram is text. The server doesn't answer one that it can't read.
 
 On the air, numbers are big-endian, and these are their sizes in bytes:
 
-    fragment   gate 1, list 4, total 3, offset 3, and 1 to 40 tags of 6
-    report     gate 1, list 4, held 3
+    fragment      gate 1, list 4, total 3, offset 3, and 1 to 40 tags of 6
+    changes       gate 1, list 4, 2^23 + total 3, offset 3, and 1 to 40 entries of 6
+    short report  gate 1, list 4, held 3
+    long report   gate 1, list 4, held 3 (plus 2^23 if it counts changes), sorts by 4
 
 A tag is its 3-digit code times 2^38, plus its serial number. A gate sends a report as its call,
 and to acknowledge a fragment. It says how many tags the gate holds from the start of which list.
+
+Changes go under the new list's number. Entry 0 is the number of the list that they're counted from,
+and each later entry is a tag, which the gate removes if it has it and otherwise adds. `total`,
+`offset` and `held` count entries, so 65 changes have a total of 66, and no changes a total of 1.
+
+A gate that takes changes:
+- sends the long report, with the number of the list that it sorts by, once it has one. Until then it
+  sends the short one
+- ignores changes whose entry 0 isn't that number, and any fragment of that list itself, but answers
+  them with its report
+- puts one thing together at a time. Offset 0 of another list, or of the same list in the other kind
+  of fragment, replaces what it was putting together
 
 ## The code
 | In src/ | |
 |-|-|
 | radio, ledger, shares, schedule | A frame's airtime, the rolling hour, reserves and turns |
-| tags, frames, assembly, delivery | Lists, their fragments and their progress |
+| tags, changes, frames, assembly, delivery | Lists, their changes, their fragments and their progress |
 | link, forecast, status | Choosing a setting, and reporting |
 | state, history, reserves | What's saved, the steps that change it, and what their claims mean by a reserve |
 | protocol, server, transmitter, uploads | The server's datagrams and tasks |
