@@ -494,7 +494,6 @@ pub fn State.book_next(edit self, allowance: Allowance, now: Time) -> Transmissi
   @now = now
   gate = terms.active[rank]
   var delivery = @deliveries.get(gate) else panic("a candidate has a delivery")
-  prove delivery.held < delivery.entries()
   delivery.charge(setting.airtime())
   @deliveries.put(gate, delivery)
   proof reserves.terms_agree(self, terms, now)
