@@ -17,9 +17,9 @@
 5. A list that the office was told is saved isn't lost, and reaches its gate if the gate can hear.
 6. While the gates stay as they are, no list is forecast to be complete before its next fragment
    could be sent.
-7. A gate only ever sorts by exactly the tags of a list that the office sent it, and shows `yes` only
-   for the latest. That holds however changes are resized, lost, repeated, overtaken by a new list,
-   or met by a gate or a server that has lost its memory.
+7. A gate only ever sorts by exactly the tags of a list that the office sent it, and shows `yes`
+   only for the latest. That holds however changes are resized, lost, repeated, overtaken by a new
+   list, or met by a gate or a server that has lost its memory.
 8. Changes, with their headers and retries, never exceed the allowance or use another active gate's
    reserve.
 
@@ -51,9 +51,10 @@
 - After a restart, every unfinished list shows `not until it calls` until some gate is heard.
 - A forecast counts whole fragments, with their headers. Airtime that's too little for the fragment
   that a gate would be sent is no progress for it, in this hour or a later one.
-- A forecast counts neither on a fragment that isn't yet acknowledged, nor on a try at a faster speed.
-- A stalled gate's list has no forecast until it's heard. The others' forecasts take it to call again
-  in a minute.
+- A forecast counts neither on a fragment that isn't yet acknowledged, nor on a try at a faster
+  speed.
+- A stalled gate's list has no forecast until it's heard. The others' forecasts take it to call
+  again in a minute.
 - After 12 fragments without a try at the next faster speed, one is sent at that speed.
 - A new list replaces the gate's last one, even an unfinished one. Sending the same tags again, in
   any order, changes nothing. The gate sorts by its last finished list until it holds all of the new
@@ -74,9 +75,9 @@
 - A gate that reports fewer tags than before, or another list, is sent what it lacks, even if its
   list was complete.
 - The server keeps 256 unfinished uploads, in memory. One more displaces the quietest.
-- An upload with the number and tags of one of its gate's last 64, in the same order, is a copy. It's
-  answered `SAVED` and changes nothing. Otherwise the upload that's last to arrive whole becomes the
-  gate's list.
+- An upload with the number and tags of one of its gate's last 64, in the same order, is a copy.
+  It's answered `SAVED` and changes nothing. Otherwise the upload that's last to arrive whole
+  becomes the gate's list.
 - A list may have been saved even though `send` failed. Sending it again is safe.
 - The simulated gateway drops an order that may have waited over 5 seconds, and prints that it has.
   After a longer pause, that's every order that came meanwhile. The server counts each as lost.

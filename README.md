@@ -186,8 +186,8 @@ and each later entry is a tag, which the gate removes if it has it and otherwise
 `offset` and `held` count entries, so 65 changes have a total of 66, and no changes a total of 1.
 
 A gate that takes changes:
-- sends the long report, with the number of the list that it sorts by, once it has one. Until then it
-  sends the short one
+- sends the long report, with the number of the list that it sorts by, once it has one. Until then
+  it sends the short one
 - ignores changes whose entry 0 isn't that number, and any fragment of that list itself, but answers
   them with its report
 - puts one thing together at a time. Offset 0 of another list, or of the same list in the other kind
