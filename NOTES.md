@@ -1,10 +1,9 @@
 # Notes
 
 ## Open questions
-- Is it enough that `yes` goes by the last report to arrive? A gate may confirm the latest list and
-  then lose its memory, and a late copy of that report shows `yes` until its next call. So can one
-  from before the data was restored. Reports carry no time, so the server can't tell which is late.
-  For now it takes the gate's word, as it always has, and spends no airtime on asking again.
+- Should a number that's used again within the hour start with a whole share? The ticket has the
+  server forget a gate's calls, losses and list, and doesn't mention its airtime. For now that stays
+  under the number, so it shows in the new gate's `hour` and comes out of its share.
 
 ## Rules that must always hold
 1. The radio is never on the air for longer than the allowance in any hour, counting headers and
@@ -12,9 +11,11 @@
    changed.
 2. A gate's finished list is the one that was sent, with no tag skipped or repeated, however the
    fragments changed size, were lost or came twice, and even if the data was wiped or restored.
-3. No gate uses up airtime that's reserved for another active gate.
+3. No gate uses up airtime that's reserved for another active gate, even when a third is retired
+   and the shares grow.
 4. A list is reported as complete only when its gate has said that it holds all of it.
-5. A list that the office was told is saved isn't lost, and reaches its gate if the gate can hear.
+5. A list that the office was told is saved isn't lost, and reaches its gate if the gate can hear,
+   unless the office then retires that gate.
 6. While the gates stay as they are, no list is forecast to be complete before its next fragment
    could be sent.
 7. A gate only ever sorts by exactly the tags of a list that the office sent it, and shows `yes`
@@ -22,15 +23,19 @@
    list, or met by a gate or a server that has lost its memory.
 8. Changes, with their headers and retries, never exceed the allowance or use another active gate's
    reserve.
+9. Once the office is told that a gate is retired, it has no row in the status until it's heard
+   again or is sent a new list, even after a crash.
+10. Retiring a gate changes no other gate's list or progress.
 
 ## Other rules
 - Only the station's radio is charged to the allowance, and not a gate's calls or acknowledgments.
 - The radio is LoRa, with 36 seconds an hour unless another allowance is given.
 - A gate is active for 15 minutes after it was last heard, whether or not it has a list coming. Half
-  of the allowance is split evenly among all the gates that have ever called, and each active gate's
-  part is reserved for it.
+  of the allowance is split evenly among all the gates that have called and haven't since been
+  retired, and each active gate's part is reserved for it.
 - A gate's first call may make every share smaller. With 36 seconds an hour, a lone gate's 18 become
-  9 when a second calls. Calls under all 256 numbers, even mistaken ones, leave each 0.07 for good.
+  9 when a second calls. Calls under all 256 numbers, even mistaken ones, leave each 0.07 until
+  some are retired.
 - A share needn't fit a frame. One tag at sf12 takes 1.319 seconds, which is more than a share of 36
   seconds once 14 gates have called. A distant gate then takes turns at the spare airtime.
 - The gateway has to be on the server's machine, since orders carry no deadline. One that was held
@@ -44,7 +49,18 @@
   In a tie, it goes to the one that has gone longest without a frame.
 - A silent gate's share is lent out. A gate that has just become active may so have to wait up to an
   hour for its reserve, and never gets it from a gate that was active first, however briefly.
-- A gate that has called is never forgotten, so it goes on making each share smaller.
+- A gate that has called is forgotten only when it's retired. Until then it makes each share
+  smaller.
+- Retiring a gate makes the shares grow at once, but reduces no other gate's reserve. If the hour
+  has too little left for the larger shares, each gate keeps what it had, and the rest is reserved
+  as airtime comes back, first for the gate that has been active for longest.
+- A retired gate's airtime counts against the allowance for the rest of its hour.
+- A frame that was on its way when its gate was retired counts as neither lost nor acknowledged for
+  a new gate under that number. Its acknowledgment is a report like any other, so it brings a row
+  back.
+- A request to retire a gate that has the number of one of that gate's last 64 is a copy. It's
+  answered `SAVED` and changes nothing, so it can't undo a later call or list.
+- A gate may have been retired even though `retire` failed.
 - No frame takes more than half of the allowance.
 - A fragment whose acknowledgment is lost counts as lost. A stalled gate gets no more fragments
   until it's heard again, and after a restart nothing is sent until some gate calls.
@@ -72,12 +88,14 @@
   like any other. The list shows `yes` once the gate has confirmed it.
 - Changes that a gate refuses, because it sorts by another list, count as a lost fragment.
 - A list's `airtime` includes changes that were given up for the whole list.
+- `yes` goes by the last report to arrive. A late copy of one from before the gate lost its memory,
+  or from before the data was restored, shows `yes` until the gate's next call.
 - A gate that reports fewer tags than before, or another list, is sent what it lacks, even if its
   list was complete.
 - The server keeps 256 unfinished uploads, in memory. One more displaces the quietest.
 - An upload with the number and tags of one of its gate's last 64, in the same order, is a copy.
-  It's answered `SAVED` and changes nothing. Otherwise the upload that's last to arrive whole
-  becomes the gate's list.
+  It's answered `SAVED` and changes nothing, even if the gate has since been retired. Otherwise the
+  upload that's last to arrive whole becomes the gate's list, even if it began before a retirement.
 - A list may have been saved even though `send` failed. Sending it again is safe.
 - The simulated gateway drops an order that may have waited over 5 seconds, and prints that it has.
   After a longer pause, that's every order that came meanwhile. The server counts each as lost.
