@@ -1,10 +1,11 @@
-// A gate's latest finished uploads. The office and the network both repeat datagrams, and a late
-// copy of an upload mustn't be taken for a new one.
+// The latest finished uploads and retirements under a gate's number, which outlast the gate. The
+// office and the network both repeat datagrams, and a late copy mustn't be taken for a new request.
 import xxh
 import server/store
 import ./tags { Tag }
 
 const remembered_uploads = 64
+const remembered_retirements = 64
 
 data Finished { number: u32, checksum: u64 }
 
@@ -15,7 +16,11 @@ fn checksum_of(tags: [Tag]) -> u64 {
   hash.digest()
 }
 
-pub type History { latest: List<Finished> = [] }
+pub type History {
+  latest: List<Finished> = [],
+  pub readonly retirements: List<u32> = [],  // The numbers of the office's latest requests.
+  pub readonly times_retired: Size = 0,
+}
 
 pub History is store.Row
 
@@ -34,6 +39,22 @@ pub fn History.add(edit self, number: u32, tags: [Tag]) -> Bool {
   @latest.retain(it => it.number != number)
   @latest = @latest.last_items(remembered_uploads - 1) + [upload]
   true
+}
+
+// Returns false if it's a copy.
+pub fn History.add_retirement(edit self, request: u32) -> Bool {
+  if @retirements.has(request) { return false }
+  @retirements = @retirements.last_items(remembered_retirements - 1) + [request]
+  @times_retired += 1
+  true
+}
+
+test "a copy of a retirement is known until 64 more have come" {
+  var history = History()
+  for request in 0..64 { expect history.add_retirement(u32(request)) }
+
+  expect not history.add_retirement(0) and history.add_retirement(64)
+  expect not history.add_retirement(1) and history.add_retirement(0)
 }
 
 test "a copy is known until 64 more uploads have come" {

@@ -94,6 +94,11 @@ fn State.is_in_step(self, gate: GateId) -> Bool {
 
 pub proof fn a_new_state_is_in_step(gate: GateId) { claim State().is_in_step(gate) }
 
+// This tells apart the gates that have had the same number.
+fn State.times_retired(self, gate: GateId) -> Size {
+  @histories.read(gate, history => history.times_retired) else 0
+}
+
 // These cover any change that's added later, as well as today's.
 pub State is saved_state.Stored {
   fn rules(before: State, after: State, edit tx: saved_state.Tx) {
@@ -110,8 +115,13 @@ pub State is saved_state.Stored {
     kept_renumbered = tx.keeps_rule("a list's tags never change under the same number", renumbered)
     proved require kept_renumbered
 
-    replaced = after.lists.all_changes(before.lists, (_, _, new_list) => new_list is not none)
-    kept_replaced = tx.keeps_rule("a list is only ever replaced by another", replaced)
+    replaced = after.lists.all_changes(before.lists, (gate, _, new_list) => {
+      new_list is not none
+        or (not after.gates.has(gate) and after.times_retired(gate) > before.times_retired(gate))
+    })
+
+    kept_replaced =
+      tx.keeps_rule("a list is only ever replaced, or retired with its gate", replaced)
     proved require kept_replaced
 
     in_step = after.lists.all_changes(before.lists, (gate, _, _) => after.is_in_step(gate))
@@ -290,6 +300,17 @@ pub fn State.take_upload(edit self, gate: GateId, upload: u32, tags: [Tag], rand
   @set_list(gate, tags, random_number)
 }
 
+// Forgets a gate and its list, unless the request is a copy of an earlier one. Its airtime still
+// counts, and its history stays so that a late copy of an upload can't bring the list back.
+pub fn State.retire(edit self, gate: GateId, request: u32) {
+  var history = @histories.get(gate) else History()
+  if not history.add_retirement(request) { return }
+  @histories.put(gate, history)
+  @gates.remove(gate)
+  @deliveries.remove(gate)
+  @lists.remove(gate)
+}
+
 // ## Transmitting
 
 // The 15 minutes are written out, so that a slip in the code's constant is caught.
@@ -304,7 +325,7 @@ pub spec fn State.is_senior(self, first: GateId, second: GateId) -> Bool {
   since < other_since or (since == other_since and first < second)
 }
 
-// Half of the allowance, split among all the gates that have ever called.
+// Half of the allowance, split among all the gates that have called and haven't been retired since.
 pub spec fn State.share(self, allowance: Allowance) -> Int {
   allowance / (2 * max(@gates.count_in(:all), 1))
 }
@@ -395,6 +416,7 @@ fn State.candidates(self, terms: Terms) -> List<Candidate> {
 // this kind for `list`, or sorts by that list.
 pub data Transmission {
   gate: GateId,
+  times_retired: Size,  // How often that gate's number had been retired.
   list: u32,
   kind: Kind,
   end: TagCount,
@@ -502,6 +524,7 @@ pub fn State.book_next(edit self, allowance: Allowance, now: Time) -> Transmissi
   proof frames.a_frame_reads_back(frame)
   Transmission {
     gate,
+    times_retired: @times_retired(gate),
     list: frame.fragment.list,
     kind: frame.kind,
     end: frame.fragment.end(),
@@ -516,12 +539,17 @@ pub fn State.settle(edit self, sent: Transmission, was_acknowledged: Bool) {
   // Only a report moves a delivery on, and a lost frame's airtime isn't given back.
   claim identical(self, State { ..old self, gates: @gates })
 
-  // The gate has had its turn, and is one miss nearer to stalling only if it didn't answer.
-  claim (old @gates).row(sent.gate) is some(was)
-    and @gates.row(sent.gate) is some(settled)
-    and settled.served_at == sent.booked_at
-    and settled.misses == was.misses + (if was_acknowledged { 0 } else { 1 })
-    and (settled.heard_at, settled.active_since) == (was.heard_at, was.active_since)
+  // The gate has had its turn, and is one miss nearer to stalling only if it didn't answer. If it
+  // has been retired meanwhile, it isn't brought back, and no new gate takes the blame.
+  claim if (old self).times_retired(sent.gate) != sent.times_retired {
+    identical(self, old self)
+  } else {
+    (old @gates).row(sent.gate) is some(was)
+      and @gates.row(sent.gate) is some(settled)
+      and settled.served_at == sent.booked_at
+      and settled.misses == was.misses + (if was_acknowledged { 0 } else { 1 })
+      and (settled.heard_at, settled.active_since) == (was.heard_at, was.active_since)
+  }
 
   // It counts only against that gate, and reduces no reserve.
   claim @gates.differs_only_at(old @gates, sent.gate)
@@ -533,6 +561,7 @@ pub fn State.settle(edit self, sent: Transmission, was_acknowledged: Bool) {
     }
   }
 
+  if @times_retired(sent.gate) != sent.times_retired { return }
   var gate = @gates.get(sent.gate) else panic("only a gate that has called is sent a frame")
   gate.served_at = sent.booked_at
   gate.link.record(Attempt { setting: sent.setting, was_acknowledged })

@@ -125,6 +125,44 @@ test "a fragment isn't acknowledged by as many entries of the other kind" {
   expect sent.is_acknowledged_by(Report { gate: 1, list: 60, held: 4, sorts_by: 60 })
 }
 
+// ## Retiring
+
+test "a retired gate's calls and list are forgotten, but not its airtime or another gate's list" {
+  var state = state_with_list([10, 11, 12])
+  state.set_list(2, flock(100), random_number: 60)
+  state.hear(Report { gate: 2, list: 60, held: 5 }, 0)
+  sent = state.book_next(36_000, 0) else panic("gate 2 is waiting")
+  before = copy state
+  state.retire(2, 7)
+
+  expect state.gates.all().keys() == [1] and state.deliveries.all().keys() == [1]
+  expect state.lists.all().to_list() == before.lists.all().to_list()[..1]
+  expect delivery_to(state, 1) == delivery_to(before, 1)
+  expect state.terms(36_000, 0).share == 18_000 and state.ledger.spent(0) == sent.setting.airtime()
+  expect state.book_next(36_000, minute) is none
+}
+
+test "a frame that's on its way when its gate is retired counts for no gate" {
+  var state = state_with_list([10])
+  state.set_list(1, [11], random_number: 60)
+  sent = state.book_next(36_000, 0) else panic("gate 1 is waiting")
+  state.retire(1, 7)
+  if each(false, true) { state.hear(Report { gate: 1, list: 0, held: 0 }, 0) }
+  gate = state.gates.get(1)
+  state.settle(sent, was_acknowledged: each(false, true))
+  expect state.gates.get(1) == gate
+}
+
+test "a new gate under a retired number has its own losses counted" {
+  var state = state_with_list([10])
+  state.retire(1, 7)
+  state.hear(Report { gate: 1, list: 0, held: 0 }, 0)
+  state.set_list(1, [11], random_number: 60)
+  sent = state.book_next(36_000, 0) else panic("gate 1 is waiting")
+  state.settle(sent, was_acknowledged: false)
+  expect state.gates.get(1)?.misses == 1
+}
+
 // ## The rules of every save
 
 fn rule_broken_by(change: fn(edit State)) -> Text? {
@@ -147,7 +185,14 @@ test "each rule refuses a change that breaks it" {
   expect rule_broken_by((edit state) => state.lists.put(1, TagList { number: 50, tags: [7, 8, 9] }))
     == "a list's tags never change under the same number"
   expect rule_broken_by((edit state) => state.lists.remove(1))
-    == "a list is only ever replaced by another"
+    == "a list is only ever replaced, or retired with its gate"
+  expect rule_broken_by((edit state) => state.retire(1, 7)) is none
+  expect rule_broken_by((edit state) => {
+    state.gates.remove(1)
+    state.deliveries.remove(1)
+    state.lists.remove(1)
+  }) == "a list is only ever replaced, or retired with its gate"
+
   expect rule_broken_by((edit state) => state.lists.put(1, TagList { number: 51, tags: [7, 8, 9] }))
     == "a delivery stays in step with its gate's list"
   expect rule_broken_by((edit state) => state.deliveries.put(each(1, 2), Delivery(50, 2)))
