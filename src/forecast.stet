@@ -8,7 +8,7 @@ import ./ledger { Booking, Ledger }
 import ./link { Outlook, Setting }
 import ./radio { Time, hour, minute }
 import ./schedule
-import ./shares { Terms }
+import ./shares { Pool, Terms }
 
 // A forecast that's further off than this says only that it is.
 pub const horizon = 365 * 24 * hour
@@ -110,11 +110,10 @@ fn Rehearsal.elapsed(self) -> Int { @now - @began + @skipped }
 data Turn { rank: Size, place: (Int, Int), limit: Int, shortest: Int }
 
 fn Rehearsal.next_turn(self) -> Turn? {
-  var spare = max(@terms.allowance - @spent, 0)
+  var pool = Pool(@terms, @spending, @spent)
   var first: Turn? = none, first_covered: Turn? = none
   for rank, gate in @terms.active {
-    reserved = min(max(@terms.share - @spending[gate], 0), spare)
-    spare -= reserved
+    reserved = pool.reserve(@terms, gate, @spending[gate])
     job = @jobs[rank] else continue
     if job.need.is_stalled and @now < @began + stall_time { continue }
     turn = Turn {
@@ -130,7 +129,7 @@ fn Rehearsal.next_turn(self) -> Turn? {
 
   // Only the first in line may use spare airtime.
   var turn = try first
-  turn.limit += spare
+  turn.limit += pool.rest
   if turn.fits() { turn } else { first_covered }
 }
 

@@ -136,6 +136,7 @@ test "with no losses, each list is forecast for just when the scheduler finishes
   allowance: SmallAllowance,
   silent_gates: u8,
   minutes: u8,
+  assured: [u16; 5]?,
 ) {
   set_time_limit(120s)
   share = shares.share_of(allowance, 5 + silent_gates % 4)
@@ -152,7 +153,11 @@ test "with no losses, each list is forecast for just when the scheduler finishes
   )
   for rank, (_, _, more) in gates { senders[rank].tags += more }
 
-  terms = Terms { allowance, share, active: [9, 3, 5, 0, 7] }
+  var terms = Terms { allowance, share, active: [9, 3, 5, 0, 7] }
+  if assured is some(amounts) {
+    for rank, amount in amounts { terms.assured[terms.active[rank]] = amount }
+  }
+
   waits = time_to_finish(ledger, terms, needs_of(senders), now)
   expect waits == send_until(edit ledger, terms, edit senders, now, now + horizon)
 }

@@ -3,15 +3,28 @@
 //
 // A gate that has only just become active may find that its share was spent while it was silent.
 // Reserves are filled in order of seniority, so it's the newcomer that waits.
+//
+// Shares grow when a gate is retired, and a senior's mustn't grow at a junior's expense. So each
+// gate is assured of what it had by then, and that much is filled for all before the rest for any.
 import ./frames { GateId }
 import ./ledger { Allowance, Booking, Ledger }
 import ./radio { Airtime, Time }
 
 // `active` starts with the gate that has been active for longest. A gate's place in it is its rank.
-pub data Terms { allowance: Allowance, share: Size, active: List<GateId> }
+pub data Terms {
+  allowance: Allowance,
+  share: Size,
+  active: List<GateId>,
+  assured: [Size; 256] = [0; 256],  // By id. What the gate has spent counts towards it.
+}
   where every i in 0..active.size {
     every j in 0..i { active[i] != active[j] }
   }
+
+// The part of a gate's unspent share that's filled first.
+fn Terms.first_part(self, gate: GateId, spent: Int) -> Int {
+  max(min(@assured[gate], @share) - spent, 0)
+}
 
 // Silent gates are counted too. Otherwise one that fell silent would enlarge the senior gates'
 // shares, and those would then be filled from what had been reserved for the others.
@@ -31,15 +44,47 @@ spec fn owed_ahead(ledger: Ledger, terms: Terms, rank: Int, now: Time) -> Int {
   terms.active.first_items(max(rank, 0)).sum(gate => unspent(ledger, terms, gate, now))
 }
 
-// The rest of a gate's share, as far as the allowance covers it after its seniors' shares.
+spec fn assured(ledger: Ledger, terms: Terms, gate: GateId, now: Time) -> Int {
+  max(min(terms.assured[gate], terms.share) - ledger.spent_by(gate, now), 0)
+}
+
+// What the gates that are ahead of this rank are still assured of.
+spec fn assured_ahead(ledger: Ledger, terms: Terms, rank: Int, now: Time) -> Int {
+  terms.active.first_items(max(rank, 0)).sum(gate => assured(ledger, terms, gate, now))
+}
+
+// The rest of a gate's share, as far as the allowance covers it after its seniors' shares and what
+// its juniors are assured of. What it's assured of itself waits only for its seniors' assurances.
 pub spec fn reserve(ledger: Ledger, terms: Terms, rank: Int, now: Time) -> Int {
   gate = terms.active.get(rank) else return 0
-  left = terms.allowance - ledger.spent(now) - owed_ahead(ledger, terms, rank, now)
-  min(unspent(ledger, terms, gate, now), max(left, 0))
+  left = terms.allowance - ledger.spent(now)
+  first = min(assured(ledger, terms, gate, now), left - assured_ahead(ledger, terms, rank, now))
+  behind = assured_ahead(ledger, terms, terms.active.size, now)
+    - assured_ahead(ledger, terms, rank + 1, now)
+  covered = max(first, left - owed_ahead(ledger, terms, rank, now) - behind)
+  min(unspent(ledger, terms, gate, now), max(covered, 0))
 }
 
 pub spec fn spare(ledger: Ledger, terms: Terms, now: Time) -> Int {
   max(terms.allowance - ledger.spent(now) - owed_ahead(ledger, terms, terms.active.size, now), 0)
+}
+
+// The airtime that's left, for the gates to take their reserves from in order of seniority.
+pub data Pool { first_parts: Int, rest: Int }
+
+pub fn Pool.new(terms: Terms, spending: [Int; 256], spent: Int) -> Pool {
+  left = max(terms.allowance - spent, 0)
+  first_parts = min(terms.active.sum(gate => terms.first_part(gate, spending[gate])), left)
+  Pool { first_parts, rest: left - first_parts }
+}
+
+pub fn Pool.reserve(edit self, terms: Terms, gate: GateId, spent: Int) -> Int {
+  first_part = terms.first_part(gate, spent)
+  first = min(first_part, @first_parts)
+  second = min(max(terms.share - spent, 0) - first_part, @rest)
+  @first_parts -= first
+  @rest -= second
+  first + second
 }
 
 pub data Budget { reserved: List<Int>, spare: Int }
@@ -50,17 +95,10 @@ pub fn budget(ledger: Ledger, terms: Terms, now: Time) -> Budget {
   claim result.spare == spare(ledger, terms, now)
 
   spending = ledger.spending(now)
-  var left = max(terms.allowance - ledger.spent(now), 0), reserved = List<Int>()
-  for rank, gate in terms.active {
-    invariant left
-      == max(terms.allowance - ledger.spent(now) - owed_ahead(ledger, terms, rank, now), 0)
+  var pool = Pool(terms, spending, ledger.spent(now)), reserved = List<Int>()
+  for gate in terms.active { reserved.push(pool.reserve(terms, gate, spending[gate])) }
 
-    amount = min(max(terms.share - spending[gate], 0), left)
-    reserved.push(amount)
-    left -= amount
-  }
-
-  Budget { reserved, spare: left }
+  Budget { reserved, spare: pool.rest }
 }
 
 // Books a frame for the gate of this rank, if its own reserve and the spare airtime cover it.

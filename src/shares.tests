@@ -31,6 +31,19 @@ test "a silent gate's share is lent out, and when it comes back it waits behind 
   expect budget(ledger, terms, hour + 16_000).reserved == [0, 0, 6_000]
 }
 
+test "what the gates are assured of is filled for all of them, before the rest for any" {
+  var ledger = Ledger(), terms = terms_for([4, 5, 6])
+  expect hog(edit ledger, terms, 2, from: 0) == 24
+  terms.assured[5] = 5_000
+  terms.assured[6] = 30_000
+  terms.share = 9_000
+  expect budget(ledger, terms, 60_000) == Budget { reserved: [7_000, 5_000, 0], spare: 0 }
+
+  // The allowance may be smaller after a restart.
+  terms.allowance = 27_000
+  expect budget(ledger, terms, 60_000) == Budget { reserved: [0, 3_000, 0], spare: 0 }
+}
+
 type Rank = Int where 0 <= it < 3
 data Ask { rank: Rank, airtime: Airtime, minutes_later: u8 }
 

@@ -27,6 +27,7 @@ pub data Gate {
   link: Link = Link(),
   served_at: Time = 0,    // When it was last sent a frame, which the ledger forgets after an hour.
   sorts_by: u32? = none,  // The list that its last report named, if that was the longer form.
+  assured: Size = 0,      // What it had spent or had reserved when another was last retired.
 }
 
 // A list's tags are kept apart from its Delivery, which is saved again at each acknowledgment.
@@ -212,7 +213,11 @@ pub fn State.hear(edit self, report: Report, now: Time) {
 
   @now = now
   var gate = @gates.get(report.gate) else Gate { heard_at: now, active_since: @end_of_line(now) }
-  if not gate.is_active(now) { gate.active_since = @end_of_line(now) }
+  if not gate.is_active(now) {
+    gate.active_since = @end_of_line(now)
+    gate.assured = 0
+  }
+
   gate.heard_at = now
   gate.misses = 0
   gate.sorts_by = report.sorts_by
@@ -300,12 +305,24 @@ pub fn State.take_upload(edit self, gate: GateId, upload: u32, tags: [Tag], rand
   @set_list(gate, tags, random_number)
 }
 
+// Assures each active gate of the reserve that it has now, however much the shares then grow.
+fn State.assure_reserves(edit self, allowance: Allowance, now: Time) {
+  terms = @terms(allowance, now)
+  reserved = shares.budget(@ledger, terms, now).reserved
+  spending = @ledger.spending(now)
+  @now = now
+  for rank, id in terms.active {
+    _ = @gates.update(id, gate => gate.assured = spending[id] + reserved[rank])
+  }
+}
+
 // Forgets a gate and its list, unless the request is a copy of an earlier one. Its airtime still
 // counts, and its history stays so that a late copy of an upload can't bring the list back.
-pub fn State.retire(edit self, gate: GateId, request: u32) {
+pub fn State.retire(edit self, gate: GateId, request: u32, allowance: Allowance, now: Time) {
   var history = @histories.get(gate) else History()
   if not history.add_retirement(request) { return }
   @histories.put(gate, history)
+  if @gates.has(gate) { @assure_reserves(allowance, now) }
   @gates.remove(gate)
   @deliveries.remove(gate)
   @lists.remove(gate)
@@ -366,10 +383,14 @@ pub fn State.terms(self, allowance: Allowance, now: Time) -> Terms {
     }
   }
 
+  var assured: [Size; 256] = [0; 256]
+  for (id, gate) in gates { assured[id] = gate.assured }
+
   Terms {
     allowance,
     share: shares.share_of(allowance, @gates.size()),
     active: ranked.map(((id, _)) => id),
+    assured,
   }
 }
 

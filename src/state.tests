@@ -133,7 +133,7 @@ test "a retired gate's calls and list are forgotten, but not its airtime or anot
   state.hear(Report { gate: 2, list: 60, held: 5 }, 0)
   sent = state.book_next(36_000, 0) else panic("gate 2 is waiting")
   before = copy state
-  state.retire(2, 7)
+  state.retire(2, 7, 36_000, 0)
 
   expect state.gates.all().keys() == [1] and state.deliveries.all().keys() == [1]
   expect state.lists.all().to_list() == before.lists.all().to_list()[..1]
@@ -146,7 +146,7 @@ test "a frame that's on its way when its gate is retired counts for no gate" {
   var state = state_with_list([10])
   state.set_list(1, [11], random_number: 60)
   sent = state.book_next(36_000, 0) else panic("gate 1 is waiting")
-  state.retire(1, 7)
+  state.retire(1, 7, 36_000, 0)
   if each(false, true) { state.hear(Report { gate: 1, list: 0, held: 0 }, 0) }
   gate = state.gates.get(1)
   state.settle(sent, was_acknowledged: each(false, true))
@@ -155,7 +155,7 @@ test "a frame that's on its way when its gate is retired counts for no gate" {
 
 test "a new gate under a retired number has its own losses counted" {
   var state = state_with_list([10])
-  state.retire(1, 7)
+  state.retire(1, 7, 36_000, 0)
   state.hear(Report { gate: 1, list: 0, held: 0 }, 0)
   state.set_list(1, [11], random_number: 60)
   sent = state.book_next(36_000, 0) else panic("gate 1 is waiting")
@@ -186,7 +186,7 @@ test "each rule refuses a change that breaks it" {
     == "a list's tags never change under the same number"
   expect rule_broken_by((edit state) => state.lists.remove(1))
     == "a list is only ever replaced, or retired with its gate"
-  expect rule_broken_by((edit state) => state.retire(1, 7)) is none
+  expect rule_broken_by((edit state) => state.retire(1, 7, 36_000, minute)) is none
   expect rule_broken_by((edit state) => {
     state.gates.remove(1)
     state.deliveries.remove(1)
@@ -618,4 +618,59 @@ test "after an hour of being active, a gate gets its whole share at once, whoeve
   expect station.aired.sum(it => if it.gate == 5 { it.airtime } else { 0 }) + frame.airtime()
     > 3_000
   expect busiest_hour(station.aired) <= 36_000
+}
+
+// Gate 2 takes its share and all that's spare, so that just the others' shares are left.
+fn station_with_nothing_spare(gates: Size) -> Station {
+  var station = station_with(List.filled<yards.Kilometres>(gates, 1.0))
+  station.run_for(5 * minute)
+  station.state.set_list(2, flock(10_000), 1)
+  station.run_for(5 * minute)
+  station
+}
+
+fn Station.retire(edit self, gate: GateId) {
+  @yards[gate].distance = 500.0
+  @state.retire(gate, u32(@now), @allowance, @now)
+}
+
+test "a share that grows when a gate is retired isn't filled from another gate's reserve" {
+  var station = station_with_nothing_spare(3)
+  station.retire(2)
+  expect station.state.terms(36_000, station.now).share == 9_000
+  station.state.set_list(0, flock(10_000), 1)
+  station.run_for(5 * minute)
+
+  // These take nearly all of the 6 seconds that it had.
+  station.state.set_list(1, flock(560), 1)
+  expect station.finish(1) < minute and busiest_hour(station.aired) <= 36_000
+}
+
+test "gates that are retired in turn reduce no reserve, and the larger shares come within an hour" {
+  var station = station_with_nothing_spare(6)
+  for gate in each<List<GateId>>([2, 0, 4, 3], [0, 3, 4, 2]) {
+    had = [1, 5].map(id => reserve_of(station.state, u8(id), station.now))
+    station.retire(gate)
+    for at, id in [1, 5] {
+      expect reserve_of(station.state, u8(id), station.now) >= had[at] >= 3_000
+    }
+  }
+
+  station.run_for(hour)
+  for id in [1, 5] {
+    expect reserve_of(station.state, u8(id), station.now) == 9_000
+  }
+}
+
+test "a gate that comes back is no longer assured of what it had at a retirement" {
+  var station = station_with([1.0, 1.0, 1.0, 1.0])
+  station.run_for(5 * minute)
+  station.retire(3)
+  station.yards[0].distance = 500.0
+  station.run_for(20 * minute)
+  station.state.set_list(2, flock(10_000), 1)
+  station.run_for(5 * minute)
+
+  station.state.hear(Report { gate: 0, list: 0, held: 0 }, station.now)
+  expect reserve_of(station.state, 1, station.now) == 6_000
 }
