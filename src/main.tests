@@ -854,6 +854,145 @@ test "the gateway writes the list that changes lead to, in ascending order" {
   })
 }
 
+// ## Retiring
+
+// The numbers of the gates that have rows in the status.
+fn rows() -> List<Text> {
+  send("office", "STATUS").lines()[2..].map(line => "{line.cut(' ').0}")
+}
+
+fn retire(gate: GateId, number: u32 = 1) -> Text {
+  send("office", Request.retire(gate, number).line(), 5s)
+}
+
+test "a gate is retired whether it's active, stalled, silent or unheard" {
+  with_server(() => {
+    (kind, pause) = each(("active", 0s), ("stalled", 1m), ("silent", 16m), ("unheard", 0s))
+    expect upload(7, flock(100)) == "SAVED 1\n"
+    if kind != "unheard" { _ = call(7) }
+    wait(pause, jumps: 60)
+    while send("gateway", "") != "" {}  // These are the frames that went unanswered.
+
+    expect status_of(7)[1] == kind and retire(7) == "SAVED 1\n" and rows().is_empty()
+    expect send("gateway", "", 2m) == ""
+
+    power_loss()
+    start([])
+    expect rows().is_empty()
+  })
+}
+
+test "a retirement that can't be read gets no reply, and changes nothing" {
+  with_server(() => {
+    _ = call(0)
+    for junk in ["RETIRE", "RETIRE 0", "RETIRE 256 1", "RETIRE 0 4294967296", "RETIRE 0 1 2"] {
+      expect send("office", junk) == ""
+    }
+
+    expect rows() == ["0"]
+  })
+}
+
+test "a late copy of an upload doesn't bring back a retired gate" {
+  with_server(() => {
+    expect upload(7, flock(5)) == "SAVED 1\n" and retire(7) == "SAVED 1\n"
+    if each(false, true) {
+      power_loss()
+      start([])
+    }
+
+    expect upload(7, flock(5)) == "SAVED 1\n" and rows().is_empty()
+  })
+}
+
+test "a late copy of a retirement doesn't undo a later call or list, even if there was no row" {
+  with_server(() => {
+    if each(false, true) { _ = call(7) }
+    expect retire(7, 11) == "SAVED 11\n" and retire(7, 12) == "SAVED 12\n"
+    expect call(7) == "" and upload(7, flock(5)) == "SAVED 1\n"
+    if each(false, true) {
+      power_loss()
+      start([])
+    }
+
+    expect retire(7, 11) == "SAVED 11\n" and retire(7, 12) == "SAVED 12\n"
+    expect status_of(7)[1] == "active" and status_of(7)[7] == "0/5"
+  })
+}
+
+test "a frame that's lost as its gate is retired isn't counted against a new gate" {
+  with_server(() => {
+    expect upload(7, flock(100)) == "SAVED 1\n"
+    _ = fragment_in(call(7))
+    expect retire(7) == "SAVED 1\n" and call(7) == "" and send("gateway", "", 1m) == ""
+    expect status_of(7) == "7 active sf7 27 0/0 0.277s 17.723s - - - -".words().map(it => "{it}")
+  })
+}
+
+test "retiring a gate gives the allowance nothing back, and frees its reserve at once" {
+  with_server(allowance: "4s", () => {
+    var listener = listener_for([1, 3])
+    listener.listen_for(1m)
+    expect upload(1, flock(1_000)) == "SAVED 1\n"
+    listener.listen_for(2m)
+    expect 2_500 < listener.airtime_of(1) <= 3_000
+
+    expect retire(3) == "SAVED 1\n"
+    _ = listener.air(send("gateway", "")) else panic("no frame went")
+    listener.calling = [1]
+    listener.listen_for(1m)
+    expect listener.airtime_of(1) > 3_500
+
+    expect retire(1) == "SAVED 1\n" and upload(1, flock(1_000, first: 1)) == "SAVED 1\n"
+    listener.listen_for(5m)
+    expect busiest_hour(listener.aired) <= 4_000
+  })
+}
+
+test "a gate keeps its reserve when another is retired, through a power loss" {
+  set_time_limit(120s)
+  with_server(allowance: "12s", () => {
+    var listener = listener_for([1, 3, 4])
+    for gate in listener.calling { _ = call(gate) }
+    expect upload(4, flock(1_000)) == "SAVED 1\n"
+    listener.listen_for(2m)
+    listener.calling = [1, 3]
+    expect retire(4) == "SAVED 1\n"
+    power_loss()
+    start([])
+    expect send("office", "STATUS").contains("share 3.000s") and status_of(3)[6] == "2.000s"
+
+    // These take nearly all of gate 3's 2 seconds, after gate 1 has had all that it can get.
+    expect upload(1, flock(1_000)) == "SAVED 1\n"
+    listener.listen_for(2m)
+    expect upload(3, flock(180)) == "SAVED 1\n"
+    listener.listen_for(1m)
+    expect listener.tags_at(3) == flock(180) and busiest_hour(listener.aired) <= 12_000
+  })
+}
+
+test "offices that retire gates and send lists at once leave each gate whole or gone" {
+  with_server(() => {
+    for gate in [1, 2, 3] { _ = call(u8(gate)) }
+    requests: List<Request> = [
+      :retire(1, 5),
+      :retire(1, 5),
+      :retire(2, 5),
+      :upload(frames.cut(2, 5, flock(4), 0, 4)),
+      :upload(frames.cut(3, 5, flock(6), 0, 6)),
+    ]
+    for i in 0..requests.size { udp_connect_to("office-{i}", 8090) }
+
+    receipts = simulate(only: [], () => {
+      tasks.map_index(requests.size, i => send("office-{i}", requests[i].line(), 5s))
+    })
+
+    expect receipts.all(it => it == "SAVED 5\n") and status_of(3)[7] == "0/6"
+    expect rows() == ["3"]
+      or (rows() == ["2", "3"] and status_of(2)[1] == "unheard" and status_of(2)[7] == "0/4")
+  })
+}
+
 // ## The gateway alone
 
 // The test plays the server.

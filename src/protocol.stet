@@ -7,10 +7,11 @@ import ./tags { Tag, parse_tag, tag_text }
 pub const host: Host = "127.0.0.1"
 pub const max_datagram_size = 65_507
 
-// In an upload, the fragment's `list` is a number that the office picks for that upload.
-pub type Request = heard(Report) | upload(Fragment) | status
+// In an upload, the fragment's `list` is a number that the office picks for that upload. It picks
+// one for each retirement too.
+pub type Request = heard(Report) | upload(Fragment) | retire(gate: GateId, number: u32) | status
 
-// The answer to a piece of an upload.
+// The answer to a piece of an upload, or to a retirement, which is only ever `saved` or `unsure`.
 pub type Receipt = held(TagCount) | saved | repeated(Tag) | unsure
 
 // Tells the gateway to put a frame on the air. The network may deliver an order twice, and only one
@@ -22,14 +23,18 @@ pub const transmit_within = 5_000
 
 fn parse_count(word: Str) -> TagCount? { TagCount.of(try word.parse_digits(10)) }
 
+fn parse_gate(word: Str) -> GateId? { GateId.of(try word.parse_digits(10)) }
+
+fn parse_number(word: Str) -> u32? { u32.of(try word.parse_digits(10)) }
+
 fn parse_upload(words: [Str]) -> Fragment? {
   [gate, upload, total, offset, _, ..] = words else return none
   var tags = List<Tag>()
   for word in words[4..] { tags.push(try parse_tag(word)) }
 
   Fragment {
-    gate: try GateId.of(try gate.parse_digits(10)),
-    list: try u32.of(try upload.parse_digits(10)),
+    gate: try parse_gate(gate),
+    list: try parse_number(upload),
     total: try parse_count(total),
     offset: try parse_count(offset),
     tags,
@@ -41,6 +46,7 @@ pub fn parse_request(datagram: [u8]) -> Request? {
   match words {
     ["HEARD", frame] => :heard(try frames.decode_report(try codec.from_hex(frame)))
     ["LIST", ..] => :upload(try parse_upload(words[1..]))
+    ["RETIRE", gate, number] => :retire(try parse_gate(gate), try parse_number(number))
     ["STATUS"] => :status
     else => none
   }
@@ -51,6 +57,7 @@ pub fn Request.line(self) -> Text {
     :heard(report) => "HEARD {codec.hex(report.encode())}\n"
     :upload(Fragment { gate, list, total, offset, tags }) =>
       "LIST {gate} {list} {total} {offset} {tags.map(tag => tag_text(tag)).join(" ")}\n"
+    :retire(gate, number) => "RETIRE {gate} {number}\n"
     :status => "STATUS\n"
   }
 }

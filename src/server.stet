@@ -2,7 +2,7 @@
 import net
 import tasks
 import server/rules
-import ./frames { Fragment }
+import ./frames { Fragment, GateId }
 import ./ledger { Allowance }
 import ./protocol { Receipt }
 import ./state { database }
@@ -40,6 +40,19 @@ fn accept_upload(piece: Fragment) -> Receipt {
   :saved
 }
 
+fn Server.retire(self, gate: GateId, number: u32) -> Receipt {
+  database.change(
+    rules.no_caller(),
+    (state, _) => state.retire(gate, number, @allowance, @clock.now()),
+  ) catch e {
+    Log.line("couldn't save gate {gate}'s retirement: {e}")
+    return :unsure
+  }
+
+  news.wake_all()
+  :saved
+}
+
 fn Server.handle(self, datagram: Datagram) {
   // Anything else gets no reply, so that two servers can't keep each other talking.
   request = protocol.parse_request(datagram.bytes) else return
@@ -54,6 +67,7 @@ fn Server.handle(self, datagram: Datagram) {
       news.wake_all()
     }
     :upload(piece) => @reply(datagram.sender, accept_upload(piece).line(piece.list))
+    :retire(gate, number) => @reply(datagram.sender, @retire(gate, number).line(number))
     :status => {
       has_gateway = Hearing.gateway() is not none
       report = status.report(database.state(), @allowance, @clock.now(), Clock.now(), has_gateway)
