@@ -24,6 +24,7 @@ Options is cli.Cli { command as "COMMAND" }
 type Command =
   | serve(Serve)  // run the server
   | send(gate: GateId, file: cli.File)  // give a gate a new list, with one tag on each line
+  | retire(gate: GateId)  // forget a gate that's no longer in use, and its list
   | status  // show the airtime spent, and when each list should be complete
   | gateway(Simulation)  // simulate the gateway and its gates
 
@@ -57,6 +58,10 @@ fn main() -> u8 {
     :serve(options) => serve(port, options.data?.path() else "data", options.allowance.ms())
     :send(gate, file) => {
       office.send_list(port, gate, file.path())
+      0
+    }
+    :retire(gate) => {
+      office.retire(port, gate)
       0
     }
     :gateway(Simulation { gates, out, seed }) => {

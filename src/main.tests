@@ -993,6 +993,139 @@ test "offices that retire gates and send lists at once leave each gate whole or 
   })
 }
 
+// ## The office's `retire`
+
+fn office_retires(gate: GateId) {
+  ran = run_command("--port 8090 retire {gate}")
+  expect ran.exit_code == 0 and ran.stdout == "gate {gate} is retired\n"
+}
+
+fn office_sends(gate: GateId, tags: [Tag]) {
+  write_file("ewes.txt", list_text(tags))
+  expect run_command("--port 8090 send {gate} ewes.txt").exit_code == 0
+}
+
+fn first_line() -> Text { "{send("office", "STATUS").lines()[0]}" }
+
+test "retiring one of three gates leaves the others larger shares, even after a crash" {
+  with_server(() => {
+    for gate in [1, 2, 3] { _ = call(u8(gate)) }
+    expect first_line().contains("share 6.000s")
+    office_retires(3)
+    expect rows() == ["1", "2"] and status_of(1)[6] == "9.000s" and status_of(2)[6] == "9.000s"
+    expect first_line().ends_with("share 9.000s, spare 18.000s")
+
+    report = send("office", "STATUS")
+    if each(false, true) { power_loss() } else { kill() }
+    start([])
+    expect send("office", "STATUS") == report
+  })
+}
+
+test "a mistyped number's list is retired, and retiring a gate with no row changes nothing" {
+  with_server(() => {
+    for gate in [1, 2] { _ = call(u8(gate)) }
+    office_sends(9, ewes(10))
+    expect status_of(9)[1] == "unheard" and first_line().contains("share 9.000s")
+    office_retires(9)
+    expect rows() == ["1", "2"] and first_line().contains("share 9.000s")
+
+    report = send("office", "STATUS")
+    for gate in [9, 200] {
+      office_retires(u8(gate))
+      expect send("office", "STATUS") == report
+    }
+  })
+}
+
+test "a retired gate that calls again is a new gate" {
+  with_server(() => {
+    for gate in [1, 2, 3] { _ = call(u8(gate)) }
+    office_retires(3)
+    expect call(3) == "" and first_line().contains("share 6.000s")
+    expect status_of(3)[1] == "active" and status_of(3)[4] == "0/0" and status_of(3)[7] == "-"
+    expect send("gateway", "", 2m) == ""
+  })
+}
+
+test "a gate that's retired while a fragment is unanswered is sent nothing more" {
+  with_server(() => {
+    _ = call(1)
+    office_sends(1, ewes(200))
+    first = fragment_in(send("gateway", ""))
+    _ = call(1, first.list, first.end())
+    expect fragment_in(send("gateway", "", 1s)).offset == first.end()
+    office_retires(1)
+    expect send("gateway", "", 5m) == "" and rows().is_empty()
+  })
+}
+
+// Gate 1 has finished tags 1 to 100.
+fn relay_with_100_ewes() -> Relay {
+  var relay = Relay {}
+  office_sends(1, ewes(100))
+  relay.catch_up()
+  expect progress() == "100/100 whole yes"
+  relay
+}
+
+test "a retired gate is sent the whole of a list that it already sorts by" {
+  with_server(() => {
+    var relay = relay_with_100_ewes()
+    office_retires(1)
+    office_sends(1, ewes(100))
+    expect status_of(1)[1] == "unheard" and progress() == "0/100 whole not until it calls"
+
+    relay.catch_up()
+    expect progress() == "100/100 whole yes"
+    expect relay.yard.sorting_by == ewes(100) and relay.yard.lists_finished == 2
+  })
+}
+
+test "a gate keeps its list when another is retired, and is then sent only its changes" {
+  with_server(() => {
+    for gate in [1, 2] { _ = call(u8(gate)) }
+    var relay = relay_with_100_ewes()
+    office_retires(2)
+    expect progress() == "100/100 whole yes"
+
+    relay.send_list(ewes(101))
+    relay.air_all()
+    expect progress() == "101/101 1/1 yes" and relay.yard.sorting_by == ewes(101)
+  })
+}
+
+test "the office is told of a bad gate number, a full disk or a server that isn't running" {
+  with_server(() => {
+    bad = run_command("--port 8090 retire 256")
+    expect bad.exit_code == 2 and bad.stderr.contains("GATE must be from 0 to 255")
+
+    _ = call(1)
+    set_disk_fault(:full)
+    unsure = run_command("--port 8090 retire 1")
+    expect unsure.exit_code == 1 and unsure.stderr.contains("may not have been saved")
+
+    kill()
+    unanswered = run_command("--port 8090 retire 1")
+    expect unanswered.exit_code == 1 and unanswered.stderr.contains("the server didn't answer")
+    expect unsure.stdout == "" and unanswered.stdout == ""
+  })
+}
+
+test "whatever fails, a gate that the office is told is retired is gone, and no other is touched" {
+  set_time_limit(120s)
+  with_server(() => {
+    _ = relay_with_100_ewes()
+    expect upload(7, flock(100)) == "SAVED 1\n"
+    _ = call(7)
+    ran = simulate(() => run_command("--port 8090 retire 7"))
+    power_loss()
+    start([])
+    expect rows() == ["1"] or (ran.exit_code != 0 and status_of(7)[7] == "0/100")
+    expect progress() == "100/100 whole yes"
+  })
+}
+
 // ## The gateway alone
 
 // The test plays the server.

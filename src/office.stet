@@ -13,7 +13,14 @@ const reply_timeout = 1s
 // A server that restarts forgets an unfinished upload, which then has to start again.
 const max_setbacks = 5
 
-pub type Problem = bad_line(Int) | empty | too_long | repeated(Tag) | no_answer | unsure
+pub type Problem =
+  | bad_line(Int)
+  | empty
+  | too_long
+  | repeated(Tag)
+  | no_answer
+  | unsure
+  | unsure_if_retired
 
 pub Problem is Shown {
   fn text(self) -> LogLine {
@@ -24,6 +31,7 @@ pub Problem is Shown {
       :repeated(tag) => "tag {tag_text(tag)} is in the list twice"
       :no_answer => "the server didn't answer"
       :unsure => "the list may not have been saved, so send it again"
+      :unsure_if_retired => "the change may not have been saved, so retire the gate again"
     }
   }
 }
@@ -101,6 +109,17 @@ pub fn send_list(port: net.Port, gate: GateId, file: Path) {
   }
 
   fail Problem.unsure
+}
+
+// Returns once the server has saved that the gate is retired.
+pub fn retire(port: net.Port, gate: GateId) {
+  number = u32(Random.below(1 << 32))
+  reply = ask(connect(port), :retire(gate, number), bytes => {
+    protocol.parse_receipt(bytes, number) is not none
+  }) else fail Problem.no_answer
+
+  if protocol.parse_receipt(reply, number) != :saved { fail Problem.unsure_if_retired }
+  Console.print("gate {gate} is retired")
 }
 
 expect parse_list("\u{feff}982 000000000001\r\n\r\n  982000000000002 \r\n").size == 2
