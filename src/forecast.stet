@@ -99,6 +99,7 @@ data Rehearsal {
   bookings: Deque<Booking>,
   spent: Int,
   spending: [Int; 256],
+  first_parts: Int,
   jobs: List<Job?>,  // By rank.
   lists_left: Size,
   waits: Map<GateId, Int> = Map(),
@@ -106,11 +107,19 @@ data Rehearsal {
 
 fn Rehearsal.elapsed(self) -> Int { @now - @began + @skipped }
 
+// The airtime is negative when it comes back.
+fn Rehearsal.charge(edit self, gate: GateId, airtime: Int) {
+  before = @terms.first_part(gate, @spending[gate])
+  @spent += airtime
+  @spending[gate] += airtime
+  @first_parts += @terms.first_part(gate, @spending[gate]) - before
+}
+
 // A waiting gate's place in line, and the airtime that it may use.
 data Turn { rank: Size, place: (Int, Int), limit: Int, shortest: Int }
 
 fn Rehearsal.next_turn(self) -> Turn? {
-  var pool = Pool(@terms, @spending, @spent)
+  var pool = Pool(@terms, @spent, @first_parts)
   var first: Turn? = none, first_covered: Turn? = none
   for rank, gate in @terms.active {
     reserved = pool.reserve(@terms, gate, @spending[gate])
@@ -148,10 +157,9 @@ fn Rehearsal.take_turn(edit self, turn: Turn) {
   fragment = job.fragment(@terms, turn.limit)
   booking = Booking { gate: @terms.active[turn.rank], start: @now, airtime: fragment.airtime() }
   @bookings.push_back(booking)
-  @spent += booking.airtime
-  @spending[booking.gate] += booking.airtime
   @now += job.send(fragment, @terms, @now)
   if job.need.tags == 0 { @finish(turn.rank, @elapsed()) }
+  @charge(booking.gate, booking.airtime)
 }
 
 // When some airtime next comes back, or the stalled gates call.
@@ -173,8 +181,7 @@ fn Rehearsal.play_stretch(edit self) -> Int {
       if turns >= turns_in_stretch { break }
       length += period
     } else if @bookings.first() is some(oldest) and oldest.expires() <= @now {
-      @spent -= oldest.airtime
-      @spending[oldest.gate] -= oldest.airtime
+      @charge(oldest.gate, -oldest.airtime)
       @bookings.pop_front()
     } else if @next_turn() is some(turn) {
       @take_turn(turn)
@@ -218,13 +225,15 @@ fn Rehearsal.repeat_stretch(edit self, length: Int, repeats: Int) {
 pub fn time_to_finish(ledger: Ledger, terms: Terms, needs: [Need?], now: Time) -> Map<GateId, Int> {
   require needs.size == terms.active.size
 
+  spending = ledger.spending(now)
   var rehearsal = Rehearsal {
     terms,
     began: now,
     now: max(now, ledger.idle_from),
     bookings: Deque.of(ledger.bookings.filter(booking => now < booking.expires())),
     spent: ledger.spent(now),
-    spending: ledger.spending(now),
+    spending,
+    first_parts: terms.first_parts(spending),
     jobs: needs.map(it => it.map(need => Job(need, terms))),
     lists_left: needs.count(it => it is not none),
   }

@@ -15,15 +15,19 @@ pub data Terms {
   allowance: Allowance,
   share: Size,
   active: List<GateId>,
-  assured: [Size; 256] = [0; 256],  // By id. What the gate has spent counts towards it.
+  assured: [Size; 256] = [0; 256],  // By id, including what's spent. It's 0 if not active.
 }
   where every i in 0..active.size {
     every j in 0..i { active[i] != active[j] }
   }
 
 // The part of a gate's unspent share that's filled first.
-fn Terms.first_part(self, gate: GateId, spent: Int) -> Int {
+pub fn Terms.first_part(self, gate: GateId, spent: Int) -> Int {
   max(min(@assured[gate], @share) - spent, 0)
+}
+
+pub fn Terms.first_parts(self, spending: [Int; 256]) -> Int {
+  @active.sum(gate => @first_part(gate, spending[gate]))
 }
 
 // Silent gates are counted too. Otherwise one that fell silent would enlarge the senior gates'
@@ -72,17 +76,20 @@ pub spec fn spare(ledger: Ledger, terms: Terms, now: Time) -> Int {
 // The airtime that's left, for the gates to take their reserves from in order of seniority.
 pub data Pool { first_parts: Int, rest: Int }
 
-pub fn Pool.new(terms: Terms, spending: [Int; 256], spent: Int) -> Pool {
+pub fn Pool.new(terms: Terms, spent: Int, first_parts: Int) -> Pool {
   left = max(terms.allowance - spent, 0)
-  first_parts = min(terms.active.sum(gate => terms.first_part(gate, spending[gate])), left)
-  Pool { first_parts, rest: left - first_parts }
+  Pool { first_parts: min(first_parts, left), rest: max(left - first_parts, 0) }
 }
 
 pub fn Pool.reserve(edit self, terms: Terms, gate: GateId, spent: Int) -> Int {
-  first_part = terms.first_part(gate, spent)
-  first = min(first_part, @first_parts)
-  second = min(max(terms.share - spent, 0) - first_part, @rest)
-  @first_parts -= first
+  // A forecast does this for every gate at every turn, and usually there are no first parts.
+  var first = 0
+  if @first_parts > 0 {
+    first = min(terms.first_part(gate, spent), @first_parts)
+    @first_parts -= first
+  }
+
+  second = min(max(terms.share - spent, 0) - first, @rest)
   @rest -= second
   first + second
 }
@@ -95,7 +102,7 @@ pub fn budget(ledger: Ledger, terms: Terms, now: Time) -> Budget {
   claim result.spare == spare(ledger, terms, now)
 
   spending = ledger.spending(now)
-  var pool = Pool(terms, spending, ledger.spent(now)), reserved = List<Int>()
+  var pool = Pool(terms, ledger.spent(now), terms.first_parts(spending)), reserved = List<Int>()
   for gate in terms.active { reserved.push(pool.reserve(terms, gate, spending[gate])) }
 
   Budget { reserved, spare: pool.rest }

@@ -384,7 +384,7 @@ pub fn State.terms(self, allowance: Allowance, now: Time) -> Terms {
   }
 
   var assured: [Size; 256] = [0; 256]
-  for (id, gate) in gates { assured[id] = gate.assured }
+  for (id, gate) in ranked { assured[id] = gate.assured }
 
   Terms {
     allowance,
