@@ -48,13 +48,17 @@ spec fn owed_ahead(ledger: Ledger, terms: Terms, rank: Int, now: Time) -> Int {
   terms.active.first_items(max(rank, 0)).sum(gate => unspent(ledger, terms, gate, now))
 }
 
-spec fn assured(ledger: Ledger, terms: Terms, gate: GateId, now: Time) -> Int {
+pub spec fn assured(ledger: Ledger, terms: Terms, gate: GateId, now: Time) -> Int {
   max(min(terms.assured[gate], terms.share) - ledger.spent_by(gate, now), 0)
 }
 
 // What the gates that are ahead of this rank are still assured of.
-spec fn assured_ahead(ledger: Ledger, terms: Terms, rank: Int, now: Time) -> Int {
+pub spec fn assured_ahead(ledger: Ledger, terms: Terms, rank: Int, now: Time) -> Int {
   terms.active.first_items(max(rank, 0)).sum(gate => assured(ledger, terms, gate, now))
+}
+
+pub spec fn assured_from(ledger: Ledger, terms: Terms, rank: Int, now: Time) -> Int {
+  assured_ahead(ledger, terms, terms.active.size, now) - assured_ahead(ledger, terms, rank, now)
 }
 
 // The rest of a gate's share, as far as the allowance covers it after its seniors' shares and what
@@ -63,8 +67,7 @@ pub spec fn reserve(ledger: Ledger, terms: Terms, rank: Int, now: Time) -> Int {
   gate = terms.active.get(rank) else return 0
   left = terms.allowance - ledger.spent(now)
   first = min(assured(ledger, terms, gate, now), left - assured_ahead(ledger, terms, rank, now))
-  behind = assured_ahead(ledger, terms, terms.active.size, now)
-    - assured_ahead(ledger, terms, rank + 1, now)
+  behind = assured_from(ledger, terms, rank + 1, now)
   covered = max(first, left - owed_ahead(ledger, terms, rank, now) - behind)
   min(unspent(ledger, terms, gate, now), max(covered, 0))
 }
@@ -100,10 +103,23 @@ pub fn budget(ledger: Ledger, terms: Terms, now: Time) -> Budget {
   claim result.reserved.size == terms.active.size
   claim every rank, amount in result.reserved { amount == reserve(ledger, terms, rank, now) }
   claim result.spare == spare(ledger, terms, now)
+  claim result.reserved.sum() <= max(terms.allowance - ledger.spent(now), 0)
 
   spending = ledger.spending(now)
   var pool = Pool(terms, ledger.spent(now), terms.first_parts(spending)), reserved = List<Int>()
-  for gate in terms.active { reserved.push(pool.reserve(terms, gate, spending[gate])) }
+  spec left = max(terms.allowance - ledger.spent(now), 0)
+  spec all_assured = assured_ahead(ledger, terms, terms.active.size, now)
+  for rank, gate in terms.active {
+    invariant pool.first_parts
+      == max(min(all_assured, left) - assured_ahead(ledger, terms, rank, now), 0)
+    invariant pool.rest == max(
+      left - owed_ahead(ledger, terms, rank, now) - assured_from(ledger, terms, rank, now),
+      0,
+    )
+    invariant reserved.sum() + pool.first_parts + pool.rest == left
+
+    reserved.push(pool.reserve(terms, gate, spending[gate]))
+  }
 
   Budget { reserved, spare: pool.rest }
 }
@@ -136,9 +152,108 @@ pub fn spend(edit ledger: Ledger, terms: Terms, rank: Size, airtime: Airtime, no
     result
   }
 
+  proof a_gate_can_afford_its_reserve(ledger, terms, rank, now)
   available = budget(ledger, terms, now)
   if airtime > available.reserved[rank] + available.spare { return false }
-  ledger.book(Booking { gate: terms.active[rank], start: now, airtime }, terms.allowance)
+  is_booked =
+    ledger.book(Booking { gate: terms.active[rank], start: now, airtime }, terms.allowance)
+  prove if is_booked {
+    every other in 0..terms.active.size {
+      other == rank or reserve(ledger, terms, other, now) >= reserve(old ledger, terms, other, now)
+    }
+  } by {
+    others_keep_theirs(old ledger, ledger, terms, rank, airtime, now)
+  }
+
+  is_booked
+}
+
+proof fn assured_is_part_of_owed(ledger: Ledger, terms: Terms, from: Size, to: Size, now: Time) {
+  require from <= to <= terms.active.size
+  claim 0
+    <= assured_ahead(ledger, terms, to, now) - assured_ahead(ledger, terms, from, now)
+    <= owed_ahead(ledger, terms, to, now) - owed_ahead(ledger, terms, from, now)
+
+  if to > from { assured_is_part_of_owed(ledger, terms, from, to - 1, now) }
+}
+
+proof fn a_gate_can_afford_its_reserve(ledger: Ledger, terms: Terms, rank: Size, now: Time) {
+  require rank < terms.active.size
+  claim reserve(ledger, terms, rank, now) + spare(ledger, terms, now)
+    <= max(terms.allowance - ledger.spent(now), 0)
+
+  assured_is_part_of_owed(ledger, terms, 0, rank, now)
+  assured_is_part_of_owed(ledger, terms, rank + 1, terms.active.size, now)
+}
+
+spec fn is_charged(before: Ledger, after: Ledger, gate: GateId, airtime: Int, now: Time) -> Bool {
+  after.spent(now) == before.spent(now) + airtime and every id: GateId {
+    after.spent_by(id, now) == before.spent_by(id, now) + if id == gate { airtime } else { 0 }
+  }
+}
+
+// A frame comes out of what its own gate is owed, and no other's.
+proof fn only_the_spender_is_owed_less(
+  before: Ledger,
+  after: Ledger,
+  terms: Terms,
+  rank: Size,
+  airtime: Airtime,
+  to: Size,
+  now: Time,
+) {
+  require rank < terms.active.size and to <= terms.active.size
+  require is_charged(before, after, terms.active[rank], airtime, now)
+
+  spec paid = if rank < to { Int(airtime) } else { 0 }
+  claim owed_ahead(after, terms, to, now)
+    == owed_ahead(before, terms, to, now)
+      - min(paid, unspent(before, terms, terms.active[rank], now))
+  claim assured_ahead(after, terms, to, now)
+    == assured_ahead(before, terms, to, now)
+      - min(paid, assured(before, terms, terms.active[rank], now))
+
+  if to > 0 {
+    only_the_spender_is_owed_less(before, after, terms, rank, airtime, to - 1, now)
+  }
+}
+
+proof fn others_keep_theirs(
+  before: Ledger,
+  after: Ledger,
+  terms: Terms,
+  rank: Size,
+  airtime: Airtime,
+  now: Time,
+) {
+  require rank < terms.active.size and is_charged(before, after, terms.active[rank], airtime, now)
+  require airtime <= reserve(before, terms, rank, now) + spare(before, terms, now)
+  claim every other in 0..terms.active.size {
+    other == rank or reserve(after, terms, other, now) >= reserve(before, terms, other, now)
+  } by {
+    only_the_spender_is_owed_less(before, after, terms, rank, airtime, other, now)
+    only_the_spender_is_owed_less(before, after, terms, rank, airtime, other + 1, now)
+    only_the_spender_is_owed_less(before, after, terms, rank, airtime, terms.active.size, now)
+    assured_is_part_of_owed(before, terms, 0, min(rank, other), now)
+    assured_is_part_of_owed(
+      before,
+      terms,
+      min(min(rank, other) + 1, max(rank, other)),
+      max(rank, other),
+      now,
+    )
+    assured_is_part_of_owed(before, terms, max(rank, other) + 1, terms.active.size, now)
+    one_more_gate(before, terms, rank, now)
+    one_more_gate(before, terms, other, now)
+  }
+}
+
+proof fn one_more_gate(ledger: Ledger, terms: Terms, rank: Size, now: Time) {
+  require rank < terms.active.size
+  claim owed_ahead(ledger, terms, rank + 1, now)
+    == owed_ahead(ledger, terms, rank, now) + unspent(ledger, terms, terms.active[rank], now)
+  claim assured_ahead(ledger, terms, rank + 1, now)
+    == assured_ahead(ledger, terms, rank, now) + assured(ledger, terms, terms.active[rank], now)
 }
 
 pub proof fn the_rest_is_spare(ledger: Ledger, terms: Terms, now: Time) {
@@ -151,7 +266,13 @@ pub proof fn reserves_last(ledger: Ledger, terms: Terms, rank: Size, now: Time, 
   require now <= later
   claim reserve(ledger, terms, rank, later) >= reserve(ledger, terms, rank, now)
 
-  if rank < terms.active.size { seniors_gain_only_their_own(ledger, terms, rank, now, later) }
+  if rank < terms.active.size {
+    gates_gain_only_their_own(ledger, terms, 0, rank, now, later)
+    gates_gain_only_their_own(ledger, terms, rank, rank + 1, now, later)
+    gates_gain_only_their_own(ledger, terms, rank + 1, terms.active.size, now, later)
+    prove freed(ledger, terms.active[..terms.active.size], now, later)
+      <= ledger.spent(now) - ledger.spent(later)
+  }
 }
 
 // The airtime that comes back from these gates' bookings between two times.
@@ -163,18 +284,30 @@ spec fn freed(ledger: Ledger, gates: [GateId], now: Time, later: Time) -> Int {
   })
 }
 
-proof fn seniors_gain_only_their_own(
+// As time passes, the gates from one rank up to another are owed no more than their own airtime
+// back.
+proof fn gates_gain_only_their_own(
   ledger: Ledger,
   terms: Terms,
-  rank: Size,
+  from: Size,
+  to: Size,
   now: Time,
   later: Time,
 ) {
-  require now <= later and rank <= terms.active.size
-  claim owed_ahead(ledger, terms, rank, later) - owed_ahead(ledger, terms, rank, now)
-    <= freed(ledger, terms.active[..rank], now, later)
+  require now <= later and from <= to <= terms.active.size
 
-  if rank > 0 {
-    seniors_gain_only_their_own(ledger, terms, rank - 1, now, later)
+  spec theirs =
+    freed(ledger, terms.active[..to], now, later) - freed(ledger, terms.active[..from], now, later)
+  claim theirs >= 0
+  claim owed_ahead(ledger, terms, to, later) - owed_ahead(ledger, terms, from, later)
+    <= owed_ahead(ledger, terms, to, now) - owed_ahead(ledger, terms, from, now) + theirs
+  claim assured_ahead(ledger, terms, to, later) - assured_ahead(ledger, terms, from, later)
+    <= assured_ahead(ledger, terms, to, now) - assured_ahead(ledger, terms, from, now) + theirs
+
+  if to > from {
+    gates_gain_only_their_own(ledger, terms, from, to - 1, now, later)
+    prove freed(ledger, terms.active[..to], now, later)
+        - freed(ledger, terms.active[..to - 1], now, later)
+      == ledger.spent_by(terms.active[to - 1], now) - ledger.spent_by(terms.active[to - 1], later)
   }
 }
