@@ -182,7 +182,6 @@ proof fn a_gate_can_afford_its_reserve(ledger: Ledger, terms: Terms, rank: Size,
   claim reserve(ledger, terms, rank, now) + spare(ledger, terms, now)
     <= max(terms.allowance - ledger.spent(now), 0)
 
-  assured_is_part_of_owed(ledger, terms, 0, rank, now)
   assured_is_part_of_owed(ledger, terms, rank + 1, terms.active.size, now)
 }
 

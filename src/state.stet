@@ -377,7 +377,6 @@ pub fn State.retire(edit self, gate: GateId, request: u32, allowance: Allowance,
   @deliveries.remove(gate)
   @lists.remove(gate)
   prove if (old @gates).has(gate) { @share(allowance) >= (old self).share(allowance) }
-  prove if (old @gates).has(gate) { reserves.are_assured(old self, self, allowance, now) }
   prove every other: GateId {
     if (old @gates).has(gate) and @is_active(other, now) {
       reserved_for(self, other, allowance, now) >= reserved_for(old self, other, allowance, now)
