@@ -75,5 +75,17 @@ eventually grep -q acknowledged gateway.log
 has_lines 256 '/100000 '
 paddock status | grep -c ' in [0-9]*h'
 
+# They're all retired, while frames may be on their way, and stay so after a crash.
+kill $gateway
+wait $gateway || true
+for gate in $(seq 0 255); do [ "$(paddock retire "$gate")" = "gate $gate is retired" ]; done
+has_lines 0 '^[0-9]'
+kill -KILL $server
+wait $server || true
+"$PROGRAM" --port "$PORT" serve --allowance 6m &
+server=$!
+eventually has_lines 1 'share 180.000s'
+has_lines 0 '^[0-9]'
+
 kill $server
 wait $server
