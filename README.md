@@ -38,8 +38,8 @@ each finished list to tmp/yards. The status is something like this:
 
 A list has a 15-digit tag on each line, and 1 to 100,000 tags. Gates are numbered from 0 to 255.
 The allowance may be from `3s` to `1h`. Every command takes `--port`, which is 1700 by default.
-The server listens only on 127.0.0.1 and has no sign-in, so anyone on the machine can send a list
-or play the gateway.
+The server listens only on 127.0.0.1 and has no sign-in, so anyone on the machine can send a list,
+retire a gate or play the gateway.
 
 ## Changes or the whole list
 Always give `send` the whole list. Its order doesn't matter, so sending a gate the same tags again
@@ -56,7 +56,24 @@ The whole list is sent if there would be at least as many changes as it has tags
 by no list or by one that the server doesn't have, or if it sends the short form of report. The
 server switches by itself, even midway. For each gate it saves just the latest list and its changes.
 
-Data that was saved before there were changes still opens. An older build can't open it afterwards.
+## Retiring a gate
+    tmp/main retire 3
+
+The server forgets gate 3's calls, losses and list. Its row leaves the status, and it's sent nothing
+more, apart from a frame that's already on its way. Once that's saved, the command prints `gate 3 is
+retired` and exits with 0, even if the gate had no row. It exits with 2 for a bad number, and with 1
+if the server doesn't answer or the change may not have been saved.
+
+The other gates' shares grow at once. The airtime that gate 3 spent counts for the rest of its hour,
+so their reserves may take that long to catch up, but none gets smaller.
+
+The gate itself is told nothing, and sorts by what it has. Any later report under its number is a
+new gate's first call, with no list until the office sends one. So switch a gate off before retiring
+it.
+
+## Older data
+Data that was saved before there were changes or retirements still opens. Back it up first if you
+may go back to an older build, which may refuse it afterwards.
 
 ## How far to trust a forecast
 A forecast counts whole fragments, with their headers, in the order that the server would send them.
@@ -102,13 +119,16 @@ before the gate's first fragment, when nothing was known of its losses.
   what it then reports, are only tested.
 - **Shares.** The active gates are exactly those that were heard in the last 15 minutes, by a clock
   that goes on from the last save after a restart. One that becomes active ranks behind all the
-  others. A share is half of the allowance, divided by the number of gates that have ever called and
-  rounded down. It's never 0, but may be too small for a distant gate's shortest frame.
+  others. A share is half of the allowance, divided by the number of gates that have called and not
+  since been retired, and rounded down. It's never 0, but may be too small for a distant gate's
+  shortest frame.
 - **Reserves.** A gate's reserve is the unspent part of its share, as far as the allowance covers it
-  after the gates that rank ahead. While the gate is active and the allowance is the same, its
-  reserve isn't reduced by another gate's frames, by time passing, or by a gate that falls silent or
-  comes back. A gate that has never called before can reduce it only to the unspent part of the new,
-  smaller share. That a gate has its whole share after an hour of being active is only tested.
+  after the gates that rank ahead. What the gates had at the last retirement is covered before the
+  rest. While the gate is active and the allowance is the same, its reserve isn't reduced by another
+  gate's frames, by time passing, or by a gate that falls silent, comes back or is retired. A new
+  gate's first call can reduce it only to the unspent part of the new, smaller share. That a gate
+  has its whole share after an hour of being active, or an hour after the shares grow, is only
+  tested.
 - **Frames do get booked.** When the server looks for a frame and the radio is free, it books one if
   an active gate that isn't stalled has an unfinished list, and either that gate's reserve covers
   its next fragment or no airtime counts as spent. The frame may be another waiting gate's.
@@ -116,13 +136,18 @@ before the gate's first fragment, when nothing was known of its losses.
   that report says that the gate sorts by that list or, in the short form, that it holds all of it.
   A report or a new list changes no other gate's list or progress, and sending or losing a frame
   changes nobody's. A gate's `complete` cell in the status is `yes` only if its list is complete.
+- **Retiring.** Unless it's a copy of an earlier request, a retirement leaves the gate with no
+  calls, losses, list or progress. It changes none of those for any other gate, and gives no airtime
+  back. Sending or losing a frame doesn't bring the gate back, nor does another gate's report or
+  list. That the status then has no row for it, and that copies are known for what they are, are
+  only tested.
 - **Who has a forecast.** When forecasts are worked out, it's for exactly the active gates that
   aren't stalled and have unfinished lists. When that's done, and what they say, are only tested.
 
 Four rules are proved of every change that the server saves, and are checked at each save too:
 - the airtime that counts as spent falls only as time passes
 - a list's tags and changes never change under the same number
-- a list is only ever replaced by another
+- a list is only ever replaced by another, or goes when its gate is retired
 - a gate's progress is for a list of the same number and length as its saved one, and for as many
   changes from the same list, which the proof about a frame's entries relies on
 
@@ -135,10 +160,12 @@ or airing a frame, or a datagram that's held up before it reaches the gateway's 
 The rest is only tested:
 - that the server passes each datagram, the time and the allowance to the proved code. The tests run
   it with up to five gates, and check the hour and the reserves by their own record of its frames
-- that lists, changes and bookings outlast crashes, power losses and changes of date
+- that lists, changes, bookings and retirements outlast crashes, power losses and changes of date
 - that a server and a gate together end up with the latest list, and show `yes` for no other, when
   frames and reports are lost or late and either side loses its memory. A report from before such a
   loss is believed until the gate's next call, even if it's a late copy
+- that a late copy of a retirement doesn't undo a later call or list, that a late copy of an upload
+  doesn't undo a retirement, and that a frame that was on its way isn't counted against a new gate
 - that a list which repeats a tag is refused
 - the formula for a frame's airtime, against published figures
 - whose turn it is, who gets the spare airtime, that no waiting gate is left out for long, and that
@@ -170,6 +197,9 @@ Each datagram is text. The server doesn't answer one that it can't read.
 | server | `SAVED upload` | The whole list is on disk |
 | server | `REPEATED upload tag` | The list is refused, because it has this tag twice |
 | server | `UNSURE upload` | The list may not have been saved, so send it again |
+| office | `RETIRE gate request` | Retire this gate. `request` is a 32-bit number, which the office picks afresh for each command and keeps for its retries. One of that gate's last 64 is taken for a copy, and changes nothing |
+| server | `SAVED request` | The retirement is on disk |
+| server | `UNSURE request` | It may not have been saved, so ask again |
 
 On the air, numbers are big-endian, and these are their sizes in bytes:
 
