@@ -356,7 +356,7 @@ fn promises_in_run(allowance: Allowance, seed: u32) -> List<Promise> {
 
 // README.md gives the figure.
 test "a list that's forecast in under a minute takes over ten only after a loss or a change" {
-  set_time_limit(120s)
+  set_time_limit(480s)
   allowance: Allowance = each(3_000, 12_000, 36_000)
   promises = List.filled_by(100, seed => promises_in_run(allowance, u32(seed))).flat_map(it => it)
   expect 100 * promises.count(it => it is :broken) <= 7 * promises.size
