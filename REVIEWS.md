@@ -41,7 +41,7 @@ It isn't only at 13 gates. In the tests' `Station`, with two or three seeds each
 Each was seen, and follows from a rule or a gap that README.md or NOTES.md gives.
 1. **Should a fault at the gateway count against a gate's signal?** With the gateway paused for one
    minute, a gate at 2 km went from sf7 to sf12. Its 3,000 tags then took 121 minutes and 77.6s of
-   airtime. Undisturbed, they fit in the 36s and take about a minute.
+   airtime. Undisturbed, they took 39 seconds and 31.1s of airtime.
 2. **Should a late report be able to show `yes`?** A gate finished, and then reported that it had
    lost its memory. A late copy of its earlier report showed `yes` for a gate with no list, and the
    server stops sending until its next call.
