@@ -90,48 +90,52 @@ Each followed a loss or a change among the gates. About seven in ten of those fo
 before the gate's first fragment, when nothing was known of its losses.
 
 ## What's proved
-- **The allowance.** Whatever is asked of the ledger, the frames that it books never add up to more
-  than the allowance in any rolling hour, provided that each starts within 10 seconds of its
-  booking. Each frame that's prepared, of tags or changes, retry or not, is booked to its own gate,
-  for its whole length with its header.
+The server *books* each frame's airtime in its saved data before it sends the frame. What's said of
+a gate's own behavior is proved of the simulated gates.
+
+- **The allowance.** The frames that are booked never add up to more than the allowance in any
+  rolling hour, provided that each starts within 10 seconds of its booking. Each frame, of tags or
+  changes, retry or not, is booked to its own gate, for its whole length with its header. The gates'
+  own calls and acknowledgments aren't counted. Nor are bookings that are lost when the data is
+  wiped, restored or cut short, so wait an hour after any of those.
 - **Those 10 seconds.** The server hands a frame over at most once, after its booking is saved, and
   only if the clock has just shown that the booking is under 5 seconds old. That clock keeps pace
   with the machine's steady one. The simulated gateway airs an order only if the clock has just
   shown that it has waited for 5 seconds at most. How the gateway tells when an order came, and that
   it ignores repeats, are only tested.
-- **No tag is skipped or repeated.** Each frame holds one or more entries of its gate's saved list
-  or changes, starting where that gate has got to. Whatever pieces of a list a gate hears, of any
-  sizes, in any order and among other lists, it holds the start of that list, and exactly that list
-  once it's complete. That includes turning the fragments into bytes and back. It assumes that the
-  other lists have other numbers, which is proved only of the list that this one replaced, the one
-  that its changes are counted from, and the one that the gate last named as finished. For the rest,
-  such as one sent before a backup was restored, it's left to a random 32-bit number, and only
-  tested.
+- **No tag is skipped or repeated.** Each frame carries on from where its gate has got to in its
+  saved list or changes. Whatever pieces of a list a gate hears, of any sizes, in any order and
+  among other lists, it holds the start of that list, and exactly that list once it's complete. That
+  includes turning the fragments into bytes and back.
 - **Counting changes.** Giving a gate its current list's tags, in any order, changes nothing. A new
-  list's changes are just the tags in which it differs from the last of that gate's lists to be
-  complete when it was replaced. After a new list or a report, an unfinished list goes as changes
-  exactly when the gate last said that it sorts by that one, and there are fewer changes than tags.
-- **Taking changes.** A simulated gate's tags change only once it holds all of a list or all of its
-  changes, and it applies those only to the list that they name. Whatever pieces of lists and their
-  changes it takes in, of any sizes and in any order, it sorts by no list, or by each tag of one of
-  them once and no other. That assumes that no two lists share a number and that none repeats a tag.
-  A frame of changes never reads as part of a whole list. That a gate does take its changes, and
-  what it then reports, are only tested.
-- **Shares.** The active gates are exactly those that were heard in the last 15 minutes, by a clock
-  that goes on from the last save after a restart. One that becomes active ranks behind all the
-  others. A share is half of the allowance, divided by the number of gates that have called and not
-  since been retired, and rounded down. It's never 0, but may be too small for a distant gate's
-  shortest frame.
-- **Reserves.** A gate's reserve is the unspent part of its share, as far as the allowance covers it
-  after the gates that rank ahead. What the gates had at the last retirement is covered before the
-  rest. While the gate is active and the allowance is the same, its reserve isn't reduced by another
-  gate's frames, by time passing, or by a gate that falls silent, comes back or is retired. A new
-  gate's first call can reduce it only to the unspent part of the new, smaller share. That a gate
-  has its whole share after an hour of being active, or an hour after the shares grow, is only
-  tested.
+  list's changes are just the tags in which it differs from the gate's last finished list, as far as
+  the server knew. An unfinished list goes as changes exactly when the gate last said that it sorts
+  by that one, and there are fewer changes than tags.
+- **Taking changes.** A gate's tags change only once it holds all of a list or all of its changes,
+  and it applies those only to the list that they're counted from. Whatever pieces it hears, it
+  sorts by no list, or by exactly the tags of one that it was sent. That assumes that no tag comes
+  twice in a list or in its changes. A frame of changes never reads as part of a whole list. That a
+  gate does take its changes, and what it then reports, are only tested.
+- **List numbers.** The three rules above need a gate's lists to have different numbers on the air.
+  It's proved that a new list's differs from those of the list that it replaces, the one that its
+  changes are counted from, and the one that the gate last said it sorts by. For any other, such as
+  one from before a retirement or a restored backup, it's left to a random 32-bit number.
+- **Shares.** A share is half of the allowance, divided by the number of gates that have called and
+  not since been retired, and rounded down. It's never 0, but may be too small for a distant gate's
+  shortest frame. The active gates are exactly those that were heard in the last 15 minutes. A
+  restart puts that clock back to the last save. A gate that becomes active goes last in line for a
+  reserve.
+- **Reserves.** An active gate's reserve is the unspent part of its share, as far as the hour has
+  airtime left after the gates that are ahead in line. What each gate had at the last retirement is
+  covered first. While the gate is active and the allowance is the same, its reserve isn't reduced
+  by another gate's frames, by time passing, or by a gate that falls silent, comes back or is
+  retired. A new gate's first call can reduce it only to the unspent part of the new, smaller share.
+  But a gate that has just become active may have no reserve at all. That it has its whole share
+  after an hour, or an hour after the shares grow, is only tested.
 - **Frames do get booked.** When the server looks for a frame and the radio is free, it books one if
   an active gate that isn't stalled has an unfinished list, and either that gate's reserve covers
-  its next fragment or no airtime counts as spent. The frame may be another waiting gate's.
+  its next fragment or no airtime counts as spent. The frame may be another waiting gate's, and may
+  hold as little as one tag.
 - **Completion.** A new list isn't complete. After its gate's report, it's complete exactly when
   that report says that the gate sorts by that list or, in the short form, that it holds all of it.
   A report or a new list changes no other gate's list or progress, and sending or losing a frame
@@ -148,8 +152,7 @@ Four rules are proved of every change that the server saves, and are checked at 
 - the airtime that counts as spent falls only as time passes
 - a list's tags and changes never change under the same number
 - a list is only ever replaced by another, or goes when its gate is retired
-- a gate's progress is for a list of the same number and length as its saved one, and for as many
-  changes from the same list, which the proof about a frame's entries relies on
+- a gate's progress is always for its saved list and changes, going by their numbers and lengths
 
 That the radio's clock never goes back is only checked at each save.
 
@@ -160,6 +163,8 @@ or airing a frame, or a datagram that's held up before it reaches the gateway's 
 The rest is only tested:
 - that the server passes each datagram, the time and the allowance to the proved code. The tests run
   it with up to five gates, and check the hour and the reserves by their own record of its frames
+- that the office is told `SAVED` only after the save, and that the clock resumes from the last save
+  after a restart
 - that lists, changes, bookings and retirements outlast crashes, power losses and changes of date
 - that a server and a gate together end up with the latest list, and show `yes` for no other, when
   frames and reports are lost or late and either side loses its memory. A report from before such a
@@ -171,9 +176,12 @@ The rest is only tested:
 - whose turn it is, who gets the spare airtime, that no waiting gate is left out for long, and that
   lists finish at all
 - the choice of setting, which delivers at least 80% of what the best fixed one would, at ten
-  distances from 1 to 26 km in the simulation
+  distances from 1 to 26 km in the simulation. That test leaves out the allowance. When shares are
+  small, the server can send far smaller fragments than it chose, and a list can take three times as
+  long (see REVIEWS.md)
 - the forecasts, which for three long lists were within a third of the simulated times, and mostly
-  within a tenth. In one wider trial, with 25 seeds, 4 forecasts of 225 were over a third too long
+  within a tenth. In one wider trial, with 25 seeds, 4 forecasts of 225 were over a third too long.
+  That's with three gates. With ten or more, a distant gate's can be out by several times
 - that no list is forecast before its next fragment could be sent, and none after a restart until a
   gate is heard
 - that with no losses, a forecast is just the time that the server's scheduler takes, or within a
