@@ -1,9 +1,7 @@
 # Notes
 
 ## Open questions
-- Should a number that's used again within the hour start with a whole share? The ticket has the
-  server forget a gate's calls, losses and list, and doesn't mention its airtime. For now that stays
-  under the number, so it shows in the new gate's `hour` and comes out of its share.
+None.
 
 ## Rules that must always hold
 1. The radio is never on the air for longer than the allowance in any hour, counting headers and
@@ -45,6 +43,7 @@
 - Time passes for the radio only while the server runs. After a restart, the airtime that was spent
   and the gates' calls are as recent as at the last save, however long the server was down.
 - The ledger is in the data folder, so wiping or restoring that forgets airtime. Wait an hour first.
+- The server starts on data that has been cut short, and only its log says that any was dropped.
 - Airtime that isn't reserved goes to the waiting gate that has had the least in the last hour.
   In a tie, it goes to the one that has gone longest without a frame.
 - A silent gate's share is lent out. A gate that has just become active may so have to wait up to an
@@ -54,7 +53,8 @@
 - Retiring a gate makes the shares grow at once, but reduces no other gate's reserve. If the hour
   has too little left for the larger shares, each gate keeps what it had, and the rest is reserved
   as airtime comes back, first for the gate that has been active for longest.
-- A retired gate's airtime counts against the allowance for the rest of its hour.
+- A retired gate's airtime counts against the allowance for the rest of its hour. If its number is
+  used again by then, that airtime shows in the new gate's `hour` and comes out of its share.
 - A frame that was on its way when its gate was retired counts as neither lost nor acknowledged for
   a new gate under that number. Its acknowledgment is a report like any other, so it brings a row
   back.
