@@ -1126,6 +1126,35 @@ test "whatever fails, a gate that the office is told is retired is gone, and no 
   })
 }
 
+// ## A gateway that's slow to start its frames
+
+// Returns the gate's acknowledgment when it's due, if the frame starts this long after its order.
+// `send` took 100 ms to return the order.
+fn Relay.air_late(edit self, delay: Duration) -> Report {
+  order = protocol.parse_order(@orders[0]) else panic("that isn't an order")
+  report = @air_next()
+  wait(max(delay + Duration.from_ms(radio.airtime(order.speed, report.encode().size)) - 100ms, 0s))
+  report
+}
+
+// No tag was ordered twice or left out.
+fn Relay.has_aired_once(self, tags: [Tag]) -> Bool {
+  @aired.flat_map(frame => frame.fragment.tags) == tags
+}
+
+test "a gateway that takes up to 5 seconds to start each frame loses nothing" {
+  with_server(() => {
+    delay = each(0s, 1200ms, 2s, 4900ms)
+    var relay = Relay {}
+    expect call(1) == ""
+    relay.send_list(ewes(300))
+    while not relay.orders.is_empty() { relay.pass_on(relay.air_late(delay)) }
+
+    expect relay.has_aired_once(ewes(300)) and status_of(1)[4] == "0/{relay.aired.size}"
+    expect progress() == "300/300 whole yes" and list_seconds() < 4.0
+  })
+}
+
 // ## The gateway alone
 
 // The test plays the server.
