@@ -194,6 +194,22 @@ test "changes are forecast by those that are left, and the longer reports that a
   expect wait > time_to_finish(Ledger(), terms, [rest], 0)[1]
 }
 
+// The gate is left with every other fragment lost, whatever their size.
+test "a forecast allows 6 seconds for each fragment that it expects to be lost" (
+  size: frames.FragmentTags,
+) {
+  var state = State()
+  for count in 0..40 {
+    state.hear(Report { gate: 1, list: 0, held: 0 }, count * minute)
+    state.set_list(1, flock(size), 1)
+    sent = state.book_next(hour, count * minute) else panic("gate 1 is waiting")
+    state.settle(sent, was_acknowledged: count % 2 == 1)
+  }
+
+  state.set_list(1, flock(1, first: 1), 2)
+  expect state.forecast(hour, 40 * minute)[1] > 5_000
+}
+
 // ## Against the simulated station
 
 test "forecasts are within a third of how long the simulated lists take" {

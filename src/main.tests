@@ -1155,6 +1155,73 @@ test "a gateway that takes up to 5 seconds to start each frame loses nothing" {
   })
 }
 
+type Delay = Int where 0 <= it <= 6_000
+
+// The gate hears only `fastest` and sturdier speeds, so that long frames and reports are tried too.
+test "a fragment that's acknowledged in time never counts as lost" (
+  delays: [Delay; 4],
+  fastest: radio.Speed,
+  has_a_list: Bool,
+) {
+  set_time_limit(120s)
+  with_server(allowance: "1h", () => {
+    var relay = Relay {}, lost = 0
+    if has_a_list {
+      _ = relay.yard.listen(:sf12, frames.cut(1, 5, [7], 0, 1).encode())
+    }
+
+    relay.send_list(ewes(90))
+    relay.pass_on(relay.report())
+    while relay.yard.sorting_by != ewes(90) {
+      if relay.next_speed() is some(speed) and Int(speed) >= Int(fastest) {
+        relay.pass_on(relay.air_late(Duration.from_ms(delays[relay.aired.size % 4])))
+        expect relay.has_aired_once(ewes(relay.aired.sum(frame => frame.fragment.tags.size)))
+      } else {
+        if relay.orders.pop() is not none { lost += 1 }
+        relay.wait_for_order()
+      }
+    }
+
+    expect status_of(1)[4] == "{lost}/{lost + relay.aired.size}" and progress().ends_with("yes")
+  })
+}
+
+fn Relay.next_speed(self) -> radio.Speed? { protocol.parse_order(try @orders.first())?.speed }
+
+// The gate calls if none comes.
+fn Relay.wait_for_order(edit self) {
+  for line in send("gateway", "", 20s).lines() { @orders.push(line) }
+  if @orders.is_empty() { @pass_on(@report()) }
+}
+
+test "an acknowledgment that comes in time counts, even if the server is held up until too late" {
+  with_server(() => {
+    kill()
+    running = start_command("--port 8090 serve")
+    wait(1s)
+    var relay = Relay {}
+    expect call(1) == ""
+    relay.send_list(ewes(5))
+    running.signal(:stop)
+    relay.pass_on(relay.air_next())
+    wait(20s)
+    running.signal(:cont)
+    wait(1s)
+    expect status_of(1)[4] == "0/1" and progress() == "5/5 whole yes"
+  })
+}
+
+test "no list is forecast for before a lost fragment has been noticed" {
+  with_server(() => {
+    expect call(1) == "" and call(2) == "" and upload(1, ewes(5)) == "SAVED 1\n"
+    _ = fragment_in(send("gateway", ""))
+    expect upload(2, ewes(5)) == "SAVED 1\n"
+    due = min(forecast_of(1), forecast_of(2))
+    _ = fragment_in(send("gateway", "", 1m))
+    expect Clock.now() <= due
+  })
+}
+
 // ## The gateway alone
 
 // The test plays the server.
