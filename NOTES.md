@@ -6,7 +6,7 @@ None.
 ## Rules that must always hold
 1. The radio is never on the air for longer than the allowance in any hour, counting headers and
    retries, even if the server restarts, the gateway is paused with orders waiting or the date is
-   changed.
+   changed, and however late within its 5 seconds the gateway starts a frame.
 2. A gate's finished list is the one that was sent, with no tag skipped or repeated, however the
    fragments changed size, were lost or came twice, and even if the data was wiped or restored.
 3. No gate uses up airtime that's reserved for another active gate, even when a third is retired
@@ -24,6 +24,8 @@ None.
 9. Once the office is told that a gate is retired, it has no row in the status until it's heard
    again or is sent a new list, even after a crash.
 10. Retiring a gate changes no other gate's list or progress.
+11. A fragment never counts as lost if its acknowledgment comes within 6 seconds of its order, plus
+    the airtime of the frame and the report.
 
 ## Other rules
 - Only the station's radio is charged to the allowance, and not a gate's calls or acknowledgments.
@@ -62,6 +64,8 @@ None.
   answered `SAVED` and changes nothing, so it can't undo a later call or list.
 - A gate may have been retired even though `retire` failed.
 - No frame takes more than half of the allowance.
+- Nothing else is sent while a fragment may still be acknowledged, so each loss holds up every gate
+  for 6 seconds. Forecasts allow for that, but take the gateway to start its frames at once.
 - A fragment whose acknowledgment is lost counts as lost. A stalled gate gets no more fragments
   until it's heard again, and after a restart nothing is sent until some gate calls.
 - After a restart, every unfinished list shows `not until it calls` until some gate is heard.

@@ -66,7 +66,8 @@ fn Job.deliver(edit self, tags: TagCount, terms: Terms) {
 // Losses are spread evenly among the fragments, and so are the waits for them. Returns how long
 // this one takes.
 fn Job.send(edit self, fragment: Setting, terms: Terms, now: Time) -> Int {
-  if @need.next == @need.best {
+  is_probe = @need.next != @need.best
+  if not is_probe {
     @luck += @need.outlook.success_rate
     @tags_aired += fragment.tags
   }
@@ -76,7 +77,10 @@ fn Job.send(edit self, fragment: Setting, terms: Terms, now: Time) -> Int {
   @need.next = @need.best
   @need.served_at = now
   @deliver(if arrives { fragment.tags } else { 0 }, terms)
-  waiting = F64(fragment.airtime()) * @need.outlook.waiting
+  if is_probe { return fragment.timeout() }
+
+  // A short fragment's loss takes as long to notice as a full one's.
+  waiting = F64(@need.best.airtime()) * @need.outlook.waiting
   fragment.round_trip(@need.report_size) + (waiting.to_int() else panic("a wait is finite"))
 }
 
@@ -221,15 +225,22 @@ fn Rehearsal.repeat_stretch(edit self, length: Int, repeats: Int) {
   @skipped += repeats * length
 }
 
-// Returns the milliseconds from now until each need is met. `needs` are by rank.
-pub fn time_to_finish(ledger: Ledger, terms: Terms, needs: [Need?], now: Time) -> Map<GateId, Int> {
+// Returns the milliseconds from now until each need is met. `needs` are by rank. Nothing is sent
+// before `busy_until`, when a fragment that hasn't been acknowledged will count as lost.
+pub fn time_to_finish(
+  ledger: Ledger,
+  terms: Terms,
+  needs: [Need?],
+  now: Time,
+  busy_until: Time = 0,
+) -> Map<GateId, Int> {
   require needs.size == terms.active.size
 
   spending = ledger.spending(now)
   var rehearsal = Rehearsal {
     terms,
     began: now,
-    now: max(now, ledger.idle_from),
+    now: max(now, max(ledger.idle_from, busy_until)),
     bookings: Deque.of(ledger.bookings.filter(booking => now < booking.expires())),
     spent: ledger.spent(now),
     spending,

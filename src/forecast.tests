@@ -210,9 +210,37 @@ test "a forecast allows 6 seconds for each fragment that it expects to be lost" 
   expect state.forecast(hour, 40 * minute)[1] > 5_000
 }
 
+// Sends gate 1 its next fragment, which is lost if it's every fourth. Returns when that's settled.
+fn send_with_steady_losses(edit state: State, count: Size, now: Time) -> Time {
+  sent = state.book_next(hour, now) else panic("gate 1 is waiting")
+  is_lost = count % 4 == 3
+  end = now + sent.setting.round_trip() + if is_lost { 6_000 } else { 0 }
+  if not is_lost { state.hear(Report { gate: 1, list: 1, held: sent.end }, end) }
+  state.settle(sent, not is_lost)
+  end
+}
+
+test "when most of the time goes in waiting for steady losses, a forecast is within a tenth" {
+  var state = State(), now: Time = 0, count = 0
+  state.hear(Report { gate: 1, list: 0, held: 0 }, now)
+  state.set_list(1, flock(10_000), 1)
+  var began = 0, wait = 0
+  while state.deliveries.get(1)?.is_complete() == false {
+    if count == 100 {
+      began = now
+      wait = state.forecast(hour, now)[1]
+    }
+
+    now = send_with_steady_losses(edit state, count, now)
+    count += 1
+  }
+
+  expect 10 * (wait - (now - began)).abs() <= now - began
+}
+
 // ## Against the simulated station
 
-test "forecasts are within a third of how long the simulated lists take" {
+test "forecasts are within a third of the simulated times, or a factor of two with no limit" {
   set_time_limit(120s)
   var station = station_with([2.0, 10.0, 19.0], seed: each(1, 2, 3))
   station.allowance = each(36_000, 360_000, hour)
@@ -230,7 +258,15 @@ test "forecasts are within a third of how long the simulated lists take" {
   waits = station.state.forecast(station.allowance, began)
   for id in [0, 1, 2].sorted_by(id => waits[u8(id)]) {
     _ = station.finish(u8(id))
-    expect 3 * (waits[u8(id)] - (station.now - began)).abs() <= station.now - began
+    (wait, took) = (waits[u8(id)], station.now - began)
+
+    // With no wait for airtime, most of the time goes on losses, which come in unforeseeable
+    // spells.
+    if station.allowance == hour {
+      expect took <= 2 * wait and wait <= 2 * took
+    } else {
+      expect 3 * (wait - took).abs() <= took
+    }
   }
 }
 

@@ -26,7 +26,7 @@ pub data Fragment { gate: GateId, list: u32, total: TagCount, offset: TagCount, 
 pub data Frame { kind: Kind, fragment: Fragment }
 
 pub const report_size = 8
-const long_report_size = 12
+pub const long_report_size = 12
 const header_size = 11
 const tag_size = 6
 

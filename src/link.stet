@@ -4,6 +4,7 @@
 // the latest attempts. It then takes the setting that should deliver the most tags for its airtime.
 import bytes { Bytes }
 import ./frames { FragmentTags }
+import ./protocol
 import ./radio { Airtime, Speed }
 
 const remembered_attempts = 64
@@ -19,9 +20,11 @@ pub fn Setting.round_trip(self, report_size: radio.FrameSize = frames.report_siz
   @airtime() + radio.airtime(@speed, report_size)
 }
 
-// How long to wait before a fragment counts as lost. A long report takes 164 ms of the second at
-// most.
-pub fn Setting.timeout(self) -> Int { @round_trip() + 1_000 }
+// How long after its order a fragment counts as lost. The gateway may take its time to start the
+// frame, and has another second to pass on the report. Any gate's next report may be a long one.
+pub fn Setting.timeout(self) -> Int {
+  protocol.transmit_within + @round_trip(frames.long_report_size) + 1_000
+}
 
 // Returns the largest fragment that's no larger than this one, and takes no longer than `limit`.
 pub fn Setting.trimmed(self, limit: Int) -> Setting? {

@@ -198,6 +198,7 @@ data Listener {
   began: MonotonicTime,
   calling: List<GateId> = [7],
   gates: List<FakeGate> = List.filled(8, FakeGate {}),
+  delay: Duration = 0s,  // How long it takes to start each frame.
   calls: Size = 0,
   seen: Set<Int> = Set(),
   aired: List<Booking> = [],
@@ -213,6 +214,7 @@ fn Listener.airtime_of(self, gate: GateId) -> Int {
 fn Listener.air(edit self, line: Str) -> GateId? {
   order = try protocol.parse_order(line)
   if not @seen.add(order.number) { return none }
+  if @delay > 0s { wait(@delay) }
   fragment = fragment_in(line)
   airtime = radio.airtime(order.speed, order.frame.size)
   @aired.push(Booking { gate: fragment.gate, start: (Clock.monotonic() - @began).ms(), airtime })
@@ -270,7 +272,7 @@ test "a fragment that isn't acknowledged is sent again, smaller and at a sturdie
   with_server(() => {
     expect upload(7, flock(100)) == "SAVED 1\n"
     first = call(7)
-    second = send("gateway", "", 2s)
+    second = send("gateway", "", 7s)
     expect first.contains(" sf7 ") and second.contains(" sf8 ")
     expect fragment_in(second).offset == 0
     expect fragment_in(second).tags.size < fragment_in(first).tags.size
@@ -690,7 +692,7 @@ fn Relay.air_all(edit self) {
 fn Relay.catch_up(edit self) {
   @orders.clear()
   @pass_on(@report())
-  if @orders.is_empty() { @orders.push(send("gateway", "", 5s)) }
+  if @orders.is_empty() { @orders.push(send("gateway", "", 10s)) }
   @air_all()
 }
 
@@ -801,7 +803,7 @@ test "a late report doesn't confirm a list that the gate has moved on from" {
     expect progress().starts_with("0/3000 0/0 in ")
 
     // The gate hears that there are no changes from a list that it no longer sorts by.
-    relay.orders.push(send("gateway", "", 5s))
+    relay.orders.push(send("gateway", "", 10s))
     relay.pass_on(relay.air_next())
     expect progress().starts_with("0/3000 whole in ") and relay.yard.sorting_by == ewes(3_001)
     relay.pass_on(early)
@@ -1203,6 +1205,8 @@ test "an acknowledgment that comes in time counts, even if the server is held up
     expect call(1) == ""
     relay.send_list(ewes(5))
     running.signal(:stop)
+    for gate in 2..each(2, 7) { _ = call(u8(gate)) }
+
     relay.pass_on(relay.air_next())
     wait(20s)
     running.signal(:cont)
@@ -1219,6 +1223,24 @@ test "no list is forecast for before a lost fragment has been noticed" {
     due = min(forecast_of(1), forecast_of(2))
     _ = fragment_in(send("gateway", "", 1m))
     expect Clock.now() <= due
+  })
+}
+
+test "the allowance and the reserves hold, however late each frame starts" {
+  set_time_limit(120s)
+  with_server(allowance: "12s", () => {
+    var listener = listener_for([1, 2, 3])
+    listener.listen_for(1m)
+    expect upload(2, flock(1_000)) == "SAVED 1\n" and upload(3, flock(1_000)) == "SAVED 1\n"
+    for delay in each([4900ms, 0s], [0s, 4900ms], [4900ms, 4900ms]) {
+      listener.delay = delay
+      listener.listen_for(40m)
+    }
+
+    expect 8_000 < busiest_hour(listener.aired) <= 10_000
+    expect upload(1, flock(180, first: 1)) == "SAVED 1\n"
+    listener.listen_for(2m)
+    expect listener.tags_at(1) == flock(180, first: 1) and busiest_hour(listener.aired) <= 12_000
   })
 }
 

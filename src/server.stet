@@ -70,7 +70,14 @@ fn Server.handle(self, datagram: Datagram) {
     :retire(gate, number) => @reply(datagram.sender, @retire(gate, number).line(number))
     :status => {
       has_gateway = Hearing.gateway() is not none
-      report = status.report(database.state(), @allowance, @clock.now(), Clock.now(), has_gateway)
+      report = status.report(
+        database.state(),
+        @allowance,
+        @clock.now(),
+        Clock.now(),
+        has_gateway,
+        Hearing.busy_until(),
+      )
       @reply(datagram.sender, report)
     }
   }

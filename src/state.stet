@@ -684,12 +684,18 @@ fn State.need_of(self, id: GateId) -> Need? {
 
 // The milliseconds until each list should be complete. A stalled gate may never call again, so it's
 // promised nothing. Most soon do, so the others' forecasts still allow for its airtime.
-pub fn State.forecast(self, allowance: Allowance, now: Time) -> Map<GateId, Int> {
+pub fn State.forecast(
+  self,
+  allowance: Allowance,
+  now: Time,
+  busy_until: Time = 0,
+) -> Map<GateId, Int> {
   // A time is promised for exactly the lists that `book_next` may send frames of.
   claim every id: GateId { result.has(id) == (@is_active(id, now) and @is_waiting(id)) }
 
   terms = @terms(allowance, now)
-  waits = forecast.time_to_finish(@ledger, terms, terms.active.map(id => @need_of(id)), now)
+  needs = terms.active.map(id => @need_of(id))
+  waits = forecast.time_to_finish(@ledger, terms, needs, now, busy_until)
   var by_gate = Map<GateId, Int>()
   for rank, id in terms.active {
     invariant every it: GateId {

@@ -76,11 +76,12 @@ pub fn report(
   now: Time,
   date: Moment,
   has_gateway: Bool,
+  busy_until: Time = 0,
 ) -> Text {
   terms = state.terms(allowance, now)
   budget = shares.budget(state.ledger, terms, now)
   spending = state.ledger.spending(now)
-  waits = if has_gateway { state.forecast(allowance, now) } else { Map<GateId, Int>() }
+  waits = if has_gateway { state.forecast(allowance, now, busy_until) } else { Map<GateId, Int>() }
 
   var ids = (state.gates.all().keys() + state.deliveries.all().keys()).sorted()
   ids.dedup()

@@ -20,7 +20,7 @@ test "the report has a line for each gate, whatever state it's in" {
     spent 0.216s of 36.000s in the last hour, share 4.500s, spare 22.500s
     gate  state    speed  size  lost  hour    reserved  tags    changes  airtime  complete
     1     active   sf7    34    0/1   0.216s  4.284s    20/20   whole    0.216s   yes
-    2     active   sf7    27    0/0   0.000s  4.500s    0/5000  whole    0.000s   in 6h03m, at 2027-01-07T18:02:44Z
+    2     active   sf7    27    0/0   0.000s  4.500s    0/5000  whole    0.000s   in 6h09m, at 2027-01-07T18:08:50Z
     4     silent   sf7    27    0/0   0.000s  -         0/5000  whole    0.000s   not until it calls
     5     unheard  -      -     -     0.000s  -         0/5000  whole    0.000s   not until it calls
     30    active   sf7    27    0/0   0.000s  4.500s    -       -        -        -

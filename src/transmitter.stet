@@ -12,6 +12,10 @@ import ./state { State, Transmission, database }
 // Of the delay that a booking allows for, the server may use what the gateway doesn't.
 const hand_over_within = ledger.max_delay - protocol.transmit_within
 
+// If the server was busy or paused as a wait ran out, an acknowledgment that came in time may still
+// be in the socket. A second wait, which only starts then, lets it be read.
+const time_to_catch_up = 50ms
+
 // ## The radio's clock
 
 pub type RadioClock { started: MonotonicTime, resumed_from: Time }
@@ -33,7 +37,7 @@ pub fn RadioClock.now(self) -> Time {
 // Wake this after anything that may give the transmitter something to do.
 pub const news: tasks.Notify = tasks.Notify.new()
 
-pub shared port Hearing = Receiver { note, gateway, listen_for, was_acknowledged }
+pub shared port Hearing = Receiver { note, gateway, listen_for, was_acknowledged, busy_until }
 
 // The gateway is whoever last passed on a report.
 pub type Receiver { peer: net.Peer? = none, awaited: Transmission? = none }
@@ -50,6 +54,12 @@ pub fn Receiver.gateway(self) -> net.Peer? { @peer }
 pub fn Receiver.listen_for(edit self, sent: Transmission) { @awaited = sent }
 
 pub fn Receiver.was_acknowledged(self) -> Bool { @awaited is none }
+
+// When the transmitter will give up on the last frame, if that hasn't been acknowledged.
+pub fn Receiver.busy_until(self) -> Time {
+  sent = @awaited else return 0
+  sent.booked_at + sent.setting.timeout()
+}
 
 // ## Sending
 
@@ -99,6 +109,7 @@ fn Transmitter.send_next(self) -> Bool {
 
   timeout = Duration.from_ms(sent.setting.timeout())
   was_acknowledged = news.wait_until(timeout, () => Hearing.was_acknowledged())
+    or news.wait_until(time_to_catch_up, () => Hearing.was_acknowledged())
   if tasks.is_canceled() { return false }
   database.change(rules.no_caller(), (state, _) => state.settle(sent, was_acknowledged))
   true
