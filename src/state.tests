@@ -674,3 +674,20 @@ test "a gate that comes back is no longer assured of what it had at a retirement
   station.state.hear(Report { gate: 0, list: 0, held: 0 }, station.now)
   expect reserve_of(station.state, 1, station.now) == 6_000
 }
+
+// ## The size of a distant gate's fragments
+
+// Gate 1 is so far away, and the others are at 1 km.
+fn station_with_distant_gate(distance: yards.Kilometres, gates: Size, seed: u32) -> Station {
+  station_with(
+    List.filled_by<yards.Kilometres>(gates, id => if id == 1 { distance } else { 1.0 }),
+    seed,
+  )
+}
+
+test "1,000 tags reach a gate at 22 km within 36 hours, among 6 to 14 gates that have no lists" {
+  set_time_limit(120s)
+  var station = station_with_distant_gate(22.0, gates: each(6, 10, 12, 13, 14), seed: each(1, 2, 3))
+  station.state.set_list(1, flock(1_000), 1)
+  expect station.finish(1) < 36 * hour and delivery_to(station.state, 1).airtime < 550_000
+}
