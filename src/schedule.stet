@@ -47,6 +47,14 @@ pub fn book_turn(
     }
   }
 
+  // Spare airtime is never wasted on a fragment that has been shrunk.
+  claim if result is some(turn) {
+    turn.setting.airtime() <= reserve(old ledger, terms, turn.rank, now)
+      or any it in candidates {
+        it.rank == turn.rank and turn.setting == within_allowance(it.setting, terms)
+      }
+  }
+
   // Every other gate keeps its reserve.
   claim if result is some(turn) {
     every other in 0..terms.active.size {

@@ -691,3 +691,23 @@ test "1,000 tags reach a gate at 22 km within 36 hours, among 6 to 14 gates that
   station.state.set_list(1, flock(1_000), 1)
   expect station.finish(1) < 36 * hour and delivery_to(station.state, 1).airtime < 550_000
 }
+
+test "a gate that waits alone is sent fragments of the size that it needs, whatever its share" (
+  distance: Distance,
+  idle_gates: u8,
+  allowance: SmallAllowance,
+  seed: u32,
+) {
+  set_time_limit(120s)
+  var station = station_with_distant_gate(F64(distance), gates: 2 + idle_gates % 16, seed)
+  station.allowance = allowance
+  station.state.set_list(1, flock(50_000), 1)
+  while station.now < 4 * hour {
+    wanted = station.state.wanted_setting(1)
+    frames_before = station.aired.size
+    station.run_for(1)
+    if station.aired.get(frames_before) is some(frame) and wanted is some(setting) {
+      expect frame.airtime == setting.trimmed(allowance / 2)?.airtime()
+    }
+  }
+}
