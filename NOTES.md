@@ -38,6 +38,8 @@ None.
   some are retired.
 - A share needn't fit a frame. One tag at sf12 takes 1.319 seconds, which is more than a share of 36
   seconds once 14 gates have called. A distant gate then takes turns at the spare airtime.
+- A gate that can't afford its fragment is sent one that's shrunk to a whole share, but only if its
+  own reserve covers that. Spare airtime is saved up for fragments of the full size.
 - The gateway has to be on the server's machine, since orders carry no deadline. One that was held
   up on its way would be aired however late, and could take that hour over the allowance.
 - A frame counts against the allowance until an hour and 10 seconds after its booked end. One that

@@ -37,7 +37,8 @@ pub data Need {
 // A list as the rehearsal has it.
 data Job {
   need: Need,
-  shortest: Int = 0,    // The least airtime that its next fragment can go in.
+  longest: Int = 0,     // The airtime of its next fragment,
+  shortest: Int = 0,    // and what that's shrunk to if it has to fit in a share.
   luck: F64,            // Each fragment adds the success rate, and arrives if that takes this to 1.
   tags_aired: Int = 0,  // In this stretch, with retries.
 }
@@ -60,7 +61,9 @@ fn Job.fragment(self, terms: Terms, limit: Int) -> Setting {
 
 fn Job.deliver(edit self, tags: TagCount, terms: Terms) {
   @need.tags -= tags
-  if @need.tags > 0 { @shortest = @fragment(terms, 0).airtime() }
+  if @need.tags == 0 { return }
+  @longest = @fragment(terms, terms.allowance).airtime()
+  @shortest = @fragment(terms, 0).airtime()
 }
 
 // Losses are spread evenly among the fragments, and so are the waits for them. Returns how long
@@ -120,7 +123,7 @@ fn Rehearsal.charge(edit self, gate: GateId, airtime: Int) {
 }
 
 // A waiting gate's place in line, and the airtime that it may use.
-data Turn { rank: Size, place: (Int, Int), limit: Int, shortest: Int }
+data Turn { rank: Size, place: (Int, Int), limit: Int, longest: Int }
 
 fn Rehearsal.next_turn(self) -> Turn? {
   var pool = Pool(@terms, @spent, @first_parts)
@@ -133,20 +136,18 @@ fn Rehearsal.next_turn(self) -> Turn? {
       rank,
       place: (@spending[gate], job.need.served_at),
       limit: reserved,
-      shortest: job.shortest,
+      longest: job.longest,
     }
 
     if turn.is_ahead_of(first) { first = turn }
-    if turn.fits() and turn.is_ahead_of(first_covered) { first_covered = turn }
+    if job.shortest <= reserved and turn.is_ahead_of(first_covered) { first_covered = turn }
   }
 
-  // Only the first in line may use spare airtime.
+  // Only the first in line may use spare airtime, and only for a fragment that isn't shrunk.
   var turn = try first
   turn.limit += pool.rest
-  if turn.fits() { turn } else { first_covered }
+  if turn.longest <= turn.limit { turn } else { first_covered }
 }
-
-fn Turn.fits(self) -> Bool { @shortest <= @limit }
 
 fn Turn.is_ahead_of(self, other: Turn?) -> Bool { @place < (other else return true).place }
 

@@ -409,7 +409,8 @@ test "whatever fails, gates that compete stay within the allowance and out of an
     expect upload(2, flock(400)) == "SAVED 1\n" and upload(3, flock(400)) == "SAVED 1\n"
     simulate(() => listener.listen_for(1s))
     listener.listen_for(2m)
-    expect 1_000 <= busiest_hour(listener.aired) <= 2_500
+    expect seconds_in(first_line().words().list()[1]) >= 1.0
+      and busiest_hour(listener.aired) <= 2_500
 
     expect upload(1, flock(40, first: 1)) == "SAVED 1\n"
     listener.listen_for(1m)
@@ -704,9 +705,11 @@ fn Relay.send_list(edit self, tags: [Tag]) {
 // Gate 1's `tags`, `changes` and `complete`.
 fn progress() -> Text { "{status_of(1)[7..9].join(" ")} {completion_of(1)}" }
 
-fn list_seconds() -> F64 {
-  status_of(1)[9].trim_suffix("s").to_float() else panic("that isn't an airtime")
+fn seconds_in(cell: Str) -> F64 {
+  cell.trim_suffix("s").to_float() else panic("that isn't an airtime")
 }
+
+fn list_seconds() -> F64 { seconds_in(status_of(1)[9]) }
 
 fn with_3000_ewes(allowance: Str = "1h", scenario: fn(edit Relay)) {
   with_server(allowance, () => {

@@ -49,10 +49,9 @@ pub fn book_turn(
 
   // Spare airtime is never wasted on a fragment that has been shrunk.
   claim if result is some(turn) {
-    turn.setting.airtime() <= reserve(old ledger, terms, turn.rank, now)
-      or any it in candidates {
-        it.rank == turn.rank and turn.setting == within_allowance(it.setting, terms)
-      }
+    turn.setting.airtime() <= reserve(old ledger, terms, turn.rank, now) or any it in candidates {
+      it.rank == turn.rank and turn.setting == within_allowance(it.setting, terms)
+    }
   }
 
   // Every other gate keeps its reserve.
@@ -93,15 +92,17 @@ pub fn book_turn(
     wanted = within_allowance(best, terms)
 
     // A fragment isn't shrunk to fit what's left, since small ones waste airtime on headers. It's
-    // only shrunk to the size of a whole share, which the gate couldn't use otherwise.
+    // only shrunk to the size of a whole share, which the gate couldn't use otherwise, and only its
+    // own reserve may pay for that. Spare airtime would go on small ones as fast as it came back.
     setting = if wanted.airtime() <= limit {
       wanted
     } else {
-      wanted.trimmed(terms.share) else continue
+      shrunk = wanted.trimmed(terms.share) else continue
+      if shrunk.airtime() > budget.reserved[rank] { continue }
+      shrunk
     }
 
-    if setting.airtime() <= limit
-        and shares.spend(edit ledger, terms, rank, setting.airtime(), now) {
+    if shares.spend(edit ledger, terms, rank, setting.airtime(), now) {
       return Candidate { rank, setting, served_at }
     }
   }
