@@ -1,6 +1,7 @@
 import ./frames { Report }
+import ./link { Setting }
 import ./radio { hour }
-import ./station { flock, station_with }
+import ./station { Station, flock, station_with }
 
 const noon = Moment.from_seconds(1_799_323_200)
 
@@ -59,3 +60,26 @@ test "a stalled gate's list isn't said to be seconds from complete" {
 expect forecast_text(1_500, noon) == "in 2s, at 2027-01-07T12:00:02Z"
 expect forecast_text(26 * hour + 1, noon) == "in 26h01m, at 2027-01-08T14:00:01Z"
 expect forecast_text(1 << 60, noon) == "in over a year"
+
+// ## Small allowances
+
+fn setting_shown(station: Station) -> Setting {
+  line = report(station.state, station.allowance, station.now, noon, has_gateway: false).lines()[2]
+  cells = line.words().list()
+  Setting {
+    speed: radio.Speed.from_name(cells[2]) else panic("that isn't a speed"),
+    tags: cells[3].to_int() else panic("that isn't a size"),
+  }
+}
+
+test "with 3 seconds an hour, a gate at 20 km gets a setting that can be sent, and isn't wasteful" {
+  set_time_limit(120s)
+  var station = station_with([500.0, 20.0], seed: each(1, 2, 3))  // Gate 0 is never heard.
+  station.allowance = 3_000
+  station.state.set_list(1, flock(1_000), 1)
+  while station.state.deliveries.get(1)?.is_complete() == false {
+    station.run_for(20 * minute)
+    expect setting_shown(station).airtime() <= 1_500
+    expect station.aired.sum(it => it.airtime) < 550_000
+  }
+}
