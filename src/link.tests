@@ -1,3 +1,5 @@
+import ./schedule
+import ./shares { Terms }
 import ./tags { Tag }
 import ./yards { Kilometres, Yard }
 
@@ -66,6 +68,32 @@ test "whatever has happened, a chance is above 0 and below 1" (attempts: [Attemp
   link = Link { attempts: attempts.last_items(remembered_attempts), best: next }
   expect 0.0 < link.chance(next) < 1.0
   expect 0.0 < link.outlook().success_rate <= 1.0 and link.outlook().waiting > 0.0
+}
+
+type FewAttempts = List<Attempt> where it.size <= 12
+type SmallAllowance = Int where 3_000 <= it <= 20_000
+
+fn Link.tags_for_airtime(self, setting: Setting) -> F64 {
+  @chance(setting) * F64(setting.tags) / F64(setting.airtime())
+}
+
+test "whatever has happened, no setting that the allowance permits is better than the chosen one" (
+  attempts: FewAttempts,
+  allowance: SmallAllowance,
+) {
+  set_time_limit(120s)
+  var link = Link()
+  for attempt in attempts { link.record(attempt) }
+
+  chosen = schedule.within_allowance(link.best, Terms { allowance, share: 0, active: [] })
+  best = link.tags_for_airtime(chosen)
+  expect 2 * chosen.airtime() <= allowance
+  for speed in Speed.all {
+    for tags in 1..=frames.max_fragment_tags {
+      other = Setting { speed, tags }
+      expect 2 * other.airtime() > allowance or link.tags_for_airtime(other) <= best
+    }
+  }
 }
 
 expect Setting { speed: :sf12, tags: 40 }.trimmed(2_794) == Setting { speed: :sf12, tags: 9 }

@@ -707,7 +707,7 @@ test "a gate that waits alone is sent fragments of the size that it needs, whate
     frames_before = station.aired.size
     station.run_for(1)
     if station.aired.get(frames_before) is some(frame) and wanted is some(setting) {
-      expect frame.airtime == setting.trimmed(allowance / 2)?.airtime()
+      expect frame.airtime == setting.airtime()
     }
   }
 }
