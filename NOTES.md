@@ -65,7 +65,7 @@ None.
 - A request to retire a gate that has the number of one of that gate's last 64 is a copy. It's
   answered `SAVED` and changes nothing, so it can't undo a later call or list.
 - A gate may have been retired even though `retire` failed.
-- No frame takes more than half of the allowance.
+- No frame takes more than half of the allowance. A gate's setting is the best of those that fit.
 - Nothing else is sent while a fragment may still be acknowledged, so each loss holds up every gate
   for 6 seconds. Forecasts allow for that, but take the gateway to start its frames at once.
 - A fragment whose acknowledgment is lost counts as lost. A stalled gate gets no more fragments

@@ -187,7 +187,7 @@ test "changes are forecast by those that are left, and the longer reports that a
   held = each(0, 1_000, 2_000)
   state.hear(Report { gate: 1, list: 2, held, kind: :changes, sorts_by: 1 }, 0)
 
-  rest = Need { ..need(2_001 - held, gate.link.best), outlook: gate.link.outlook() }
+  rest = Need { ..need(2_001 - held, gate.link.best(hour)), outlook: gate.link.outlook(hour) }
   terms = state.terms(hour, 0)
   wait = state.forecast(hour, 0)[1]
   expect wait == time_to_finish(Ledger(), terms, [Need { ..rest, report_size: 12 }], 0)[1]
@@ -366,7 +366,7 @@ fn conditions_at(station: Station) -> Conditions {
     losses: station.losses,
     lists: station.state.deliveries.size(),
     terms: station.state.terms(station.allowance, station.now),
-    links: gates.map(((_, gate)) => (gate.is_answering(), gate.link.best.speed)),
+    links: gates.map(((_, gate)) => (gate.is_answering(), gate.link.best(station.allowance).speed)),
   }
 }
 

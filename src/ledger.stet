@@ -9,6 +9,9 @@ pub const max_delay = 10_000
 // Milliseconds in each hour. With less than 3 seconds, the sturdiest speed couldn't be used.
 pub type Allowance = Int where 3_000 <= it <= hour
 
+// A longer frame could never be booked while the other gates keep their reserves.
+pub fn longest_frame(allowance: Allowance) -> Int { allowance / 2 }
+
 pub data Booking { gate: GateId, start: Time, airtime: Airtime }
 
 // A booking counts in full until an hour after the latest that its frame can have ended.

@@ -4,6 +4,7 @@
 // the latest attempts. It then takes the setting that should deliver the most tags for its airtime.
 import bytes { Bytes }
 import ./frames { FragmentTags }
+import ./ledger { Allowance }
 import ./protocol
 import ./radio { Airtime, Speed }
 
@@ -91,34 +92,63 @@ fn expected_chance(guesses: [Guess], setting: Setting) -> F64 {
 
 // ## A gate's link
 
-fn best_setting(attempts: [Attempt]) -> Setting {
-  guesses = weigh_guesses(attempts)
-  settings = Speed.all.flat_map(speed => {
-    List.filled_by(frames.max_fragment_tags, i => Setting { speed, tags: i + 1 })
-  })
+const shortest_first: List<Setting> = Speed.all
+  .flat_map(speed => List.filled_by(frames.max_fragment_tags, i => Setting { speed, tags: i + 1 }))
+  .sorted_by(it => it.airtime())
 
-  settings.max_by(it => expected_chance(guesses, it) * F64(it.tags) / F64(it.airtime()))
-    else panic("there are settings to choose from")
+// Each setting that's better than every shorter one, with the best first.
+fn choices_after(attempts: [Attempt]) -> List<Setting> {
+  guesses = weigh_guesses(attempts)
+  var choices = List<Setting>(), to_beat = 0.0
+  for setting in shortest_first {
+    rating = expected_chance(guesses, setting) * F64(setting.tags) / F64(setting.airtime())
+    if choices.is_empty() or rating > to_beat {
+      choices.push(setting)
+      to_beat = rating
+    }
+  }
+
+  choices.reversed()
 }
 
-pub type Link { pub readonly attempts: List<Attempt>, pub readonly best: Setting }
+// The choices are slow to work out, so they're saved. They serve for any allowance, since the
+// server may be restarted with another.
+pub type Link { pub readonly attempts: List<Attempt>, choices: List<Setting> }
 
-pub Link is Bytes
+pub Link is Bytes {
+  version = 2
+  fn upgrade(take old: LinkV1) -> Link {
+    Link { attempts: old.attempts, choices: choices_after(old.attempts) }
+  }
+}
 
-pub fn Link.new() -> Link { Link { attempts: [], best: best_setting([]) } }
+data LinkV1 { attempts: List<Attempt>, best: Setting }
+
+pub LinkV1 is Bytes
+
+pub fn Link.new() -> Link { Link { attempts: [], choices: choices_after([]) } }
 
 pub fn Link.record(edit self, attempt: Attempt) {
   @attempts = @attempts.last_items(remembered_attempts - 1) + [attempt]
-  @best = best_setting(@attempts)
+  @choices = choices_after(@attempts)
+}
+
+// The best of the settings that the allowance permits.
+pub fn Link.best(self, allowance: Allowance) -> Setting {
+  claim 2 * result.airtime() <= allowance
+
+  @choices.first_where(it => it.airtime() <= ledger.longest_frame(allowance))
+    else panic("the shortest setting is always a choice")
 }
 
 // The best setting, or now and then the next faster speed. Only trying that shows whether the
 // signal has improved, or whether the losses at this speed have nothing to do with the signal.
-pub fn Link.next_setting(self) -> Setting {
-  faster = Speed.all.get(Int(@best.speed) - 1) else return @best
+pub fn Link.next_setting(self, allowance: Allowance) -> Setting {
+  best = @best(allowance)
+  faster = Speed.all.get(Int(best.speed) - 1) else return best
   is_probe_due = @attempts.size >= attempts_between_probes
     and @attempts.last_items(attempts_between_probes).all(it => it.setting.speed != faster)
-  if is_probe_due { Setting { ..@best, speed: faster } } else { @best }
+  if is_probe_due { Setting { ..best, speed: faster } } else { best }
 }
 
 // The chance that a fragment will be acknowledged.
@@ -131,11 +161,12 @@ pub data Outlook { success_rate: F64, waiting: F64 }
 // Judges by what the latest attempts took, with their retries and probes, against what the
 // acknowledged ones would take at the best speed. One expected attempt is added in, so that there's
 // an answer before any has succeeded.
-pub fn Link.outlook(self) -> Outlook {
+pub fn Link.outlook(self, allowance: Allowance) -> Outlook {
+  best = @best(allowance)
   outcomes = @attempts.map(it => (it.setting, if it.was_acknowledged { 1.0 } else { 0.0 }))
   var useful = 0.0, airtime = 0.0, waited = 0.0
-  for (setting, chance) in outcomes + [(@best, @chance(@best))] {
-    useful += chance * F64(Setting { ..setting, speed: @best.speed }.airtime())
+  for (setting, chance) in outcomes + [(best, @chance(best))] {
+    useful += chance * F64(Setting { ..setting, speed: best.speed }.airtime())
     airtime += F64(setting.airtime())
     waited += (1.0 - chance) * F64(setting.timeout() - setting.round_trip())
   }

@@ -1,5 +1,4 @@
-import ./schedule
-import ./shares { Terms }
+import bytes
 import ./tags { Tag }
 import ./yards { Kilometres, Yard }
 
@@ -15,7 +14,7 @@ fn tags_a_minute(attempts: [Attempt]) -> Int {
 
 fn adapt(edit link: Link, edit yard: Yard, count: Size) -> List<Attempt> {
   List.filled_by(count, _ => {
-    attempt = try_setting(edit yard, link.next_setting())
+    attempt = try_setting(edit yard, link.next_setting(36_000))
     link.record(attempt)
     attempt
   })
@@ -43,21 +42,23 @@ test "at any distance, it delivers at least 80% of what the best fixed setting w
 test "it slows down and shrinks fragments as the signal fades, and recovers when that clears" {
   var link = Link(), yard = Yard(1, 2.0, seed: 1)
   _ = adapt(edit link, edit yard, 100)
-  expect link.best == Setting { speed: :sf7, tags: 38 }  // 38 tags fill their last symbols best.
+
+  // 38 tags fill their last symbols best.
+  expect link.best(36_000) == Setting { speed: :sf7, tags: 38 }
 
   yard.distance = 26.0
   _ = adapt(edit link, edit yard, 60)
-  expect link.best.speed == :sf12 and link.best.tags < 20
+  expect link.best(36_000).speed == :sf12 and link.best(36_000).tags < 20
 
   yard.distance = 2.0
   _ = adapt(edit link, edit yard, 60)
-  expect link.best == Setting { speed: :sf7, tags: 38 }
+  expect link.best(36_000) == Setting { speed: :sf7, tags: 38 }
 }
 
 test "losses that no setting would cure don't drive a near gate to a slow speed" {
   var link = Link(), attempts = List<Attempt>()
   for count in 0..200 {
-    attempts.push(Attempt { setting: link.next_setting(), was_acknowledged: count % 3 != 0 })
+    attempts.push(Attempt { setting: link.next_setting(36_000), was_acknowledged: count % 3 != 0 })
     link.record(attempts[count])
   }
 
@@ -65,9 +66,9 @@ test "losses that no setting would cure don't drive a near gate to a slow speed"
 }
 
 test "whatever has happened, a chance is above 0 and below 1" (attempts: [Attempt], next: Setting) {
-  link = Link { attempts: attempts.last_items(remembered_attempts), best: next }
+  link = Link { attempts: attempts.last_items(remembered_attempts), choices: [next] }
   expect 0.0 < link.chance(next) < 1.0
-  expect 0.0 < link.outlook().success_rate <= 1.0 and link.outlook().waiting > 0.0
+  expect 0.0 < link.outlook(36_000).success_rate <= 1.0 and link.outlook(36_000).waiting > 0.0
 }
 
 type FewAttempts = List<Attempt> where it.size <= 12
@@ -85,7 +86,7 @@ test "whatever has happened, no setting that the allowance permits is better tha
   var link = Link()
   for attempt in attempts { link.record(attempt) }
 
-  chosen = schedule.within_allowance(link.best, Terms { allowance, share: 0, active: [] })
+  chosen = link.best(allowance)
   best = link.tags_for_airtime(chosen)
   expect 2 * chosen.airtime() <= allowance
   for speed in Speed.all {
@@ -94,6 +95,16 @@ test "whatever has happened, no setting that the allowance permits is better tha
       expect 2 * other.airtime() > allowance or link.tags_for_airtime(other) <= best
     }
   }
+}
+
+test "a link that was saved with just one best setting gets the best for any allowance" {
+  var link = Link(), yard = Yard(1, 20.0, seed: 1)
+  _ = adapt(edit link, edit yard, 30)
+  var saved = List<u8>()
+  bytes.write_row(LinkV1 { attempts: link.attempts, best: link.best(36_000) }, edit saved)
+  opened = bytes.read_row<Link>(saved) else panic("it doesn't open")
+  expect opened.attempts == link.attempts
+  for allowance in [3_000, 36_000] { expect opened.best(allowance) == link.best(allowance) }
 }
 
 expect Setting { speed: :sf12, tags: 40 }.trimmed(2_794) == Setting { speed: :sf12, tags: 9 }

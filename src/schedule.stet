@@ -8,9 +8,10 @@ import ./shares { Terms, reserve }
 // An active gate that's ready for a fragment, the setting that it would like, and its last turn.
 pub data Candidate { rank: Size, setting: Setting, served_at: Time = 0 }
 
-// Shrinks a fragment that could never be booked while the other gates keep their reserves.
+// Shrinks a fragment that's too long for the allowance.
 pub fn within_allowance(setting: Setting, terms: Terms) -> Setting {
-  setting.trimmed(terms.allowance / 2) else panic("one tag fits in half of any allowance")
+  setting.trimmed(ledger.longest_frame(terms.allowance))
+    else panic("one tag fits in half of any allowance")
 }
 
 // Books a fragment for the gate that has had the least airtime, among those that can afford one.

@@ -477,19 +477,20 @@ spec fn State.is_waiting(self, id: GateId) -> Bool {
     and gate.misses < 5
 }
 
-fn State.wanted_setting(self, id: GateId) -> Setting? {
+fn State.wanted_setting(self, id: GateId, allowance: Allowance) -> Setting? {
   claim (result is not none) == @is_waiting(id)
 
   gate = try @gates.get(id)
   left = (try @deliveries.get(id)).entries_left()
   if left == 0 or not gate.is_answering() { return none }
-  setting = gate.link.next_setting()
+  setting = gate.link.next_setting(allowance)
   Setting { ..setting, tags: min(setting.tags, left) }
 }
 
 fn State.candidates(self, terms: Terms) -> List<Candidate> {
   claim every it in result {
-    it.rank < terms.active.size and @wanted_setting(terms.active[it.rank]) == it.setting
+    it.rank < terms.active.size
+      and @wanted_setting(terms.active[it.rank], terms.allowance) == it.setting
   }
 
   claim every rank, id in terms.active {
@@ -500,7 +501,7 @@ fn State.candidates(self, terms: Terms) -> List<Candidate> {
 
   var candidates = List<Candidate>()
   for rank, id in terms.active {
-    if @gates.get(id) is some(gate) and @wanted_setting(id) is some(setting) {
+    if @gates.get(id) is some(gate) and @wanted_setting(id, terms.allowance) is some(setting) {
       candidates.push(Candidate { rank, setting, served_at: gate.served_at })
     }
   }
@@ -597,7 +598,7 @@ pub fn State.book_next(edit self, allowance: Allowance, now: Time) -> Transmissi
   claim every id: GateId {
     if now >= old @ledger.idle_from
         and (old self).is_active(id, now)
-        and (old self).wanted_setting(id) is some(wanted)
+        and (old self).wanted_setting(id, allowance) is some(wanted)
         and (wanted.airtime() <= reserved_for(old self, id, allowance, now)
           or (old @ledger).spent(now) == 0) {
       result is not none
@@ -667,15 +668,15 @@ pub fn State.settle(edit self, sent: Transmission, was_acknowledged: Bool) {
 
 // ## Forecasts
 
-fn State.need_of(self, id: GateId) -> Need? {
+fn State.need_of(self, id: GateId, allowance: Allowance) -> Need? {
   gate = try @gates.get(id)
   tags = (try @deliveries.get(id)).entries_left()
   if tags == 0 { return none }
   Need {
     tags,
-    best: gate.link.best,
-    next: gate.link.next_setting(),
-    outlook: gate.link.outlook(),
+    best: gate.link.best(allowance),
+    next: gate.link.next_setting(allowance),
+    outlook: gate.link.outlook(allowance),
     served_at: gate.served_at,
     is_stalled: not gate.is_answering(),
     report_size: frames.size_of_report(gate.sorts_by),
@@ -694,7 +695,7 @@ pub fn State.forecast(
   claim every id: GateId { result.has(id) == (@is_active(id, now) and @is_waiting(id)) }
 
   terms = @terms(allowance, now)
-  needs = terms.active.map(id => @need_of(id))
+  needs = terms.active.map(id => @need_of(id, allowance))
   waits = forecast.time_to_finish(@ledger, terms, needs, now, busy_until)
   var by_gate = Map<GateId, Int>()
   for rank, id in terms.active {
@@ -702,7 +703,7 @@ pub fn State.forecast(
       by_gate.has(it) == (terms.active[..rank].has(it) and @is_waiting(it))
     }
 
-    if @wanted_setting(id) is not none { by_gate[id] = waits[id] }
+    if @wanted_setting(id, allowance) is not none { by_gate[id] = waits[id] }
   }
 
   by_gate

@@ -614,7 +614,7 @@ test "after an hour of being active, a gate gets its whole share at once, whoeve
   station.run_for(2 * minute)
 
   // With six gates a share is 3 seconds, and what's left of it may be too little for a frame.
-  frame = station.state.wanted_setting(5) else panic("its list isn't finished")
+  frame = station.state.wanted_setting(5, 36_000) else panic("its list isn't finished")
   expect station.aired.sum(it => if it.gate == 5 { it.airtime } else { 0 }) + frame.airtime()
     > 3_000
   expect busiest_hour(station.aired) <= 36_000
@@ -703,7 +703,7 @@ test "a gate that waits alone is sent fragments of the size that it needs, whate
   station.allowance = allowance
   station.state.set_list(1, flock(50_000), 1)
   while station.now < 4 * hour {
-    wanted = station.state.wanted_setting(1)
+    wanted = station.state.wanted_setting(1, allowance)
     frames_before = station.aired.size
     station.run_for(1)
     if station.aired.get(frames_before) is some(frame) and wanted is some(setting) {

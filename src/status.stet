@@ -29,7 +29,8 @@ fn forecast_text(wait: Int, date: Moment) -> Text {
   "in {length}, at {at.replace(".000Z", "Z")}"
 }
 
-fn link_cells(gate: Gate, now: Time) -> List<Text> {
+fn link_cells(gate: Gate, allowance: Allowance, now: Time) -> List<Text> {
+  best = gate.link.best(allowance)
   attempts = gate.link.attempts
   [
     if not gate.is_active(now) {
@@ -39,8 +40,8 @@ fn link_cells(gate: Gate, now: Time) -> List<Text> {
     } else {
       "stalled"
     },
-    gate.link.best.speed.name,
-    "{gate.link.best.tags}",
+    best.speed.name,
+    "{best.tags}",
     "{attempts.count(it => not it.was_acknowledged)}/{attempts.size}",
   ]
 }
@@ -88,7 +89,8 @@ pub fn report(
   rows = ids.map(id => {
     reserved = terms.active.find(id).map(rank => seconds(budget.reserved[rank])) else "-"
     var cells: List<Text> = ["{id}"]
-    cells += state.gates.get(id).map(gate => link_cells(gate, now)) else ["unheard", "-", "-", "-"]
+    cells += state.gates.get(id).map(gate => link_cells(gate, allowance, now))
+      else ["unheard", "-", "-", "-"]
     cells += [seconds(spending[id]), reserved]
     cells + list_cells(state, id, waits.get(id), date)
   })
