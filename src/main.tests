@@ -1247,6 +1247,55 @@ test "the allowance and the reserves hold, however late each frame starts" {
   })
 }
 
+// ## Outages
+
+// Sends gate 1 tags 1 to 300, and loses the first so many fragments.
+fn relay_after_losing(fragments: Size) -> Relay {
+  var relay = Relay {}
+  expect call(1) == ""
+  relay.send_list(ewes(300))
+  for _ in 0..fragments {
+    _ = relay.orders.remove(0)
+    for line in send("gateway", "", 20s).lines() { relay.orders.push(line) }
+  }
+
+  relay
+}
+
+test "after a short outage a gate is tried at its old speed, and goes on at that" {
+  with_server(() => {
+    lost = each(5, 3, 4)
+    var relay = relay_after_losing(lost)
+    expect (status_of(1)[1] == "stalled") == (lost == 5) and relay.next_speed() != :sf7
+    relay.pass_on(if lost == 5 { relay.report() } else { relay.air_late(0s) })
+    expect relay.next_speed() == :sf7
+
+    relay.air_all()
+    expect progress() == "300/300 whole yes" and list_seconds() < 13.0
+    expect status_of(1)[2] == "sf7" and status_of(1)[4] == "{lost}/{lost + relay.aired.size}"
+  })
+}
+
+test "a gate whose signal has really faded is tried at its old speed just once" {
+  set_time_limit(120s)
+  with_server(() => {
+    var relay = relay_after_losing(5), speeds = List<radio.Speed>()
+    relay.pass_on(relay.report())
+    while relay.yard.sorting_by != ewes(300) {
+      if relay.next_speed() is some(speed) { speeds.push(speed) }
+      if relay.next_speed() == :sf12 {
+        relay.pass_on(relay.air_late(0s))
+      } else {
+        relay.orders.clear()
+        relay.wait_for_order()
+      }
+    }
+
+    expect speeds[..2] == [:sf7, :sf12] and speeds.count(it => it == :sf7) == 1
+    expect progress() == "300/300 whole yes"
+  })
+}
+
 // ## The gateway alone
 
 // The test plays the server.
