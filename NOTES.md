@@ -78,6 +78,8 @@ None.
 - A stalled gate's list has no forecast until it's heard. The others' forecasts take it to call
   again in a minute.
 - After 12 fragments without a try at the next faster speed, one is sent at that speed.
+- The try after an outage is at the speed and size from before the losses. If they're forgiven, they
+  still show in `lost`. If the try is lost, a new run of losses starts after it.
 - A new list replaces the gate's last one, even an unfinished one. Sending the same tags again, in
   any order, changes nothing. The gate sorts by its last finished list until it holds all of the new
   one, or all of the changes.

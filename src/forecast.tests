@@ -203,7 +203,7 @@ test "a forecast allows 6 seconds for each fragment that it expects to be lost" 
     state.hear(Report { gate: 1, list: 0, held: 0 }, count * minute)
     state.set_list(1, flock(size), 1)
     sent = state.book_next(hour, count * minute) else panic("gate 1 is waiting")
-    state.settle(sent, was_acknowledged: count % 2 == 1)
+    state.settle(sent, was_acknowledged: count % 2 == 1, hour)
   }
 
   state.set_list(1, flock(1, first: 1), 2)
@@ -216,7 +216,7 @@ fn send_with_steady_losses(edit state: State, count: Size, now: Time) -> Time {
   is_lost = count % 4 == 3
   end = now + sent.setting.round_trip() + if is_lost { 6_000 } else { 0 }
   if not is_lost { state.hear(Report { gate: 1, list: 1, held: sent.end }, end) }
-  state.settle(sent, not is_lost)
+  state.settle(sent, not is_lost, hour)
   end
 }
 

@@ -11,6 +11,7 @@ import ./radio { Airtime, Speed }
 const remembered_attempts = 64
 const fading = 0.95  // What an attempt counts for, compared with the one after it.
 const attempts_between_probes = 12
+const losses_in_outage = 3
 
 pub data Setting { speed: Speed, tags: FragmentTags }
 
@@ -41,7 +42,8 @@ pub fn Setting.trimmed(self, limit: Int) -> Setting? {
   none
 }
 
-pub data Attempt { setting: Setting, was_acknowledged: Bool }
+// A loss that's excused was put down to an outage, and says nothing of the gate's signal.
+pub data Attempt { setting: Setting, was_acknowledged: Bool, is_excused: Bool = false }
 
 // ## Guesses
 
@@ -111,9 +113,22 @@ fn choices_after(attempts: [Attempt]) -> List<Setting> {
   choices.reversed()
 }
 
+// The latest losses in a row, which may be an outage or a fade. If enough of them have slowed the
+// gate and it's then heard, its next fragment is a comeback: one try at the setting from before.
+data Setback {
+  before: Setting,
+  losses: Size = 0,
+  has_slowed: Bool = false,
+  is_comeback_due: Bool = false,
+}
+
 // The choices are slow to work out, so they're saved. They serve for any allowance, since the
 // server may be restarted with another.
-pub type Link { pub readonly attempts: List<Attempt>, choices: List<Setting> }
+pub type Link {
+  pub readonly attempts: List<Attempt>,
+  choices: List<Setting>,
+  setback: Setback? = none,
+}
 
 pub Link is Bytes {
   version = 2
@@ -128,9 +143,48 @@ pub LinkV1 is Bytes
 
 pub fn Link.new() -> Link { Link { attempts: [], choices: choices_after([]) } }
 
-pub fn Link.record(edit self, attempt: Attempt) {
+fn Link.counted(self) -> List<Attempt> { @attempts.filter(it => not it.is_excused) }
+
+fn Link.remember(edit self, attempt: Attempt) {
   @attempts = @attempts.last_items(remembered_attempts - 1) + [attempt]
-  @choices = choices_after(@attempts)
+  @choices = choices_after(@counted())
+}
+
+// Learns from any attempt but a comeback.
+pub fn Link.record(edit self, attempt: Attempt, allowance: Allowance) {
+  var setback = @setback else Setback { before: @best(allowance) }
+  @remember(attempt)
+  if attempt.was_acknowledged {
+    @hear()
+    if not @is_comeback_due() { @setback = none }
+  } else {
+    setback.losses += 1
+    setback.has_slowed = Int(@best(allowance).speed) > Int(setback.before.speed)
+    @setback = setback
+  }
+}
+
+// The gate has called or acknowledged, so whatever caused its losses may be over.
+pub fn Link.hear(edit self) {
+  if edit @setback is some(it) and it.losses >= losses_in_outage and it.has_slowed {
+    it.is_comeback_due = true
+  }
+}
+
+pub fn Link.is_comeback_due(self) -> Bool { @setback?.is_comeback_due == true }
+
+// If the comeback got through, the losses before it were an outage. Either way there's no other.
+pub fn Link.record_comeback(edit self, attempt: Attempt) {
+  setback = @setback.take() else panic("a comeback follows a setback")
+  var to_excuse = if attempt.was_acknowledged { setback.losses } else { 0 }
+  for at in reverse 0..@attempts.size {
+    if to_excuse > 0 and not @attempts[at].was_acknowledged {
+      @attempts[at].is_excused = true
+      to_excuse -= 1
+    }
+  }
+
+  @remember(attempt)
 }
 
 // The best of the settings that the allowance permits.
@@ -144,15 +198,19 @@ pub fn Link.best(self, allowance: Allowance) -> Setting {
 // The best setting, or now and then the next faster speed. Only trying that shows whether the
 // signal has improved, or whether the losses at this speed have nothing to do with the signal.
 pub fn Link.next_setting(self, allowance: Allowance) -> Setting {
+  if @setback is some(it) and it.is_comeback_due { return it.before }
   best = @best(allowance)
   faster = Speed.all.get(Int(best.speed) - 1) else return best
-  is_probe_due = @attempts.size >= attempts_between_probes
-    and @attempts.last_items(attempts_between_probes).all(it => it.setting.speed != faster)
+  attempts = @counted()
+  is_probe_due = attempts.size >= attempts_between_probes
+    and attempts.last_items(attempts_between_probes).all(it => it.setting.speed != faster)
   if is_probe_due { Setting { ..best, speed: faster } } else { best }
 }
 
 // The chance that a fragment will be acknowledged.
-fn Link.chance(self, setting: Setting) -> F64 { expected_chance(weigh_guesses(@attempts), setting) }
+fn Link.chance(self, setting: Setting) -> F64 {
+  expected_chance(weigh_guesses(@counted()), setting)
+}
 
 // - `success_rate`: the share of fragments that get through at the best speed.
 // - `waiting`: the time that goes in waiting for lost ones, for each millisecond on the air.
@@ -163,7 +221,7 @@ pub data Outlook { success_rate: F64, waiting: F64 }
 // an answer before any has succeeded.
 pub fn Link.outlook(self, allowance: Allowance) -> Outlook {
   best = @best(allowance)
-  outcomes = @attempts.map(it => (it.setting, if it.was_acknowledged { 1.0 } else { 0.0 }))
+  outcomes = @counted().map(it => (it.setting, if it.was_acknowledged { 1.0 } else { 0.0 }))
   var useful = 0.0, airtime = 0.0, waited = 0.0
   for (setting, chance) in outcomes + [(best, @chance(best))] {
     useful += chance * F64(Setting { ..setting, speed: best.speed }.airtime())

@@ -221,6 +221,7 @@ pub fn State.hear(edit self, report: Report, now: Time) {
   gate.heard_at = now
   gate.misses = 0
   gate.sorts_by = report.sorts_by
+  gate.link.hear()
   @gates.put(report.gate, gate)
   _ = @deliveries.update(report.gate, delivery => delivery.hear(report))
 }
@@ -518,6 +519,8 @@ pub data Transmission {
   kind: Kind,
   end: TagCount,
   setting: Setting,
+  // The gate may be heard while a frame is out, so this is noted as it's booked.
+  is_comeback: Bool,
   frame: List<u8>,
   booked_at: Time,
 }
@@ -626,13 +629,14 @@ pub fn State.book_next(edit self, allowance: Allowance, now: Time) -> Transmissi
     kind: frame.kind,
     end: frame.fragment.end(),
     setting,
+    is_comeback: @gates.read(gate, it => it.link.is_comeback_due()) == true,
     frame: frame.encode(),
     booked_at: now,
   }
 }
 
 // Learns from whether a frame was acknowledged in time.
-pub fn State.settle(edit self, sent: Transmission, was_acknowledged: Bool) {
+pub fn State.settle(edit self, sent: Transmission, was_acknowledged: Bool, allowance: Allowance) {
   // Only a report moves a delivery on, and a lost frame's airtime isn't given back.
   claim identical(self, State { ..old self, gates: @gates })
 
@@ -651,9 +655,9 @@ pub fn State.settle(edit self, sent: Transmission, was_acknowledged: Bool) {
   // It counts only against that gate, and reduces no reserve.
   claim @gates.differs_only_at(old @gates, sent.gate)
   claim every id: GateId {
-    every allowance: Allowance {
+    every any_allowance: Allowance {
       every now: Time {
-        reserved_for(self, id, allowance, now) >= reserved_for(old self, id, allowance, now)
+        reserved_for(self, id, any_allowance, now) >= reserved_for(old self, id, any_allowance, now)
       }
     }
   }
@@ -661,7 +665,13 @@ pub fn State.settle(edit self, sent: Transmission, was_acknowledged: Bool) {
   if @times_retired(sent.gate) != sent.times_retired { return }
   var gate = @gates.get(sent.gate) else panic("only a gate that has called is sent a frame")
   gate.served_at = sent.booked_at
-  gate.link.record(Attempt { setting: sent.setting, was_acknowledged })
+  attempt = Attempt { setting: sent.setting, was_acknowledged }
+  if sent.is_comeback {
+    gate.link.record_comeback(attempt)
+  } else {
+    gate.link.record(attempt, allowance)
+  }
+
   if not was_acknowledged { gate.misses += 1 }
   @gates.put(sent.gate, gate)
 }

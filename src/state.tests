@@ -149,7 +149,7 @@ test "a frame that's on its way when its gate is retired counts for no gate" {
   state.retire(1, 7, 36_000, 0)
   if each(false, true) { state.hear(Report { gate: 1, list: 0, held: 0 }, 0) }
   gate = state.gates.get(1)
-  state.settle(sent, was_acknowledged: each(false, true))
+  state.settle(sent, was_acknowledged: each(false, true), 36_000)
   expect state.gates.get(1) == gate
 }
 
@@ -159,7 +159,7 @@ test "a new gate under a retired number has its own losses counted" {
   state.hear(Report { gate: 1, list: 0, held: 0 }, 0)
   state.set_list(1, [11], random_number: 60)
   sent = state.book_next(36_000, 0) else panic("gate 1 is waiting")
-  state.settle(sent, was_acknowledged: false)
+  state.settle(sent, was_acknowledged: false, 36_000)
   expect state.gates.get(1)?.misses == 1
 }
 
@@ -740,7 +740,7 @@ fn Patchy.settle(edit self, sent: Transmission, was_acknowledged: Bool) -> radio
     @call()
   }
 
-  @state.settle(sent, was_acknowledged)
+  @state.settle(sent, was_acknowledged, @allowance)
   @counted.push(Attempt { setting: sent.setting, was_acknowledged })
   sent.setting.speed
 }
@@ -752,7 +752,7 @@ fn Patchy.send(edit self, was_acknowledged: Bool) -> radio.Speed {
 // It's as if the gate had only ever been sent the fragments that count.
 fn Patchy.expect_counted(self) {
   var plain = Link()
-  for attempt in @counted { plain.record(attempt) }
+  for attempt in @counted { plain.record(attempt, @allowance) }
 
   expect @link().best(@allowance) == plain.best(@allowance)
   expect @link().outlook(@allowance) == plain.outlook(@allowance)

@@ -46,7 +46,7 @@ fn Station.step(edit self) {
   answer = @yards[sent.gate].listen(speed, sent.frame)
   @now += if answer is none { sent.setting.timeout() } else { sent.setting.round_trip() }
   if answer is some(report) { @state.hear(report, @now) } else { @losses += 1 }
-  @state.settle(sent, answer is some(report) and sent.is_acknowledged_by(report))
+  @state.settle(sent, answer is some(report) and sent.is_acknowledged_by(report), @allowance)
 }
 
 pub fn Station.run_for(edit self, time: Int) {

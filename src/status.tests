@@ -14,7 +14,7 @@ test "the report has a line for each gate, whatever state it's in" {
   state.set_list(1, flock(20), 1)
   sent = state.book_next(36_000, now) else panic("gate 1 is waiting")
   state.hear(Report { gate: 1, list: 1, held: 20 }, now)
-  state.settle(sent, true)
+  state.settle(sent, true, 36_000)
   for gate in [2, 4, 5] { state.set_list(u8(gate), flock(5_000), 1) }
 
   expect report(state, 36_000, now, noon, has_gateway: true) == """

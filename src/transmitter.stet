@@ -111,7 +111,7 @@ fn Transmitter.send_next(self) -> Bool {
   was_acknowledged = news.wait_until(timeout, () => Hearing.was_acknowledged())
     or news.wait_until(time_to_catch_up, () => Hearing.was_acknowledged())
   if tasks.is_canceled() { return false }
-  database.change(rules.no_caller(), (state, _) => state.settle(sent, was_acknowledged))
+  database.change(rules.no_caller(), (state, _) => state.settle(sent, was_acknowledged, @allowance))
   true
 }
 
