@@ -1296,6 +1296,48 @@ test "a gate whose signal has really faded is tried at its old speed just once" 
   })
 }
 
+// ## Gates that seldom call
+
+fn Listener.listen_until(edit self, time: Duration) {
+  @listen_for(@began + time - Clock.monotonic())
+}
+
+test "a gate that calls every 30 minutes gets its list, while another has a long one" {
+  set_time_limit(120s)
+  with_server(() => {
+    var listener = Listener { began: Clock.monotonic() }
+    for minutes in 0..125 {
+      if minutes == 20 { office_sends(1, ewes(100_000)) }
+      if minutes == 25 { office_sends(2, ewes(100)) }
+      listener.calling = [if minutes % 30 == 0 { 2 } else { 1 }]
+      listener.listen_for(10s)
+      listener.calling = [1]
+      listener.listen_until(1m * (minutes + 1))
+    }
+
+    expect completion_of(2) == "yes" and listener.tags_at(2) == ewes(100)
+    expect busiest_hour(listener.aired) <= 36_000
+  })
+}
+
+test "a silent gate's share isn't spare for two hours, while it has a list coming" {
+  set_time_limit(120s)
+  with_server(() => {
+    var listener = Listener { began: Clock.monotonic(), calling: [1] }
+    _ = call(2)
+    listener.listen_until(20m)
+    expect status_of(2)[1] == "silent" and first_line().ends_with("share 9.000s, spare 27.000s")
+
+    office_sends(2, ewes(100))
+    for (time, spare) in [(20m, "18.000s"), (119m, "18.000s"), (121m, "27.000s")] {
+      listener.listen_until(time)
+      expect first_line().ends_with("spare {spare}") and status_of(1)[6] == "9.000s"
+      expect status_of(2)[1] == "silent" and completion_of(2) == "not until it calls"
+      expect listener.aired.is_empty()
+    }
+  })
+}
+
 // ## The gateway alone
 
 // The test plays the server.
