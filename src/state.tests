@@ -807,3 +807,62 @@ test "losses that slow a gate are forgotten just when its one try at the old spe
     patchy.expect_counted()
   }
 }
+
+// ## Gates that seldom call
+
+type Gap = Int where 16 <= it <= 115
+
+// Gate 0 is near, and calls after each gap. The others would take all the airtime that there is.
+test "a gate that calls within every two hours is sent its share, whoever else is waiting" (
+  gaps: [Gap; 3],
+  distances: [Distance; 2],
+  allowance: SmallAllowance,
+  seed: u32,
+) {
+  set_time_limit(120s)
+  var station = station_with([1.0, F64(distances[0]), F64(distances[1])], seed)
+  station.allowance = allowance
+  station.quiet = [0]
+  station.state.hear(Report { gate: 0, list: 0, held: 0 }, 0)
+  for id in 1..3 { station.state.set_list(u8(id), flock(50_000), 1) }
+
+  // Its share has been lent out by the time that it has a list, and that takes an hour to come
+  // back.
+  station.run_for(16 * minute)
+  station.state.set_list(0, flock(50_000), 1)
+  due = station.now + hour + 20_000
+  var called_at = 0
+  for gap in gaps {
+    station.run_for(called_at + gap * minute - station.now)
+    called_at = station.now
+    held = station.state.deliveries.get(0)?.held else 0
+    station.state.hear(Report { gate: 0, list: 1, held }, called_at)
+    station.run_for(5 * minute)
+
+    had = station.aired.sum(it => {
+      if it.gate == 0 and it.start + hour + 20_000 > called_at { it.airtime } else { 0 }
+    })
+
+    if called_at >= due and station.state.wanted_setting(0, allowance) is some(next) {
+      expect had + next.airtime() > allowance / 6
+    }
+  }
+
+  expect busiest_hour(station.aired) <= allowance
+}
+
+test "what's kept for a silent gate comes out of the spare airtime, and no active gate's reserve" {
+  var station = station_with([1.0, 1.0, 1.0])
+  station.run_for(5 * minute)
+  station.quiet = [0]
+  station.run_for(16 * minute)
+
+  // That leaves all of the spare airtime, less than a share of it, or none.
+  station.state.set_list(2, flock(each(1, 2_700, 10_000)), 1)
+  station.run_for(5 * minute)
+  before =
+    shares.budget(station.state.ledger, station.state.terms(36_000, station.now), station.now)
+  station.state.set_list(0, flock(100), 1)
+  after = shares.budget(station.state.ledger, station.state.terms(36_000, station.now), station.now)
+  expect after.reserved == before.reserved and after.spare == max(before.spare - 6_000, 0)
+}

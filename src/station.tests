@@ -10,6 +10,7 @@ pub data Station {
   allowance: Allowance = 36_000,
   state: State = State(),
   yards: List<Yard> = [],
+  quiet: List<GateId> = [],  // These gates hear and acknowledge, but don't call by themselves.
   now: Time = 0,
   next_calls: Time = 0,
   aired: List<Booking> = [],  // Every frame, timed from its bytes.
@@ -29,7 +30,7 @@ fn Station.step(edit self) {
   if @now >= @next_calls {
     @next_calls = @now + minute
     for edit yard in @yards {
-      if yard.call() is some(report) { @state.hear(report, @now) }
+      if not @quiet.has(yard.gate) and yard.call() is some(report) { @state.hear(report, @now) }
     }
   }
 
