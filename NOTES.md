@@ -26,6 +26,7 @@ None.
 10. Retiring a gate changes no other gate's list or progress.
 11. A fragment never counts as lost if its acknowledgment comes within 6 seconds of its order, plus
     the airtime of the frame and the report.
+12. Airtime that's kept for a silent gate never comes out of an active gate's reserve.
 
 ## Other rules
 - Only the station's radio is charged to the allowance, and not a gate's calls or acknowledgments.
@@ -50,8 +51,11 @@ None.
 - The server starts on data that has been cut short, and only its log says that any was dropped.
 - Airtime that isn't reserved goes to the waiting gate that has had the least in the last hour.
   In a tie, it goes to the one that has gone longest without a frame.
-- A silent gate's share is lent out. A gate that has just become active may so have to wait up to an
-  hour for its reserve, and never gets it from a gate that was active first, however briefly.
+- A silent gate's share is lent out, unless it has an unfinished list and was heard in the last two
+  hours. A gate that has just become active may so have to wait up to an hour for its reserve, and
+  never gets it from a gate that was active first, however briefly.
+- Other gates' forecasts take a silent gate not to call again, so its share is lent out once its two
+  hours are up.
 - A gate that has called is forgotten only when it's retired. Until then it makes each share
   smaller.
 - Retiring a gate makes the shares grow at once, but reduces no other gate's reserve. If the hour

@@ -145,7 +145,7 @@ fn Rehearsal.next_turn(self) -> Turn? {
 
   // Only the first in line may use spare airtime, and only for a fragment that isn't shrunk.
   var turn = try first
-  turn.limit += pool.rest
+  turn.limit += pool.spare(@terms, @spending, @now)
   if turn.longest <= turn.limit { turn } else { first_covered }
 }
 
@@ -167,12 +167,11 @@ fn Rehearsal.take_turn(edit self, turn: Turn) {
   @charge(booking.gate, booking.airtime)
 }
 
-// When some airtime next comes back, or the stalled gates call.
+// When some airtime next comes back or stops being kept, or the stalled gates call.
 fn Rehearsal.next_change(self) -> Time {
-  returns_at = @bookings.first()?.expires()
-  calls_at = @began + stall_time
-  if @now < calls_at { return min(returns_at else calls_at, calls_at) }
-  returns_at else panic("with nothing spent, the first in line can go")
+  times: [Int?; 3] = [@bookings.first()?.expires(), @terms.next_release(@now), @began + stall_time]
+  times.filter_map(it => it).filter(time => time > @now).min()
+    else panic("with nothing spent, the first in line can go")
 }
 
 fn Rehearsal.is_over(self) -> Bool { @elapsed() > horizon or @lists_left == 0 }
@@ -252,9 +251,11 @@ pub fn time_to_finish(
 
   loop {
     lists = rehearsal.lists_left
+    is_passing = terms.next_release(rehearsal.now) is not none  // A share is only kept for a time.
     length = rehearsal.play_stretch()
     if rehearsal.is_over() { break }
-    rehearsal.repeat_stretch(length, rehearsal.safe_repeats(length, lists))
+    repeats = if is_passing { 0 } else { rehearsal.safe_repeats(length, lists) }
+    rehearsal.repeat_stretch(length, repeats)
   }
 
   for rank in 0..needs.size {

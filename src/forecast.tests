@@ -107,7 +107,8 @@ fn send_until(
     }
 
     turn = schedule.book_turn(edit ledger, terms, candidates, now) else {
-      now = ledger.next_change(now) else panic("something has been spent")
+      now = [ledger.next_change(now), terms.next_release(now)].filter_map(it => it).min()
+        else panic("something has been spent")
       continue
     }
 
@@ -129,6 +130,7 @@ fn needs_of(senders: [Sender]) -> List<Need?> {
   })
 }
 
+type KeptMinutes = Int where 0 <= it <= 105
 type ShortList = Int where 0 <= it <= 400
 
 test "with no losses, each list is forecast for just when the scheduler finishes it" (
@@ -137,6 +139,7 @@ test "with no losses, each list is forecast for just when the scheduler finishes
   silent_gates: u8,
   minutes: u8,
   assured: [u16; 5]?,
+  kept_minutes: [KeptMinutes; 3],
 ) {
   set_time_limit(120s)
   share = shares.share_of(allowance, 5 + silent_gates % 4)
@@ -157,6 +160,10 @@ test "with no losses, each list is forecast for just when the scheduler finishes
   if assured is some(amounts) {
     for rank, amount in amounts { terms.assured[terms.active[rank]] = amount }
   }
+
+  terms.silent = List.filled_by(silent_gates % 4, i => {
+    shares.SilentGate { gate: u8(20 + i), kept_until: now + kept_minutes[i] * minute }
+  })
 
   waits = time_to_finish(ledger, terms, needs_of(senders), now)
   expect waits == send_until(edit ledger, terms, edit senders, now, now + horizon)

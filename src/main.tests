@@ -372,14 +372,15 @@ test "a gate keeps its reserve while others fall silent, come back and join" {
     listener.listen_for(16m)
     expect status_of(1).has("silent")
 
-    // Gate 1's share is lent out, so that little but gate 5's is left.
-    for gate in [1, 2, 3, 4] {
+    // Gate 1 has no list yet, so its share is lent out, and little but gate 5's is left.
+    for gate in [2, 3, 4] {
       expect upload(u8(gate), flock(3_000), size: 3_000) == "SAVED 1\n"
     }
 
     listener.listen_for(5m)
     expect 19_000 < busiest_hour(listener.aired) <= 21_000 and status_of(5)[6] == "3.000s"
 
+    expect upload(1, flock(3_000), size: 3_000) == "SAVED 1\n"
     listener.calling.push(1)
     listener.listen_for(3m)
     expect status_of(1).has("active") and status_of(5)[6] == "3.000s"
@@ -1335,6 +1336,23 @@ test "a silent gate's share isn't spare for two hours, while it has a list comin
       expect status_of(2)[1] == "silent" and completion_of(2) == "not until it calls"
       expect listener.aired.is_empty()
     }
+  })
+}
+
+test "a kept share is lent out as soon as its two hours are up, and is forecast to be" {
+  set_time_limit(120s)
+  with_server(allowance: "4s", () => {
+    var listener = Listener { began: Clock.monotonic(), calling: [1] }
+    due = Clock.now() + 2h
+    _ = call(2)
+    wait(100m, jumps: 10)
+    office_sends(2, ewes(100))
+    office_sends(1, ewes(320))
+    listener.listen_until(119m + 10s)
+    expect 2_500 < listener.airtime_of(1) <= 3_000 and 0s <= forecast_of(1) - due <= 10s
+
+    _ = fragment_in(send("gateway", "", 2m))
+    expect 0s <= Clock.now() - due <= 1s
   })
 }
 

@@ -63,6 +63,11 @@ pub fn book_turn(
     }
   }
 
+  // What's kept for the silent gates isn't lent out.
+  claim if result is some(turn) and not terms.is_silent(terms.active[turn.rank]) {
+    shares.kept(ledger, terms, now) >= shares.kept(old ledger, terms, now)
+  }
+
   // Once the radio is free, something is booked if any candidate's own reserve covers its fragment,
   // or if half of the allowance is spare.
   spec is_free = now >= old ledger.idle_from

@@ -6,9 +6,14 @@
 //
 // Shares grow when a gate is retired, and a senior's mustn't grow at a junior's expense. So each
 // gate is assured of what it had by then, and that much is filled for all before the rest for any.
+//
+// A silent gate that has a list coming may call again. So for a time the rest of its share is kept
+// from whatever the reserves leave, and isn't spare.
 import ./frames { GateId }
 import ./ledger { Allowance, Booking, Ledger }
 import ./radio { Airtime, Time }
+
+pub data SilentGate { gate: GateId, kept_until: Int }
 
 // `active` starts with the gate that has been active for longest. A gate's place in it is its rank.
 pub data Terms {
@@ -16,6 +21,7 @@ pub data Terms {
   share: Size,
   active: List<GateId>,
   assured: [Size; 256] = [0; 256],  // By id, including what's spent. It's 0 if not active.
+  silent: List<SilentGate> = [],    // Only those whose shares are being kept.
 }
   where every i in 0..active.size {
     every j in 0..i { active[i] != active[j] }
@@ -28,6 +34,15 @@ pub fn Terms.first_part(self, gate: GateId, spent: Int) -> Int {
 
 pub fn Terms.first_parts(self, spending: [Int; 256]) -> Int {
   @active.sum(gate => @first_part(gate, spending[gate]))
+}
+
+pub fn Terms.silent_shares(self, spending: [Int; 256], now: Time) -> Int {
+  @silent.sum(it => if now < it.kept_until { max(@share - spending[it.gate], 0) } else { 0 })
+}
+
+// When a silent gate's share next stops being kept.
+pub fn Terms.next_release(self, now: Time) -> Int? {
+  @silent.map(it => it.kept_until).filter(time => time > now).min()
 }
 
 // Silent gates are counted too. Otherwise one that fell silent would enlarge the senior gates'
@@ -72,9 +87,24 @@ pub spec fn reserve(ledger: Ledger, terms: Terms, rank: Int, now: Time) -> Int {
   min(unspent(ledger, terms, gate, now), max(covered, 0))
 }
 
-pub spec fn spare(ledger: Ledger, terms: Terms, now: Time) -> Int {
+spec fn unreserved(ledger: Ledger, terms: Terms, now: Time) -> Int {
   max(terms.allowance - ledger.spent(now) - owed_ahead(ledger, terms, terms.active.size, now), 0)
 }
+
+spec fn owed_to_silent(ledger: Ledger, terms: Terms, now: Time) -> Int {
+  terms.silent.sum(it => if now < it.kept_until { unspent(ledger, terms, it.gate, now) } else { 0 })
+}
+
+// The silent gates' unspent shares, as far as the active gates' reserves leave that much.
+pub spec fn kept(ledger: Ledger, terms: Terms, now: Time) -> Int {
+  min(owed_to_silent(ledger, terms, now), unreserved(ledger, terms, now))
+}
+
+pub spec fn spare(ledger: Ledger, terms: Terms, now: Time) -> Int {
+  unreserved(ledger, terms, now) - kept(ledger, terms, now)
+}
+
+pub spec fn Terms.is_silent(self, gate: GateId) -> Bool { @silent.any(it => it.gate == gate) }
 
 // The airtime that's left, for the gates to take their reserves from in order of seniority.
 pub data Pool { first_parts: Int, rest: Int }
@@ -95,6 +125,11 @@ pub fn Pool.reserve(edit self, terms: Terms, gate: GateId, spent: Int) -> Int {
   second = min(max(terms.share - spent, 0) - first, @rest)
   @rest -= second
   first + second
+}
+
+// What's spare, once every active gate has taken its reserve.
+pub fn Pool.spare(self, terms: Terms, spending: [Int; 256], now: Time) -> Int {
+  max(@rest - terms.silent_shares(spending, now), 0)
 }
 
 pub data Budget { reserved: List<Int>, spare: Int }
@@ -121,7 +156,7 @@ pub fn budget(ledger: Ledger, terms: Terms, now: Time) -> Budget {
     reserved.push(pool.reserve(terms, gate, spending[gate]))
   }
 
-  Budget { reserved, spare: pool.rest }
+  Budget { reserved, spare: pool.spare(terms, spending, now) }
 }
 
 // Books a frame for the gate of this rank, if its own reserve and the spare airtime cover it.
@@ -132,6 +167,10 @@ pub fn spend(edit ledger: Ledger, terms: Terms, rank: Size, airtime: Airtime, no
   claim every other in 0..terms.active.size {
     other == rank or reserve(ledger, terms, other, now) >= reserve(old ledger, terms, other, now)
   }
+
+  // Nor any of what's kept for the silent gates.
+  claim terms.is_silent(terms.active[rank])
+    or kept(ledger, terms, now) >= kept(old ledger, terms, now)
 
   claim if result {
     ledger.spent(now) == (old ledger).spent(now) + airtime and ledger.spent(now) <= terms.allowance
@@ -163,6 +202,12 @@ pub fn spend(edit ledger: Ledger, terms: Terms, rank: Size, airtime: Airtime, no
     }
   } by {
     others_keep_theirs(old ledger, ledger, terms, rank, airtime, now)
+  }
+
+  prove if is_booked and not terms.is_silent(terms.active[rank]) {
+    kept(ledger, terms, now) >= kept(old ledger, terms, now)
+  } by {
+    the_silent_keep_theirs(old ledger, ledger, terms, rank, airtime, now)
   }
 
   is_booked
@@ -226,7 +271,7 @@ proof fn others_keep_theirs(
   now: Time,
 ) {
   require rank < terms.active.size and is_charged(before, after, terms.active[rank], airtime, now)
-  require airtime <= reserve(before, terms, rank, now) + spare(before, terms, now)
+  require airtime <= reserve(before, terms, rank, now) + unreserved(before, terms, now)
   claim every other in 0..terms.active.size {
     other == rank or reserve(after, terms, other, now) >= reserve(before, terms, other, now)
   } by {
@@ -247,6 +292,23 @@ proof fn others_keep_theirs(
   }
 }
 
+proof fn the_silent_keep_theirs(
+  before: Ledger,
+  after: Ledger,
+  terms: Terms,
+  rank: Size,
+  airtime: Airtime,
+  now: Time,
+) {
+  require rank < terms.active.size and is_charged(before, after, terms.active[rank], airtime, now)
+  require airtime <= reserve(before, terms, rank, now) + spare(before, terms, now)
+  require not terms.is_silent(terms.active[rank])
+  claim kept(after, terms, now) >= kept(before, terms, now)
+
+  only_the_spender_is_owed_less(before, after, terms, rank, airtime, terms.active.size, now)
+  prove owed_to_silent(after, terms, now) == owed_to_silent(before, terms, now)
+}
+
 proof fn one_more_gate(ledger: Ledger, terms: Terms, rank: Size, now: Time) {
   require rank < terms.active.size
   claim owed_ahead(ledger, terms, rank + 1, now)
@@ -257,7 +319,10 @@ proof fn one_more_gate(ledger: Ledger, terms: Terms, rank: Size, now: Time) {
 
 pub proof fn the_rest_is_spare(ledger: Ledger, terms: Terms, now: Time) {
   claim spare(ledger, terms, now)
-    >= terms.allowance - ledger.spent(now) - terms.share * terms.active.size
+    >= terms.allowance - ledger.spent(now) - terms.share * (terms.active.size + terms.silent.size)
+
+  prove owed_to_silent(ledger, terms, now) <= terms.share * terms.silent.size
+  prove owed_ahead(ledger, terms, terms.active.size, now) <= terms.share * terms.active.size
 }
 
 // A reserve doesn't shrink as time passes.

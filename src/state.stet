@@ -11,11 +11,14 @@ import ./link { Attempt, Link, Setting }
 import ./radio { Time }
 import ./reserves { reserved_for }
 import ./schedule { Candidate }
-import ./shares { Terms }
+import ./shares { SilentGate, Terms }
 import ./tags { Tag, differences }
 
 // How long a gate stays active after it was last heard.
 pub const active_for = 15 * radio.minute
+
+// How long after it was last heard a silent gate's share is kept, if it has a list coming.
+const kept_for = 2 * radio.hour
 
 // After this many unanswered fragments in a row, a gate gets no more until it's heard again.
 const max_misses = 5
@@ -418,10 +421,20 @@ pub spec fn State.has_terms(self, terms: Terms, now: Time) -> Bool {
     }
 }
 
+// The gate is silent, lacks some of its list, and was heard in the last two hours.
+spec fn State.keeps_share_of(self, id: GateId, now: Time) -> Bool {
+  @gates.row(id) is some(gate)
+    and gate.heard_at + 900_000 <= now < gate.heard_at + 7_200_000
+    and @deliveries.row(id) is some(delivery)
+    and not delivery.is_complete()
+}
+
 pub fn State.terms(self, allowance: Allowance, now: Time) -> Terms {
   claim result.allowance == allowance and result.share > 0
-  claim 2 * result.share * result.active.size <= allowance
+  claim 2 * result.share * (result.active.size + result.silent.size) <= allowance
   claim @has_terms(result, now)
+  claim every id: GateId { result.is_silent(id) == @keeps_share_of(id, now) }
+  claim every it in result.silent { now < it.kept_until }
 
   gates = @gates.all().to_list()
   proof pigeonhole_in_range(gates, row => Int(row.0), 0, 256)
@@ -449,12 +462,44 @@ pub fn State.terms(self, allowance: Allowance, now: Time) -> Terms {
   prove every row in ranked { @is_active(row.0, now) }
   prove every id in ids { @is_active(id, now) }
   prove every id: GateId { ids.has(id) == @is_active(id, now) }
+  silent = @silent_gates(gates, now)
+  prove ids.size + gates.count(((_, gate)) => not gate.is_active(now)) == gates.size
+  prove every id: GateId {
+    if @keeps_share_of(id, now) {
+      any row in gates { row.0 == id }
+    }
+  }
+
   Terms {
     allowance,
     share: shares.share_of(allowance, @gates.size()),
     active: ids,
     assured: @assured_to(ids),
+    silent,
   }
+}
+
+// Picks out the gates whose shares are kept, from among these rows.
+fn State.silent_gates(self, gates: [(GateId, Gate)], now: Time) -> List<SilentGate> {
+  proved require every row in gates { @gates.row(row.0) == row.1 }
+  claim result.size <= gates.count(((_, gate)) => not gate.is_active(now))
+  claim every it in result { @keeps_share_of(it.gate, now) and now < it.kept_until }
+  claim every row in gates {
+    if @keeps_share_of(row.0, now) {
+      any it in result { it.gate == row.0 }
+    }
+  }
+
+  var silent = List<SilentGate>()
+  for (id, gate) in gates {
+    kept_until = gate.heard_at + kept_for
+    if gate.is_active(now) or now >= kept_until { continue }
+    if @deliveries.get(id)?.is_complete() == false {
+      silent.push(SilentGate { gate: id, kept_until })
+    }
+  }
+
+  silent
 }
 
 fn State.assured_to(self, active: [GateId]) -> [Size; 256] {
@@ -595,6 +640,10 @@ pub fn State.book_next(edit self, allowance: Allowance, now: Time) -> Transmissi
           >= reserved_for(old self, other, allowance, now)
     }
   }
+
+  // What's kept for the silent gates isn't lent out.
+  claim shares.kept(@ledger, (old self).terms(allowance, now), now)
+    >= shares.kept(old @ledger, (old self).terms(allowance, now), now)
 
   // Once the radio is free, a frame is booked if an active gate is waiting, and either its reserve
   // covers its next fragment or nothing has been spent in the last hour.

@@ -18,10 +18,10 @@ test "the report has a line for each gate, whatever state it's in" {
   for gate in [2, 4, 5] { state.set_list(u8(gate), flock(5_000), 1) }
 
   expect report(state, 36_000, now, noon, has_gateway: true) == """
-    spent 0.216s of 36.000s in the last hour, share 4.500s, spare 22.500s
+    spent 0.216s of 36.000s in the last hour, share 4.500s, spare 18.000s
     gate  state    speed  size  lost  hour    reserved  tags    changes  airtime  complete
     1     active   sf7    34    0/1   0.216s  4.284s    20/20   whole    0.216s   yes
-    2     active   sf7    27    0/0   0.000s  4.500s    0/5000  whole    0.000s   in 6h09m, at 2027-01-07T18:08:50Z
+    2     active   sf7    27    0/0   0.000s  4.500s    0/5000  whole    0.000s   in 7h03m, at 2027-01-07T19:02:41Z
     4     silent   sf7    27    0/0   0.000s  -         0/5000  whole    0.000s   not until it calls
     5     unheard  -      -     -     0.000s  -         0/5000  whole    0.000s   not until it calls
     30    active   sf7    27    0/0   0.000s  4.500s    -       -        -        -

@@ -118,7 +118,10 @@ fn Transmitter.send_next(self) -> Bool {
 // A gate that falls silent frees its reserve too, so this is never longer than a minute.
 fn Transmitter.time_to_next_chance(self) -> Duration {
   now = @clock.now()
-  next = database.state().ledger.next_change(now) else return 1m
+  state = database.state()
+  returns_at = state.ledger.next_change(now)
+  release_at = state.terms(@allowance, now).next_release(now)
+  next = [returns_at, release_at].filter_map(it => it).min() else return 1m
   min(Duration.from_ms(next - now), 1m)
 }
 
