@@ -304,9 +304,6 @@ proof fn the_silent_keep_theirs(
   require airtime <= reserve(before, terms, rank, now) + spare(before, terms, now)
   require not terms.is_silent(terms.active[rank])
   claim kept(after, terms, now) >= kept(before, terms, now)
-
-  only_the_spender_is_owed_less(before, after, terms, rank, airtime, terms.active.size, now)
-  prove owed_to_silent(after, terms, now) == owed_to_silent(before, terms, now)
 }
 
 proof fn one_more_gate(ledger: Ledger, terms: Terms, rank: Size, now: Time) {
@@ -321,7 +318,6 @@ pub proof fn the_rest_is_spare(ledger: Ledger, terms: Terms, now: Time) {
   claim spare(ledger, terms, now)
     >= terms.allowance - ledger.spent(now) - terms.share * (terms.active.size + terms.silent.size)
 
-  prove owed_to_silent(ledger, terms, now) <= terms.share * terms.silent.size
   prove owed_ahead(ledger, terms, terms.active.size, now) <= terms.share * terms.active.size
 }
 

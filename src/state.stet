@@ -459,7 +459,6 @@ pub fn State.terms(self, allowance: Allowance, now: Time) -> Terms {
   }
 
   ids = ranked.map(((id, _)) => id)
-  prove every row in ranked { @is_active(row.0, now) }
   prove every id in ids { @is_active(id, now) }
   prove every id: GateId { ids.has(id) == @is_active(id, now) }
   silent = @silent_gates(gates, now)
