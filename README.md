@@ -14,22 +14,22 @@ same program has the office's commands and a simulated gateway.
     tmp/main send 1 tmp/ewes.txt
     tmp/main send 2 tmp/ewes.txt
     tmp/main gateway --gate 1=2 --gate 2=22 --out tmp/yards &
-    sleep 40; tmp/main status
+    sleep 80; tmp/main status
 
 Half of the allowance is split into equal shares for the gates, and the rest goes to whichever need
 it. This example puts gate 1 at 2 km and gate 2 at 22 km. The gateway prints each frame, and writes
 each finished list to tmp/yards. The status is something like this:
 
-    spent 26.354s of 36.000s in the last hour, share 9.000s, spare 3.651s
+    spent 28.442s of 36.000s in the last hour, share 9.000s, spare 1.563s
     gate  state   speed  size  lost  hour     reserved  tags     changes  airtime  complete
     1     active  sf7    38    0/9   3.005s   5.995s    300/300  whole    3.005s   yes
-    2     active  sf12   19    5/8   23.349s  0.000s    52/300   whole    23.349s  in 4h01m, at 2027-01-07T23:54:50Z
+    2     active  sf12   14    7/10  25.437s  0.000s    42/300   whole    25.437s  in 6h02m, at 2027-01-08T13:32:11Z
 
 | Column | Meaning |
 |-|-|
 | state | `active`; `stalled` after five unanswered fragments; `silent` for 15 minutes; or `unheard` |
-| speed, size | The best setting for now: from `sf7` (fast) to `sf12` (sturdy), and tags to a fragment |
-| lost | How many of its latest fragments weren't acknowledged |
+| speed, size | The best setting for now that the allowance permits: from `sf7` (fast) to `sf12` (sturdy), and tags to a fragment |
+| lost | How many of its latest fragments weren't acknowledged in time, including any that were put down to an outage |
 | hour, reserved | Its airtime in the last hour, and what's still reserved for it |
 | tags | How much of its list it holds, which is 0 while changes are under way |
 | changes | How many of the changes it holds, as in `27/65`; `whole` for a list that goes whole; or `-` with no list |
@@ -71,23 +71,49 @@ The gate itself is told nothing, and sorts by what it has. Any later report unde
 new gate's first call, with no list until the office sends one. So switch a gate off before retiring
 it.
 
+## Losses and outages
+A fragment is lost if it isn't acknowledged within 6 seconds of its order, plus the airtime of the
+frame and the report. Nothing else is sent meanwhile.
+
+The server can't tell an outage from a fade. So when three or more losses in a row have slowed a
+gate, and it then calls or acknowledges, its next fragment is one try at the speed from before them.
+If that's acknowledged, those losses no longer count in choosing its setting or its forecast.
+
+That's the limit of the rule. The losses stand if there were only one or two, if they didn't slow
+the gate, or if the one try is lost, even by bad luck or because the outage isn't over. The gate
+then speeds up only as later fragments get through, which can take dozens of them.
+
+## Gates that seldom call
+A gate is `silent` 15 minutes after it was last heard, and is sent nothing until it calls. While it
+has an unfinished list, the unspent part of its share is kept for it until two hours after it was
+last heard. That comes from whatever the active gates' reserves leave, and shows as neither `spare`
+nor `reserved`. A share that was lent out before the list was sent takes up to an hour to come back.
+
+The limit is those two hours. A gate that calls less often may get nothing until the other lists are
+finished. So may one that's often silent and whose share is too small for a single frame, since it
+needs spare airtime, and none of that is kept for it.
+
 ## Older data
-Data that was saved before there were changes or retirements still opens. Back it up first if you
-may go back to an older build, which may refuse it afterwards.
+Data that any older build saved still opens, though the losses in it are never put down to an
+outage. Back it up first if you may go back to that build, which will refuse it afterwards.
 
 ## How far to trust a forecast
 A forecast counts whole fragments, with their headers, in the order that the server would send them.
 A list that has to wait for airtime is forecast no sooner than that comes back. A list shows
 `not until it calls` while its gate isn't `active`, and after a restart until some gate is heard.
+It allows for the time that each loss takes to notice, but not for a gateway that's slow to start
+its frames.
 
 A forecast takes the gates and their losses to stay as they are, and future losses are a guess. When
 the hour's airtime is nearly gone, one lost fragment can turn seconds into an hour. So can another
 gate's loss, change of speed or new list. Only `yes` means that the gate has its list.
 
 In simulated runs with two to six gates at 1 to 25 km, up to 7% of lists were at some point forecast
-in under a minute and took over ten: 27, 28 and 25 of 407, at allowances of 3, 12 and 36 seconds.
-Each followed a loss or a change among the gates. About seven in ten of those forecasts were made
-before the gate's first fragment, when nothing was known of its losses.
+in under a minute and took over ten: 25, 27 and 12 of 407, at allowances of 3, 12 and 36 seconds.
+Each followed a loss or a change among the gates.
+
+With an allowance so large that no list waits for airtime, most of the time goes in waiting for lost
+fragments. A forecast can then be out by a factor of two.
 
 ## What's proved
 The server *books* each frame's airtime in its saved data before it sends the frame. What's said of
@@ -132,6 +158,13 @@ a gate's own behavior is proved of the simulated gates.
   retired. A new gate's first call can reduce it only to the unspent part of the new, smaller share.
   But a gate that has just become active may have no reserve at all. That it has its whole share
   after an hour, or an hour after the shares grow, is only tested.
+- **Silent gates.** A share is kept for exactly the silent gates that have unfinished lists and were
+  heard in the last two hours. What's kept is their unspent shares, as far as the active gates'
+  reserves leave that much, and no frame uses any of it. A reserve is the same whatever is kept.
+  That such a gate is then sent its share when it calls is only tested.
+- **Fragment sizes.** A gate's best setting never takes more than half of the allowance. A fragment
+  is shrunk to fit a share only if the gate's own reserve pays for all of it. That the setting is
+  the best one, and that the status shows it, are only tested.
 - **Frames do get booked.** When the server looks for a frame and the radio is free, it books one if
   an active gate that isn't stalled has an unfinished list, and either that gate's reserve covers
   its next fragment or no airtime counts as spent. The frame may be another waiting gate's, and may
@@ -172,16 +205,21 @@ The rest is only tested:
 - that a late copy of a retirement doesn't undo a later call or list, that a late copy of an upload
   doesn't undo a retirement, and that a frame that was on its way isn't counted against a new gate
 - that a list which repeats a tag is refused
+- that a fragment which is acknowledged in time doesn't count as lost, even if the server was paused
+  meanwhile. That needs the server to read the report within 50 ms of its wait's end, which a flood
+  of datagrams could prevent
+- that the allowance and the reserves hold with a gateway that takes nearly all of its 5 seconds
+- the try after an outage, and which losses it forgives
+- that a gate which waits alone is sent fragments of the size that was chosen, whatever its share
 - the formula for a frame's airtime, against published figures
 - whose turn it is, who gets the spare airtime, that no waiting gate is left out for long, and that
   lists finish at all
 - the choice of setting, which delivers at least 80% of what the best fixed one would, at ten
-  distances from 1 to 26 km in the simulation. That test leaves out the allowance. When shares are
-  small, the server can send far smaller fragments than it chose, and a list can take three times as
-  long (see REVIEWS.md)
-- the forecasts, which for three long lists were within a third of the simulated times, and mostly
-  within a tenth. In one wider trial, with 25 seeds, 4 forecasts of 225 were over a third too long.
-  That's with three gates. With ten or more, a distant gate's can be out by several times
+  distances from 1 to 26 km in the simulation. That's with 36s. With less, it's tested to be the
+  permitted setting that the server rates highest
+- the forecasts, which for three gates' long lists were within a third of the simulated times at 36s
+  and 6m, and within a factor of two at 1h. In one wider trial, with 40 seeds, 3 forecasts of 240
+  were out by over a third at 36s and 6m, and 36 of 120 at 1h
 - that no list is forecast before its next fragment could be sent, and none after a restart until a
   gate is heard
 - that with no losses, a forecast is just the time that the server's scheduler takes, or within a
