@@ -703,6 +703,7 @@ test "a gate that waits alone is sent fragments of the size that it needs, whate
   station.allowance = allowance
   station.state.set_list(1, flock(50_000), 1)
   while station.now < 4 * hour {
+    station.hear_calls()  // A call can make a try at the gate's old speed due.
     wanted = station.state.wanted_setting(1, allowance)
     frames_before = station.aired.size
     station.run_for(1)

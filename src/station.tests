@@ -26,14 +26,17 @@ pub fn station_with(distances: [Kilometres], seed: u32 = 1) -> Station {
   Station { yards: List.filled_by(distances.size, i => Yard(u8(i), distances[i], seed)) }
 }
 
-fn Station.step(edit self) {
-  if @now >= @next_calls {
-    @next_calls = @now + minute
-    for edit yard in @yards {
-      if not @quiet.has(yard.gate) and yard.call() is some(report) { @state.hear(report, @now) }
-    }
+// The gates call once a minute.
+pub fn Station.hear_calls(edit self) {
+  if @now < @next_calls { return }
+  @next_calls = @now + minute
+  for edit yard in @yards {
+    if not @quiet.has(yard.gate) and yard.call() is some(report) { @state.hear(report, @now) }
   }
+}
 
+fn Station.step(edit self) {
+  @hear_calls()
   sent = @state.book_next(@allowance, @now) else {
     // Like the server, it looks again as soon as any airtime comes back.
     later = @now + 5_000
