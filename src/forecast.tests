@@ -5,7 +5,8 @@ import ./link
 import ./radio { minute }
 import ./schedule { Candidate }
 import ./state { State }
-import ./station { Station, flock, station_with }
+import ./testing/fixtures { flock }
+import ./testing/station { Station, station_with }
 import ./yards { Kilometres }
 
 const two_gates = Terms { allowance: 36_000, share: 9_000, active: [4, 5] }
@@ -213,7 +214,7 @@ test "a forecast allows 6 seconds for each fragment that it expects to be lost" 
     state.settle(sent, was_acknowledged: count % 2 == 1, hour)
   }
 
-  state.set_list(1, flock(1, first: 1), 2)
+  state.set_list(1, flock(1, first: 1_001), 2)
   expect state.forecast(hour, 40 * minute)[1] > 5_000
 }
 
@@ -348,7 +349,7 @@ test "a lone list isn't forecast sooner than it would be complete with no more l
 
   // No frame is settled from here on, so the gate's setting stays as it is.
   var state = station.state, now: Time = 2 * hour, due: Int? = none
-  state.set_list(0, flock(size, first: 1), 2)
+  state.set_list(0, flock(size, first: 1_001), 2)
   var held: frames.TagCount = 0
   while held < size {
     for id in 0..=idle_gates % 4 { state.hear(Report { gate: id, list: 2, held }, now) }

@@ -9,8 +9,8 @@ import ./assembly { Assembly }
 import ./frames { Fragment, GateId, Report, TagCount }
 import ./ledger { Booking }
 import ./protocol { Request }
-import ./station { busiest_hour, flock }
-import ./tags { Tag, parse_tag, tag_text }
+import ./testing/fixtures { busiest_hour, flock }
+import ./tags { Tag, tag_text }
 import ./radio
 
 with scenarios
@@ -124,7 +124,7 @@ test "a gate's list is the one that was uploaded last, whichever datagrams come 
     for number in 0..3 {
       // There are three lists, of one or two pieces, and the office may send one more than once.
       size = each(1, 2, 3)
-      tags = flock(size, first: size)
+      tags = flock(size, first: 10 * size)
       for offset in 0..size by 2 {
         line = Request.upload(frames.cut(7, u32(number), tags, offset, 2)).line()
         expect send("office", line).starts_with("SAVED") == (offset + 2 >= size)
@@ -163,7 +163,7 @@ test "lists that are uploaded for one gate at once aren't mixed" {
   with_server(() => {
     // Only their numbers tell apart uploads of the same length.
     sizes = each([3, 4, 5], [5, 5, 5])
-    lists = List.filled_by(3, i => flock(sizes[i], 100 * i))
+    lists = List.filled_by(3, i => flock(sizes[i], first: 100 * i))
     upload_at_once(List.filled_by(3, i => (u8(7), u32(i), lists[i])))
 
     sent = fragment_in(call(7))
@@ -173,13 +173,13 @@ test "lists that are uploaded for one gate at once aren't mixed" {
 
 test "lists that are uploaded at once under one number each reach their own gate" {
   with_server(() => {
-    upload_at_once(List.filled_by(3, i => (u8(i), u32(9), flock(5, 100 * i))))
+    upload_at_once(List.filled_by(3, i => (u8(i), u32(9), flock(5, first: 100 * i))))
     power_loss()
     start([])
 
     var listener = Listener { began: Clock.monotonic(), calling: [0, 1, 2] }
     listener.listen_for(1m)
-    for i in 0..3 { expect listener.tags_at(u8(i)) == flock(5, 100 * i) }
+    for i in 0..3 { expect listener.tags_at(u8(i)) == flock(5, first: 100 * i) }
   })
 }
 
@@ -262,9 +262,9 @@ test "a server that has lost its data doesn't take the list that a gate holds fo
     _ = start_command("--port 8090 serve --data empty")
     wait(1s)
 
-    expect status_of(7).is_empty() and upload(7, flock(5, first: 1)) == "SAVED 1\n"
+    expect status_of(7).is_empty() and upload(7, flock(5, first: 1_001)) == "SAVED 1\n"
     listener.listen_for(1m)
-    expect listener.tags_at(7) == flock(5, first: 1)
+    expect listener.tags_at(7) == flock(5, first: 1_001)
   })
 }
 
@@ -356,9 +356,9 @@ test "a gate's share is kept for over an hour, while a distant and a near one ta
     expect listener.airtime_of(2) > 6_000 and listener.airtime_of(3) > 6_000
 
     // These take nearly all of its 2 seconds.
-    expect upload(1, flock(180, first: 1)) == "SAVED 1\n"
+    expect upload(1, flock(180, first: 1_001)) == "SAVED 1\n"
     listener.listen_for(1m)
-    expect listener.tags_at(1) == flock(180, first: 1) and listener.airtime_of(1) > 1_800
+    expect listener.tags_at(1) == flock(180, first: 1_001) and listener.airtime_of(1) > 1_800
     expect busiest_hour(listener.aired) <= 12_000
   })
 }
@@ -413,9 +413,9 @@ test "whatever fails, gates that compete stay within the allowance and out of an
     expect seconds_in(first_line().words().list()[1]) >= 1.0
       and busiest_hour(listener.aired) <= 2_500
 
-    expect upload(1, flock(40, first: 1)) == "SAVED 1\n"
+    expect upload(1, flock(40, first: 1_001)) == "SAVED 1\n"
     listener.listen_for(1m)
-    expect listener.tags_at(1) == flock(40, first: 1) and busiest_hour(listener.aired) <= 3_000
+    expect listener.tags_at(1) == flock(40, first: 1_001) and busiest_hour(listener.aired) <= 3_000
   })
 }
 
@@ -485,7 +485,7 @@ test "near and distant gates end up with the office's lists, through a power los
   set_time_limit(120s)
   with_server(() => {
     for (gate, size) in [(1, 900), (2, 200), (3, 90)] {
-      expect upload(u8(gate), flock(size, first: gate)) == "SAVED 1\n"
+      expect upload(u8(gate), flock(size, first: 1_000 * gate)) == "SAVED 1\n"
     }
 
     command = "--port 8090 gateway --gate 1=2 --gate 2=13 --gate 3=22 --out yards"
@@ -500,7 +500,7 @@ test "near and distant gates end up with the office's lists, through a power los
     for _ in 0..24 { wait(9m) }
 
     for (gate, size) in [(1, 900), (2, 200), (3, 90)] {
-      expect read_file("yards/gate-{gate}.txt") == list_text(flock(size, first: gate))
+      expect read_file("yards/gate-{gate}.txt") == list_text(flock(size, first: 1_000 * gate))
       expect status_of(u8(gate)).has("yes")
     }
 
@@ -536,11 +536,6 @@ test "a paused gateway drops the orders that waited, and the list arrives all th
 
 // ## Forecasts
 
-fn ewes(size: Size) -> List<Tag> {
-  first = parse_tag("982000000000001") else panic("that's a tag")
-  List.filled_by<Tag>(size, i => first + i)
-}
-
 // The last cell of a gate's line in the status.
 fn completion_of(gate: GateId) -> Text { status_of(gate)[10..].join(" ") }
 
@@ -558,7 +553,7 @@ fn send_to_near_gate(tags: [Tag]) {
 test "a last fragment that has to wait for airtime is forecast for when that comes back" {
   set_time_limit(120s)
   with_server(allowance: "3s", () => {
-    send_to_near_gate(ewes(300))
+    send_to_near_gate(flock(300))
     due = forecast_of(1)
     expect status_of(1)[7] == "289/300" and 58m <= due - Clock.now() <= 62m
 
@@ -574,14 +569,14 @@ test "a last fragment that has to wait for airtime is forecast for when that com
 
 test "a list that just fits in the allowance is complete at once" {
   with_server(allowance: "3s", () => {
-    send_to_near_gate(ewes(280))
+    send_to_near_gate(flock(280))
     expect status_of(1)[7..] == ["280/280", "whole", "2.789s", "yes"]
   })
 }
 
 test "a last fragment that can go now is forecast in seconds" {
   with_server(() => {
-    expect upload(1, ewes(300)) == "SAVED 1\n"
+    expect upload(1, flock(300)) == "SAVED 1\n"
     var sent = fragment_in(call(1))
     while sent.offset < 289 {
       _ = call(1, sent.list, sent.end())
@@ -598,7 +593,7 @@ test "airtime that's too little for a fragment is no progress in later hours eit
     var listener = Listener { began: Clock.monotonic(), calling: [1, 2] }
     listener.gates[1].fastest = :sf12
     listener.listen_for(1m)
-    expect upload(1, ewes(22)) == "SAVED 1\n"
+    expect upload(1, flock(22)) == "SAVED 1\n"
     while listener.tags_at(1).is_empty() { listener.listen_for(10m) }
 
     // The gate can use 2.250 seconds an hour, which carries one fragment of two tags.
@@ -609,14 +604,14 @@ test "airtime that's too little for a fragment is no progress in later hours eit
 
 test "after a restart, a list has no forecast until a gate is heard" {
   with_server(() => {
-    expect upload(2, ewes(5)) == "SAVED 1\n"
+    expect upload(2, flock(5)) == "SAVED 1\n"
     running = start_command("--port 8090 gateway --gate 1=2 --gate 2=2")
     wait(5s)
     running.signal(:term)
     kill()
     start([])
 
-    expect upload(1, ewes(300)) == "SAVED 1\n"
+    expect upload(1, flock(300)) == "SAVED 1\n"
     expect status_of(1)[1] == "active" and status_of(1)[7] == "0/300"
     expect completion_of(1) == "not until it calls" and completion_of(2) == "yes"
 
@@ -648,7 +643,7 @@ test "whatever came before, a new list has a forecast just when it goes out with
       if event is :stop | :crash | :power_cut { start([]) }
     }
 
-    expect upload(1, ewes(300)) == "SAVED 1\n"
+    expect upload(1, flock(300)) == "SAVED 1\n"
     shown = completion_of(1)
     goes_out = send("gateway", "", 1m).starts_with("SEND")
     expect if goes_out { shown.starts_with("in ") } else { shown == "not until it calls" }
@@ -656,8 +651,6 @@ test "whatever came before, a new list has a forecast just when it goes out with
 }
 
 // ## Changes
-
-fn ewes_from(first: Size, last: Size) -> List<Tag> { ewes(last)[first - 1..] }
 
 // The test plays the gateway for a simulated gate 1, and loses only what it means to.
 data Relay {
@@ -712,10 +705,10 @@ fn seconds_in(cell: Str) -> F64 {
 
 fn list_seconds() -> F64 { seconds_in(status_of(1)[9]) }
 
-fn with_3000_ewes(allowance: Str = "1h", scenario: fn(edit Relay)) {
+fn with_3000_tags(allowance: Str = "1h", scenario: fn(edit Relay)) {
   with_server(allowance, () => {
     var relay = Relay {}
-    relay.send_list(ewes(3_000))
+    relay.send_list(flock(3_000))
     relay.catch_up()
     expect progress() == "3000/3000 whole yes" and status_of(1)[2] == "sf7"
     relay.aired.clear()
@@ -724,108 +717,108 @@ fn with_3000_ewes(allowance: Str = "1h", scenario: fn(edit Relay)) {
 }
 
 test "one more tag takes one short fragment" {
-  with_3000_ewes(allowance: "36s", (edit relay) => {
-    relay.send_list(ewes(3_001))
+  with_3000_tags(allowance: "36s", (edit relay) => {
+    relay.send_list(flock(3_001))
     expect progress().starts_with("0/3001 0/1 in ") and forecast_of(1) - Clock.now() < 1m
     relay.pass_on(relay.air_next())
     expect progress() == "3001/3001 1/1 yes" and list_seconds() < 0.1
-    expect relay.yard.sorting_by == ewes(3_001)
+    expect relay.yard.sorting_by == flock(3_001)
   })
 }
 
 test "tags are added and removed together, and the same tags in another order send nothing" {
-  with_3000_ewes(scenario: (edit relay) => {
-    relay.send_list(ewes_from(26, 3_040).reversed())
+  with_3000_tags(scenario: (edit relay) => {
+    relay.send_list(flock(3_015, first: 26).reversed())
     relay.air_all()
     expect progress() == "3015/3015 65/65 yes" and list_seconds() < 1.0
-    expect relay.yard.sorting_by == ewes_from(26, 3_040)
+    expect relay.yard.sorting_by == flock(3_015, first: 26)
 
     cells = status_of(1)
-    relay.send_list(ewes_from(26, 3_040))
+    relay.send_list(flock(3_015, first: 26))
     relay.pass_on(relay.report())
     expect relay.orders.is_empty() and send("gateway", "", 2m) == "" and status_of(1) == cells
   })
 }
 
 test "changes are sent only if there are fewer of them than tags" {
-  with_3000_ewes(scenario: (edit relay) => {
+  with_3000_tags(scenario: (edit relay) => {
     (first, cells) = each((1_500, "1501/1501 1499/1499 yes"), (1_501, "1500/1500 whole yes"))
-    relay.send_list(ewes_from(first, 3_000))
+    relay.send_list(flock(3_001 - first, first))
     relay.air_all()
-    expect progress() == cells and relay.yard.sorting_by == ewes_from(first, 3_000)
+    expect progress() == cells and relay.yard.sorting_by == flock(3_001 - first, first)
   })
 }
 
 // Sends tags 1 to 3,200, and returns how many changes were in the one fragment that's acknowledged.
 fn Relay.begin_200_changes(edit self) -> Int {
-  @send_list(ewes(3_200))
+  @send_list(flock(3_200))
   @pass_on(@air_next())
   @aired[0].fragment.tags.size - 1
 }
 
 test "a restart keeps the progress of changes, and the list that the next are counted from" {
-  with_3000_ewes(scenario: (edit relay) => {
+  with_3000_tags(scenario: (edit relay) => {
     held = relay.begin_200_changes()
     power_loss()
     start([])
     expect held > 0 and progress() == "0/3200 {held}/200 not until it calls"
-    expect relay.yard.sorting_by == ewes(3_000)
+    expect relay.yard.sorting_by == flock(3_000)
 
     if each(true, false) {
-      tags = ewes_from(2, 3_000) + ewes_from(5_000, 5_000)
+      tags = flock(2_999, first: 2) + flock(1, first: 5_000)
       relay.send_list(tags)
       relay.catch_up()
       expect progress() == "3000/3000 2/2 yes" and relay.yard.sorting_by == tags
     } else {
       relay.catch_up()
       expect relay.aired[1].fragment.offset == relay.aired[0].fragment.end()
-      expect progress() == "3200/3200 200/200 yes" and relay.yard.sorting_by == ewes(3_200)
+      expect progress() == "3200/3200 200/200 yes" and relay.yard.sorting_by == flock(3_200)
     }
   })
 }
 
 test "going back to the list that the gate sorts by puts no tag on the air, but is confirmed" {
-  with_3000_ewes(scenario: (edit relay) => {
+  with_3000_tags(scenario: (edit relay) => {
     base = relay.yard.list_number else panic("the gate has a list")
     _ = relay.begin_200_changes()
-    relay.send_list(ewes(3_000))
+    relay.send_list(flock(3_000))
     expect progress().starts_with("0/3000 0/0 in ")
 
     relay.catch_up()
     expect relay.aired.size == 2 and relay.aired[1].fragment.tags == [Int(base)]
-    expect progress() == "3000/3000 0/0 yes" and relay.yard.sorting_by == ewes(3_000)
+    expect progress() == "3000/3000 0/0 yes" and relay.yard.sorting_by == flock(3_000)
   })
 }
 
 test "a late report doesn't confirm a list that the gate has moved on from" {
-  with_3000_ewes(scenario: (edit relay) => {
+  with_3000_tags(scenario: (edit relay) => {
     early = relay.report()
-    relay.send_list(ewes(3_001))
+    relay.send_list(flock(3_001))
     _ = relay.air_next()
-    relay.send_list(ewes(3_000))
+    relay.send_list(flock(3_000))
     relay.pass_on(early)
     expect progress().starts_with("0/3000 0/0 in ")
 
     // The gate hears that there are no changes from a list that it no longer sorts by.
     relay.orders.push(send("gateway", "", 10s))
     relay.pass_on(relay.air_next())
-    expect progress().starts_with("0/3000 whole in ") and relay.yard.sorting_by == ewes(3_001)
+    expect progress().starts_with("0/3000 whole in ") and relay.yard.sorting_by == flock(3_001)
     relay.pass_on(early)
     expect completion_of(1) != "yes"
 
     relay.catch_up()
-    expect progress() == "3000/3000 whole yes" and relay.yard.sorting_by == ewes(3_000)
+    expect progress() == "3000/3000 whole yes" and relay.yard.sorting_by == flock(3_000)
   })
 }
 
 test "a gate that loses its memory partway through changes is sent the whole list" {
-  with_3000_ewes(scenario: (edit relay) => {
+  with_3000_tags(scenario: (edit relay) => {
     earlier = list_seconds()
     _ = relay.begin_200_changes()
     relay.yard = Yard(1, 1.0, seed: 1)
     relay.catch_up()
     expect progress() == "3200/3200 whole yes"
-    expect relay.yard.sorting_by == ewes(3_200) and relay.yard.lists_finished == 1
+    expect relay.yard.sorting_by == flock(3_200) and relay.yard.lists_finished == 1
 
     // The list's airtime includes the changes that were given up.
     expect status_of(1)[5] == "{(earlier + list_seconds()).to_fixed(3)}s"
@@ -838,9 +831,9 @@ test "a gate that sends only short reports is sent whole lists" {
     // A listener panics at any frame that isn't a fragment of a whole list.
     var listener = Listener { began: Clock.monotonic(), calling: [1] }
     for size in [3_000, 3_001] {
-      expect upload(1, ewes(size), size: size) == "SAVED 1\n"
+      expect upload(1, flock(size), size: size) == "SAVED 1\n"
       listener.listen_for(2m)
-      expect progress() == "{size}/{size} whole yes" and listener.tags_at(1) == ewes(size)
+      expect progress() == "{size}/{size} whole yes" and listener.tags_at(1) == flock(size)
     }
   })
 }
@@ -849,14 +842,14 @@ test "the gateway writes the list that changes lead to, in ascending order" {
   set_time_limit(120s)
   with_server(allowance: "1h", () => {
     _ = start_command("--port 8090 gateway --gate 1=1 --out yards")
-    for tags in [ewes(3_000), ewes_from(26, 3_040).reversed()] {
+    for tags in [flock(3_000), flock(3_015, first: 26).reversed()] {
       write_file("ewes.txt", list_text(tags))
       expect run_command("--port 8090 send 1 ewes.txt").exit_code == 0
       wait(1m)
     }
 
     expect progress() == "3015/3015 65/65 yes"
-    expect read_file("yards/gate-1.txt") == list_text(ewes_from(26, 3_040))
+    expect read_file("yards/gate-1.txt") == list_text(flock(3_015, first: 26))
   })
 }
 
@@ -949,7 +942,7 @@ test "retiring a gate gives the allowance nothing back, and frees its reserve at
     listener.listen_for(1m)
     expect listener.airtime_of(1) > 3_500
 
-    expect retire(1) == "SAVED 1\n" and upload(1, flock(1_000, first: 1)) == "SAVED 1\n"
+    expect retire(1) == "SAVED 1\n" and upload(1, flock(1_000, first: 1_001)) == "SAVED 1\n"
     listener.listen_for(5m)
     expect busiest_hour(listener.aired) <= 4_000
   })
@@ -1031,7 +1024,7 @@ test "retiring one of three gates leaves the others larger shares, even after a 
 test "a mistyped number's list is retired, and retiring a gate with no row changes nothing" {
   with_server(() => {
     for gate in [1, 2] { _ = call(u8(gate)) }
-    office_sends(9, ewes(10))
+    office_sends(9, flock(10))
     expect status_of(9)[1] == "unheard" and first_line().contains("share 9.000s")
     office_retires(9)
     expect rows() == ["1", "2"] and first_line().contains("share 9.000s")
@@ -1057,7 +1050,7 @@ test "a retired gate that calls again is a new gate" {
 test "a gate that's retired while a fragment is unanswered is sent nothing more" {
   with_server(() => {
     _ = call(1)
-    office_sends(1, ewes(200))
+    office_sends(1, flock(200))
     first = fragment_in(send("gateway", ""))
     _ = call(1, first.list, first.end())
     expect fragment_in(send("gateway", "", 1s)).offset == first.end()
@@ -1067,9 +1060,9 @@ test "a gate that's retired while a fragment is unanswered is sent nothing more"
 }
 
 // Gate 1 has finished tags 1 to 100.
-fn relay_with_100_ewes() -> Relay {
+fn relay_with_100_tags() -> Relay {
   var relay = Relay {}
-  office_sends(1, ewes(100))
+  office_sends(1, flock(100))
   relay.catch_up()
   expect progress() == "100/100 whole yes"
   relay
@@ -1077,27 +1070,27 @@ fn relay_with_100_ewes() -> Relay {
 
 test "a retired gate is sent the whole of a list that it already sorts by" {
   with_server(() => {
-    var relay = relay_with_100_ewes()
+    var relay = relay_with_100_tags()
     office_retires(1)
-    office_sends(1, ewes(100))
+    office_sends(1, flock(100))
     expect status_of(1)[1] == "unheard" and progress() == "0/100 whole not until it calls"
 
     relay.catch_up()
     expect progress() == "100/100 whole yes"
-    expect relay.yard.sorting_by == ewes(100) and relay.yard.lists_finished == 2
+    expect relay.yard.sorting_by == flock(100) and relay.yard.lists_finished == 2
   })
 }
 
 test "a gate keeps its list when another is retired, and is then sent only its changes" {
   with_server(() => {
     for gate in [1, 2] { _ = call(u8(gate)) }
-    var relay = relay_with_100_ewes()
+    var relay = relay_with_100_tags()
     office_retires(2)
     expect progress() == "100/100 whole yes"
 
-    relay.send_list(ewes(101))
+    relay.send_list(flock(101))
     relay.air_all()
-    expect progress() == "101/101 1/1 yes" and relay.yard.sorting_by == ewes(101)
+    expect progress() == "101/101 1/1 yes" and relay.yard.sorting_by == flock(101)
   })
 }
 
@@ -1121,7 +1114,7 @@ test "the office is told of a bad gate number, a full disk or a server that isn'
 test "whatever fails, a gate that the office is told is retired is gone, and no other is touched" {
   set_time_limit(120s)
   with_server(() => {
-    _ = relay_with_100_ewes()
+    _ = relay_with_100_tags()
     expect upload(7, flock(100)) == "SAVED 1\n"
     _ = call(7)
     ran = simulate(() => run_command("--port 8090 retire 7"))
@@ -1153,10 +1146,10 @@ test "a gateway that takes up to 5 seconds to start each frame loses nothing" {
     delay = each(0s, 1200ms, 2s, 4900ms)
     var relay = Relay {}
     expect call(1) == ""
-    relay.send_list(ewes(300))
+    relay.send_list(flock(300))
     while not relay.orders.is_empty() { relay.pass_on(relay.air_late(delay)) }
 
-    expect relay.has_aired_once(ewes(300)) and status_of(1)[4] == "0/{relay.aired.size}"
+    expect relay.has_aired_once(flock(300)) and status_of(1)[4] == "0/{relay.aired.size}"
     expect progress() == "300/300 whole yes" and list_seconds() < 4.0
   })
 }
@@ -1176,12 +1169,12 @@ test "a fragment that's acknowledged in time never counts as lost" (
       _ = relay.yard.listen(:sf12, frames.cut(1, 5, [7], 0, 1).encode())
     }
 
-    relay.send_list(ewes(90))
+    relay.send_list(flock(90))
     relay.pass_on(relay.report())
-    while relay.yard.sorting_by != ewes(90) {
+    while relay.yard.sorting_by != flock(90) {
       if relay.next_speed() is some(speed) and Int(speed) >= Int(fastest) {
         relay.pass_on(relay.air_late(Duration.from_ms(delays[relay.aired.size % 4])))
-        expect relay.has_aired_once(ewes(relay.aired.sum(frame => frame.fragment.tags.size)))
+        expect relay.has_aired_once(flock(relay.aired.sum(frame => frame.fragment.tags.size)))
       } else {
         if relay.orders.pop() is not none { lost += 1 }
         relay.wait_for_order()
@@ -1207,7 +1200,7 @@ test "an acknowledgment that comes in time counts, even if the server is held up
     wait(1s)
     var relay = Relay {}
     expect call(1) == ""
-    relay.send_list(ewes(5))
+    relay.send_list(flock(5))
     running.signal(:stop)
     for gate in 2..each(2, 7) { _ = call(u8(gate)) }
 
@@ -1221,9 +1214,9 @@ test "an acknowledgment that comes in time counts, even if the server is held up
 
 test "no list is forecast for before a lost fragment has been noticed" {
   with_server(() => {
-    expect call(1) == "" and call(2) == "" and upload(1, ewes(5)) == "SAVED 1\n"
+    expect call(1) == "" and call(2) == "" and upload(1, flock(5)) == "SAVED 1\n"
     _ = fragment_in(send("gateway", ""))
-    expect upload(2, ewes(5)) == "SAVED 1\n"
+    expect upload(2, flock(5)) == "SAVED 1\n"
     due = min(forecast_of(1), forecast_of(2))
     _ = fragment_in(send("gateway", "", 1m))
     expect Clock.now() <= due
@@ -1242,9 +1235,10 @@ test "the allowance and the reserves hold, however late each frame starts" {
     }
 
     expect 8_000 < busiest_hour(listener.aired) <= 10_000
-    expect upload(1, flock(180, first: 1)) == "SAVED 1\n"
+    expect upload(1, flock(180, first: 1_001)) == "SAVED 1\n"
     listener.listen_for(2m)
-    expect listener.tags_at(1) == flock(180, first: 1) and busiest_hour(listener.aired) <= 12_000
+    expect listener.tags_at(1) == flock(180, first: 1_001)
+      and busiest_hour(listener.aired) <= 12_000
   })
 }
 
@@ -1254,7 +1248,7 @@ test "the allowance and the reserves hold, however late each frame starts" {
 fn relay_after_losing(fragments: Size) -> Relay {
   var relay = Relay {}
   expect call(1) == ""
-  relay.send_list(ewes(300))
+  relay.send_list(flock(300))
   for _ in 0..fragments {
     _ = relay.orders.remove(0)
     for line in send("gateway", "", 20s).lines() { relay.orders.push(line) }
@@ -1282,7 +1276,7 @@ test "a gate whose signal has really faded is tried at its old speed just once" 
   with_server(() => {
     var relay = relay_after_losing(5), speeds = List<radio.Speed>()
     relay.pass_on(relay.report())
-    while relay.yard.sorting_by != ewes(300) {
+    while relay.yard.sorting_by != flock(300) {
       if relay.next_speed() is some(speed) { speeds.push(speed) }
       if relay.next_speed() == :sf12 {
         relay.pass_on(relay.air_late(0s))
@@ -1308,15 +1302,15 @@ test "a gate that calls every 30 minutes gets its list, while another has a long
   with_server(() => {
     var listener = Listener { began: Clock.monotonic() }
     for minutes in 0..125 {
-      if minutes == 20 { office_sends(1, ewes(100_000)) }
-      if minutes == 25 { office_sends(2, ewes(100)) }
+      if minutes == 20 { office_sends(1, flock(100_000)) }
+      if minutes == 25 { office_sends(2, flock(100)) }
       listener.calling = [if minutes % 30 == 0 { 2 } else { 1 }]
       listener.listen_for(10s)
       listener.calling = [1]
       listener.listen_until(1m * (minutes + 1))
     }
 
-    expect completion_of(2) == "yes" and listener.tags_at(2) == ewes(100)
+    expect completion_of(2) == "yes" and listener.tags_at(2) == flock(100)
     expect busiest_hour(listener.aired) <= 36_000
   })
 }
@@ -1329,7 +1323,7 @@ test "a silent gate's share isn't spare for two hours, while it has a list comin
     listener.listen_until(20m)
     expect status_of(2)[1] == "silent" and first_line().ends_with("share 9.000s, spare 27.000s")
 
-    office_sends(2, ewes(100))
+    office_sends(2, flock(100))
     for (time, spare) in [(20m, "18.000s"), (119m, "18.000s"), (121m, "27.000s")] {
       listener.listen_until(time)
       expect first_line().ends_with("spare {spare}") and status_of(1)[6] == "9.000s"
@@ -1346,8 +1340,8 @@ test "a kept share is lent out as soon as its two hours are up, and is forecast 
     due = Clock.now() + 2h
     _ = call(2)
     wait(100m, jumps: 10)
-    office_sends(2, ewes(100))
-    office_sends(1, ewes(320))
+    office_sends(2, flock(100))
+    office_sends(1, flock(320))
     listener.listen_until(119m + 10s)
     expect 2_500 < listener.airtime_of(1) <= 3_000 and 0s <= forecast_of(1) - due <= 10s
 

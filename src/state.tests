@@ -1,6 +1,7 @@
 import random
 import ./radio { hour, minute }
-import ./station { Station, busiest_hour, flock, station_with }
+import ./testing/fixtures { busiest_hour, flock }
+import ./testing/station { Station, station_with }
 import ./yards
 
 fn delivery_to(state: State, gate: GateId) -> Delivery {
@@ -210,11 +211,13 @@ test "near and distant gates all get their lists intact, within the allowance" (
 ) {
   var station = station_with(gates.map(((distance, _)) => F64(distance)), seed)
   station.allowance = 20_000
-  for id, (_, size) in gates { station.state.set_list(u8(id), flock(size, id), seed) }
+  for id, (_, size) in gates {
+    station.state.set_list(u8(id), flock(size, first: 1_000 * id), seed)
+  }
 
   for id, (_, size) in gates {
     _ = station.finish(u8(id))
-    expect station.yards[id].sorting_by == flock(size, id)
+    expect station.yards[id].sorting_by == flock(size, first: 1_000 * id)
   }
 
   expect busiest_hour(station.aired) <= 20_000
@@ -291,22 +294,22 @@ test "a list that's replaced partway is never mixed with the new one" {
   station.run_for(minute)
   expect 0 < delivery_to(station.state, 0).held < 300
 
-  station.state.set_list(0, flock(300, first: 1), 1)
+  station.state.set_list(0, flock(300, first: 1_001), 1)
   _ = station.finish(0)
-  expect station.yards[0].sorting_by == flock(300, first: 1)
+  expect station.yards[0].sorting_by == flock(300, first: 1_001)
 }
 
 test "after a backup is restored, a new list isn't taken for the one that its gate holds" {
   var station = station_with([2.0])
   station.state.set_list(0, flock(50), 100)
   backup = copy station.state
-  station.state.set_list(0, flock(50, first: 1), 200)
+  station.state.set_list(0, flock(50, first: 1_001), 200)
   _ = station.finish(0)
 
   station.state = backup
-  station.state.set_list(0, flock(50, first: 2), 300)
+  station.state.set_list(0, flock(50, first: 2_001), 300)
   _ = station.finish(0)
-  expect station.yards[0].sorting_by == flock(50, first: 2)
+  expect station.yards[0].sorting_by == flock(50, first: 2_001)
 }
 
 // Lists come in just two lengths, since a gate can tell lists apart by their lengths too.
@@ -320,7 +323,7 @@ test "a finished list is the one that was sent, whatever the server or its gate 
 ) {
   var station = station_with([2.0], seed), rng = random.new(seed), backups = List<State>()
   for index, round in rounds {
-    tags = flock(if round.is_long { 80 } else { 50 }, first: index)
+    tags = flock(if round.is_long { 80 } else { 50 }, first: 100 * index)
     station.state.set_list(0, tags, u32(rng.below(1 << 32)))
     if round.is_finished {
       _ = station.finish(0)
@@ -495,7 +498,7 @@ test "a late report from before a gate lost its memory is believed only until it
 test "the longest list takes the most changes that it can be sent" {
   set_time_limit(120s)
   var trial = Trial { rng: random.new(0) }
-  for number, tags in [flock(99_999), flock(100_000, first: 7 * 49_999)] {
+  for number, tags in [flock(99_999), flock(100_000, first: 50_000)] {
     trial.state.set_list(0, tags, u32(number))
     trial.play(:calls)
     while not trial.is_complete() { trial.send_frame(:arrives, 40) }

@@ -1,7 +1,8 @@
 import ./frames { Report }
 import ./link { Setting }
 import ./radio { hour }
-import ./station { Station, flock, station_with }
+import ./testing/fixtures { flock }
+import ./testing/station { Station, station_with }
 
 const noon = Moment.from_seconds(1_799_323_200)
 

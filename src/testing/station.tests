@@ -1,10 +1,9 @@
 // A whole station for tests: the server's state and some simulated yards, with no disk or network.
-import ./frames { GateId }
-import ./ledger { Allowance, Booking }
-import ./radio { Time, hour, minute }
-import ./state { State }
-import ./tags { Tag }
-import ./yards { Kilometres, Yard }
+import ../frames { GateId }
+import ../ledger { Allowance, Booking }
+import ../radio { Time, hour, minute }
+import ../state { State }
+import ../yards { Kilometres, Yard }
 
 pub data Station {
   allowance: Allowance = 36_000,
@@ -15,10 +14,6 @@ pub data Station {
   next_calls: Time = 0,
   aired: List<Booking> = [],  // Every frame, timed from its bytes.
   losses: Size = 0,
-}
-
-pub fn flock(size: Size, first: Tag = 0) -> List<Tag> {
-  List.filled_by<Tag>(size, i => first + 7 * i)
 }
 
 // Gates are numbered from 0, in the order of these distances.
@@ -67,13 +62,4 @@ pub fn Station.finish(edit self, gate: GateId) -> Int {
   }
 
   @now - began
-}
-
-// The busiest hour begins with one of the frames.
-pub fn busiest_hour(aired: [Booking]) -> Int {
-  totals = aired.map(first => {
-    aired.sum(it => if first.start <= it.start < first.start + hour { it.airtime } else { 0 })
-  })
-
-  totals.max() else 0
 }
