@@ -1,6 +1,5 @@
 // These tests run the real main on a simulated disk, network and clock.
 import tasks
-import time as dates
 import server/scenarios {
   checkpoint, kill, move_clock, power_loss, read_file, udp_listen_at, run_command, start_command,
   write_file, send_sigterm, set_disk_fault, start, udp_connect_to, wait, write_bytes,
@@ -10,6 +9,7 @@ import ./frames { Fragment, GateId, Report, TagCount }
 import ./ledger { Booking }
 import ./protocol { Request }
 import ./testing/fixtures { busiest_hour, flock }
+import ./testing/status_table { Row, Status, parse_status, seconds_in }
 import ./tags { Tag, tag_text }
 import ./radio
 
@@ -36,23 +36,20 @@ fn upload(gate: GateId, tags: [Tag], offset: TagCount = 0, size: Size = 1_000) -
   send("office", Request.upload(frames.cut(gate, 1, tags, offset, size)).line(), 5s)
 }
 
-// Returns the words of a gate's line in the status report.
-fn status_of(gate: GateId) -> List<Text> {
-  report = send("office", "STATUS")
-  line = report.lines().first_where(line => line.trim().starts_with("{gate} ")) else return []
-  line.words().map(word => "{word}")
-}
+fn read_status() -> Status { parse_status(send("office", "STATUS")) }
+
+fn status_of(gate: GateId) -> Row { read_status().row(gate) }
 
 test "a gate is active for 15 minutes after it calls, even across a restart" {
   with_server(() => {
-    expect status_of(7).is_empty()
+    expect read_status().rows.is_empty()
     expect call(7) == ""
     kill()
     start([])
     wait(14m)
-    expect status_of(7).has("active")
+    expect status_of(7).state == "active"
     wait(1m)
-    expect status_of(7).has("silent")
+    expect status_of(7).state == "silent"
   })
 }
 
@@ -62,7 +59,7 @@ test "a datagram that isn't a request gets no reply, and changes nothing" {
       expect send("gateway", junk) == ""
     }
 
-    expect status_of(7).is_empty()
+    expect read_status().rows.is_empty()
   })
 }
 
@@ -80,11 +77,11 @@ test "a list is saved once all of it has come, and outlasts a power loss" {
   with_server(() => {
     expect upload(7, flock(5), size: 2) == "HELD 1 2\n"
     expect upload(7, flock(5), offset: 4) == "HELD 1 2\n"
-    expect status_of(7).is_empty()
+    expect read_status().rows.is_empty()
     expect upload(7, flock(5), offset: 2) == "SAVED 1\n"
     power_loss()
     start([])
-    expect status_of(7).has("unheard") and status_of(7).has("0/5")
+    expect status_of(7) is Row { state: "unheard", tags: "0/5", .. }
   })
 }
 
@@ -93,7 +90,7 @@ test "a list that names a tag twice is refused, and the earlier list stays" {
     expect upload(7, flock(5)) == "SAVED 1\n"
     expect send("office", "LIST 7 9 2 0 982000000000001 982000000000001")
       == "REPEATED 9 982000000000001\n"
-    expect status_of(7).has("0/5")
+    expect status_of(7).tags == "0/5"
   })
 }
 
@@ -112,7 +109,7 @@ test "a late copy of an upload doesn't bring back a list that has been replaced"
     expect send("office", "LIST 7 11 1 0 982000000000001") == "SAVED 11\n"
     expect send("office", "LIST 7 12 2 0 982000000000002 982000000000003") == "SAVED 12\n"
     expect send("office", "LIST 7 11 1 0 982000000000001") == "SAVED 11\n"
-    expect status_of(7)[7] == "0/2"
+    expect status_of(7).tags == "0/2"
   })
 }
 
@@ -138,7 +135,7 @@ test "a gate's list is the one that was uploaded last, whichever datagrams come 
 
       for line in lines + lines.reversed() {
         _ = send("office", line)
-        expect status_of(7)[7] == "0/{size}"
+        expect status_of(7).tags == "0/{size}"
       }
     }
 
@@ -167,7 +164,7 @@ test "lists that are uploaded for one gate at once aren't mixed" {
     upload_at_once(List.filled_by(3, i => (u8(7), u32(i), lists[i])))
 
     sent = fragment_in(call(7))
-    expect lists.has(sent.tags) and status_of(7)[7] == "0/{sent.tags.size}"
+    expect lists.has(sent.tags) and status_of(7).tags == "0/{sent.tags.size}"
   })
 }
 
@@ -246,9 +243,10 @@ test "a list goes out once its gate calls, and is complete only when all of it i
     _ = call(7, first.list, first.end())
     second = fragment_in(send("gateway", "", 1s))
     expect second.offset == first.end() and second.end() == 30
-    expect status_of(7).has("{first.end()}/30")
+    expect status_of(7).tags == "{first.end()}/30"
 
-    expect call(7, first.list, 30) == "" and status_of(7).has("30/30") and status_of(7).has("yes")
+    expect call(7, first.list, 30) == ""
+      and status_of(7) is Row { tags: "30/30", complete: "yes", .. }
     expect send("gateway", "", 1m) == ""
   })
 }
@@ -262,7 +260,7 @@ test "a server that has lost its data doesn't take the list that a gate holds fo
     _ = start_command("--port 8090 serve --data empty")
     wait(1s)
 
-    expect status_of(7).is_empty() and upload(7, flock(5, first: 1_001)) == "SAVED 1\n"
+    expect read_status().rows.is_empty() and upload(7, flock(5, first: 1_001)) == "SAVED 1\n"
     listener.listen_for(1m)
     expect listener.tags_at(7) == flock(5, first: 1_001)
   })
@@ -370,7 +368,7 @@ test "a gate keeps its reserve while others fall silent, come back and join" {
     listener.listen_for(2m)
     listener.calling = [5, 2, 3]
     listener.listen_for(16m)
-    expect status_of(1).has("silent")
+    expect status_of(1).state == "silent"
 
     // Gate 1 has no list yet, so its share is lent out, and little but gate 5's is left.
     for gate in [2, 3, 4] {
@@ -378,18 +376,18 @@ test "a gate keeps its reserve while others fall silent, come back and join" {
     }
 
     listener.listen_for(5m)
-    expect 19_000 < busiest_hour(listener.aired) <= 21_000 and status_of(5)[6] == "3.000s"
+    expect 19_000 < busiest_hour(listener.aired) <= 21_000 and status_of(5).reserved == "3.000s"
 
     expect upload(1, flock(3_000), size: 3_000) == "SAVED 1\n"
     listener.calling.push(1)
     listener.listen_for(3m)
-    expect status_of(1).has("active") and status_of(5)[6] == "3.000s"
+    expect status_of(1).state == "active" and status_of(5).reserved == "3.000s"
     expect busiest_hour(listener.aired) <= 21_000
 
     // A fifth gate makes every share smaller.
     listener.calling.push(4)
     listener.listen_for(3m)
-    expect status_of(4).has("active") and status_of(5)[6] == "2.400s"
+    expect status_of(4).state == "active" and status_of(5).reserved == "2.400s"
 
     expect upload(5, flock(1_000)) == "SAVED 1\n"
     listener.listen_for(1m)
@@ -410,8 +408,7 @@ test "whatever fails, gates that compete stay within the allowance and out of an
     expect upload(2, flock(400)) == "SAVED 1\n" and upload(3, flock(400)) == "SAVED 1\n"
     simulate(() => listener.listen_for(1s))
     listener.listen_for(2m)
-    expect seconds_in(first_line().words().list()[1]) >= 1.0
-      and busiest_hour(listener.aired) <= 2_500
+    expect seconds_in(read_status().spent) >= 1.0 and busiest_hour(listener.aired) <= 2_500
 
     expect upload(1, flock(40, first: 1_001)) == "SAVED 1\n"
     listener.listen_for(1m)
@@ -445,7 +442,7 @@ test "the office is told what's wrong with a list, and nothing is saved" {
     )
     write_file("ewes.txt", text)
     sent = run_command("--port 8090 send 7 ewes.txt")
-    expect sent.exit_code == 1 and sent.stderr.contains(message) and status_of(7).is_empty()
+    expect sent.exit_code == 1 and sent.stderr.contains(message) and read_status().rows.is_empty()
   })
 }
 
@@ -459,7 +456,7 @@ test "the office keeps trying while the server restarts, and gives up if it does
     sender = start_command("--port 8090 send 7 ewes.txt")
     wait(3s)
     _ = start_command("--port 8090 serve")  // `start` would stop the sender too.
-    expect sender.wait_for_exit(10s) == 0 and status_of(7).has("0/600")
+    expect sender.wait_for_exit(10s) == 0 and status_of(7).tags == "0/600"
   })
 }
 
@@ -469,7 +466,7 @@ test "whatever fails, a list that the office is told is saved is there" {
     sent = simulate(() => run_command("--port 8090 send 7 ewes.txt"))
     power_loss()
     start([])
-    expect status_of(7).has("0/600") or (sent.exit_code != 0 and status_of(7).is_empty())
+    expect (sent.exit_code != 0 and read_status().rows.is_empty()) or status_of(7).tags == "0/600"
   })
 }
 
@@ -501,10 +498,10 @@ test "near and distant gates end up with the office's lists, through a power los
 
     for (gate, size) in [(1, 900), (2, 200), (3, 90)] {
       expect read_file("yards/gate-{gate}.txt") == list_text(flock(size, first: 1_000 * gate))
-      expect status_of(u8(gate)).has("yes")
+      expect status_of(u8(gate)).complete == "yes"
     }
 
-    expect status_of(1).has("sf7") and not status_of(3).has("sf7")
+    expect status_of(1).speed == "sf7" and status_of(3).speed != "sf7"
   })
 }
 
@@ -524,7 +521,7 @@ test "a paused gateway drops the orders that waited, and the list arrives all th
     running.signal(:stop)
     expect upload(7, flock(100)) == "SAVED 1\n"
     wait(45s)
-    expect status_of(7).has("stalled")
+    expect status_of(7).state == "stalled"
 
     running.signal(:cont)
     wait(2m)
@@ -536,14 +533,6 @@ test "a paused gateway drops the orders that waited, and the list arrives all th
 
 // ## Forecasts
 
-// The last cell of a gate's line in the status.
-fn completion_of(gate: GateId) -> Text { status_of(gate)[10..].join(" ") }
-
-fn forecast_of(gate: GateId) -> Moment {
-  date = completion_of(gate).cut_text(", at ").1 else panic("the gate has no forecast")
-  dates.parse(date) else panic("that isn't a date")
-}
-
 fn send_to_near_gate(tags: [Tag]) {
   expect upload(1, tags) == "SAVED 1\n"
   _ = start_command("--port 8090 gateway --gate 1=2")
@@ -554,23 +543,24 @@ test "a last fragment that has to wait for airtime is forecast for when that com
   set_time_limit(120s)
   with_server(allowance: "3s", () => {
     send_to_near_gate(flock(300))
-    due = forecast_of(1)
-    expect status_of(1)[7] == "289/300" and 58m <= due - Clock.now() <= 62m
+    due = status_of(1).forecast()
+    expect status_of(1).tags == "289/300" and 58m <= due - Clock.now() <= 62m
 
     for _ in 0..6 { wait(5m) }
 
-    expect status_of(1)[7] == "289/300" and -2m <= forecast_of(1) - due <= 2m
+    expect status_of(1).tags == "289/300" and -2m <= status_of(1).forecast() - due <= 2m
 
     for _ in 0..6 { wait(5m) }
 
-    expect completion_of(1) == "yes"
+    expect status_of(1).complete == "yes"
   })
 }
 
 test "a list that just fits in the allowance is complete at once" {
   with_server(allowance: "3s", () => {
     send_to_near_gate(flock(280))
-    expect status_of(1)[7..] == ["280/280", "whole", "2.789s", "yes"]
+    expect status_of(1)
+      is Row { tags: "280/280", changes: "whole", airtime: "2.789s", complete: "yes", .. }
   })
 }
 
@@ -583,7 +573,7 @@ test "a last fragment that can go now is forecast in seconds" {
       sent = fragment_in(send("gateway", "", 1s))
     }
 
-    expect status_of(1)[7] == "289/300" and forecast_of(1) - Clock.now() < 1m
+    expect status_of(1).tags == "289/300" and status_of(1).forecast() - Clock.now() < 1m
   })
 }
 
@@ -597,8 +587,8 @@ test "airtime that's too little for a fragment is no progress in later hours eit
     while listener.tags_at(1).is_empty() { listener.listen_for(10m) }
 
     // The gate can use 2.250 seconds an hour, which carries one fragment of two tags.
-    expect status_of(1)[2] == "sf12" and status_of(1)[7] == "2/22"
-    expect forecast_of(1) - Clock.now() >= 9h
+    expect status_of(1) is Row { speed: "sf12", tags: "2/22", .. }
+    expect status_of(1).forecast() - Clock.now() >= 9h
   })
 }
 
@@ -612,11 +602,11 @@ test "after a restart, a list has no forecast until a gate is heard" {
     start([])
 
     expect upload(1, flock(300)) == "SAVED 1\n"
-    expect status_of(1)[1] == "active" and status_of(1)[7] == "0/300"
-    expect completion_of(1) == "not until it calls" and completion_of(2) == "yes"
+    expect status_of(1) is Row { state: "active", tags: "0/300", .. }
+    expect status_of(1).complete == "not until it calls" and status_of(2).complete == "yes"
 
     _ = call(1)
-    expect status_of(1)[7] == "0/300" and completion_of(1).starts_with("in ")
+    expect status_of(1).tags == "0/300" and status_of(1).has_forecast()
   })
 }
 
@@ -644,7 +634,7 @@ test "whatever came before, a new list has a forecast just when it goes out with
     }
 
     expect upload(1, flock(300)) == "SAVED 1\n"
-    shown = completion_of(1)
+    shown = status_of(1).complete
     goes_out = send("gateway", "", 1m).starts_with("SEND")
     expect if goes_out { shown.starts_with("in ") } else { shown == "not until it calls" }
   })
@@ -696,21 +686,13 @@ fn Relay.send_list(edit self, tags: [Tag]) {
   for line in send("gateway", "").lines() { @orders.push(line) }
 }
 
-// Gate 1's `tags`, `changes` and `complete`.
-fn progress() -> Text { "{status_of(1)[7..9].join(" ")} {completion_of(1)}" }
-
-fn seconds_in(cell: Str) -> F64 {
-  cell.trim_suffix("s").to_float() else panic("that isn't an airtime")
-}
-
-fn list_seconds() -> F64 { seconds_in(status_of(1)[9]) }
-
 fn with_3000_tags(allowance: Str = "1h", scenario: fn(edit Relay)) {
   with_server(allowance, () => {
     var relay = Relay {}
     relay.send_list(flock(3_000))
     relay.catch_up()
-    expect progress() == "3000/3000 whole yes" and status_of(1)[2] == "sf7"
+    expect status_of(1) is Row { tags: "3000/3000", changes: "whole", complete: "yes", .. }
+    expect status_of(1).speed == "sf7"
     relay.aired.clear()
     scenario(edit relay)
   })
@@ -719,9 +701,11 @@ fn with_3000_tags(allowance: Str = "1h", scenario: fn(edit Relay)) {
 test "one more tag takes one short fragment" {
   with_3000_tags(allowance: "36s", (edit relay) => {
     relay.send_list(flock(3_001))
-    expect progress().starts_with("0/3001 0/1 in ") and forecast_of(1) - Clock.now() < 1m
+    expect status_of(1) is Row { tags: "0/3001", changes: "0/1", .. }
+    expect status_of(1).has_forecast() and status_of(1).forecast() - Clock.now() < 1m
     relay.pass_on(relay.air_next())
-    expect progress() == "3001/3001 1/1 yes" and list_seconds() < 0.1
+    expect status_of(1) is Row { tags: "3001/3001", changes: "1/1", complete: "yes", .. }
+    expect seconds_in(status_of(1).airtime) < 0.1
     expect relay.yard.sorting_by == flock(3_001)
   })
 }
@@ -730,22 +714,25 @@ test "tags are added and removed together, and the same tags in another order se
   with_3000_tags(scenario: (edit relay) => {
     relay.send_list(flock(3_015, first: 26).reversed())
     relay.air_all()
-    expect progress() == "3015/3015 65/65 yes" and list_seconds() < 1.0
+    expect status_of(1) is Row { tags: "3015/3015", changes: "65/65", complete: "yes", .. }
+    expect seconds_in(status_of(1).airtime) < 1.0
     expect relay.yard.sorting_by == flock(3_015, first: 26)
 
-    cells = status_of(1)
+    before = status_of(1)
     relay.send_list(flock(3_015, first: 26))
     relay.pass_on(relay.report())
-    expect relay.orders.is_empty() and send("gateway", "", 2m) == "" and status_of(1) == cells
+    expect relay.orders.is_empty() and send("gateway", "", 2m) == "" and status_of(1) == before
   })
 }
 
 test "changes are sent only if there are fewer of them than tags" {
   with_3000_tags(scenario: (edit relay) => {
-    (first, cells) = each((1_500, "1501/1501 1499/1499 yes"), (1_501, "1500/1500 whole yes"))
-    relay.send_list(flock(3_001 - first, first))
+    (first, size, changes) = each((1_500, 1_501, "1499/1499"), (1_501, 1_500, "whole"))
+    relay.send_list(flock(size, first))
     relay.air_all()
-    expect progress() == cells and relay.yard.sorting_by == flock(3_001 - first, first)
+    row = status_of(1)
+    expect row.tags == "{size}/{size}" and row.changes == changes and row.complete == "yes"
+    expect relay.yard.sorting_by == flock(size, first)
   })
 }
 
@@ -761,18 +748,21 @@ test "a restart keeps the progress of changes, and the list that the next are co
     held = relay.begin_200_changes()
     power_loss()
     start([])
-    expect held > 0 and progress() == "0/3200 {held}/200 not until it calls"
+    expect held > 0 and status_of(1).changes == "{held}/200"
+    expect status_of(1) is Row { tags: "0/3200", complete: "not until it calls", .. }
     expect relay.yard.sorting_by == flock(3_000)
 
     if each(true, false) {
       tags = flock(2_999, first: 2) + flock(1, first: 5_000)
       relay.send_list(tags)
       relay.catch_up()
-      expect progress() == "3000/3000 2/2 yes" and relay.yard.sorting_by == tags
+      expect status_of(1) is Row { tags: "3000/3000", changes: "2/2", complete: "yes", .. }
+      expect relay.yard.sorting_by == tags
     } else {
       relay.catch_up()
       expect relay.aired[1].fragment.offset == relay.aired[0].fragment.end()
-      expect progress() == "3200/3200 200/200 yes" and relay.yard.sorting_by == flock(3_200)
+      expect status_of(1) is Row { tags: "3200/3200", changes: "200/200", complete: "yes", .. }
+      expect relay.yard.sorting_by == flock(3_200)
     }
   })
 }
@@ -782,11 +772,13 @@ test "going back to the list that the gate sorts by puts no tag on the air, but 
     base = relay.yard.list_number else panic("the gate has a list")
     _ = relay.begin_200_changes()
     relay.send_list(flock(3_000))
-    expect progress().starts_with("0/3000 0/0 in ")
+    expect status_of(1) is Row { tags: "0/3000", changes: "0/0", .. }
+    expect status_of(1).has_forecast()
 
     relay.catch_up()
     expect relay.aired.size == 2 and relay.aired[1].fragment.tags == [Int(base)]
-    expect progress() == "3000/3000 0/0 yes" and relay.yard.sorting_by == flock(3_000)
+    expect status_of(1) is Row { tags: "3000/3000", changes: "0/0", complete: "yes", .. }
+    expect relay.yard.sorting_by == flock(3_000)
   })
 }
 
@@ -797,31 +789,34 @@ test "a late report doesn't confirm a list that the gate has moved on from" {
     _ = relay.air_next()
     relay.send_list(flock(3_000))
     relay.pass_on(early)
-    expect progress().starts_with("0/3000 0/0 in ")
+    expect status_of(1) is Row { tags: "0/3000", changes: "0/0", .. }
+    expect status_of(1).has_forecast()
 
     // The gate hears that there are no changes from a list that it no longer sorts by.
     relay.orders.push(send("gateway", "", 10s))
     relay.pass_on(relay.air_next())
-    expect progress().starts_with("0/3000 whole in ") and relay.yard.sorting_by == flock(3_001)
+    expect status_of(1) is Row { tags: "0/3000", changes: "whole", .. }
+    expect status_of(1).has_forecast() and relay.yard.sorting_by == flock(3_001)
     relay.pass_on(early)
-    expect completion_of(1) != "yes"
+    expect status_of(1).complete != "yes"
 
     relay.catch_up()
-    expect progress() == "3000/3000 whole yes" and relay.yard.sorting_by == flock(3_000)
+    expect status_of(1) is Row { tags: "3000/3000", changes: "whole", complete: "yes", .. }
+    expect relay.yard.sorting_by == flock(3_000)
   })
 }
 
 test "a gate that loses its memory partway through changes is sent the whole list" {
   with_3000_tags(scenario: (edit relay) => {
-    earlier = list_seconds()
+    earlier = seconds_in(status_of(1).airtime)
     _ = relay.begin_200_changes()
     relay.yard = Yard(1, 1.0, seed: 1)
     relay.catch_up()
-    expect progress() == "3200/3200 whole yes"
+    expect status_of(1) is Row { tags: "3200/3200", changes: "whole", complete: "yes", .. }
     expect relay.yard.sorting_by == flock(3_200) and relay.yard.lists_finished == 1
 
     // The list's airtime includes the changes that were given up.
-    expect status_of(1)[5] == "{(earlier + list_seconds()).to_fixed(3)}s"
+    expect status_of(1).hour == "{(earlier + seconds_in(status_of(1).airtime)).to_fixed(3)}s"
   })
 }
 
@@ -833,7 +828,8 @@ test "a gate that sends only short reports is sent whole lists" {
     for size in [3_000, 3_001] {
       expect upload(1, flock(size), size: size) == "SAVED 1\n"
       listener.listen_for(2m)
-      expect progress() == "{size}/{size} whole yes" and listener.tags_at(1) == flock(size)
+      expect status_of(1) is Row { changes: "whole", complete: "yes", .. }
+      expect status_of(1).tags == "{size}/{size}" and listener.tags_at(1) == flock(size)
     }
   })
 }
@@ -848,17 +844,12 @@ test "the gateway writes the list that changes lead to, in ascending order" {
       wait(1m)
     }
 
-    expect progress() == "3015/3015 65/65 yes"
+    expect status_of(1) is Row { tags: "3015/3015", changes: "65/65", complete: "yes", .. }
     expect read_file("yards/gate-1.txt") == list_text(flock(3_015, first: 26))
   })
 }
 
 // ## Retiring
-
-// The numbers of the gates that have rows in the status.
-fn rows() -> List<Text> {
-  send("office", "STATUS").lines()[2..].map(line => "{line.cut(' ').0}")
-}
 
 fn retire(gate: GateId, number: u32 = 1) -> Text {
   send("office", Request.retire(gate, number).line(), 5s)
@@ -872,12 +863,12 @@ test "a gate is retired whether it's active, stalled, silent or unheard" {
     wait(pause, jumps: 60)
     while send("gateway", "") != "" {}  // These are the frames that went unanswered.
 
-    expect status_of(7)[1] == kind and retire(7) == "SAVED 1\n" and rows().is_empty()
+    expect status_of(7).state == kind and retire(7) == "SAVED 1\n" and read_status().rows.is_empty()
     expect send("gateway", "", 2m) == ""
 
     power_loss()
     start([])
-    expect rows().is_empty()
+    expect read_status().rows.is_empty()
   })
 }
 
@@ -888,7 +879,7 @@ test "a retirement that can't be read gets no reply, and changes nothing" {
       expect send("office", junk) == ""
     }
 
-    expect rows() == ["0"]
+    expect read_status().gates() == [0]
   })
 }
 
@@ -900,7 +891,7 @@ test "a late copy of an upload doesn't bring back a retired gate" {
       start([])
     }
 
-    expect upload(7, flock(5)) == "SAVED 1\n" and rows().is_empty()
+    expect upload(7, flock(5)) == "SAVED 1\n" and read_status().rows.is_empty()
   })
 }
 
@@ -915,7 +906,7 @@ test "a late copy of a retirement doesn't undo a later call or list, even if the
     }
 
     expect retire(7, 11) == "SAVED 11\n" and retire(7, 12) == "SAVED 12\n"
-    expect status_of(7)[1] == "active" and status_of(7)[7] == "0/5"
+    expect status_of(7) is Row { state: "active", tags: "0/5", .. }
   })
 }
 
@@ -924,7 +915,9 @@ test "a frame that's lost as its gate is retired isn't counted against a new gat
     expect upload(7, flock(100)) == "SAVED 1\n"
     _ = fragment_in(call(7))
     expect retire(7) == "SAVED 1\n" and call(7) == "" and send("gateway", "", 1m) == ""
-    expect status_of(7) == "7 active sf7 27 0/0 0.277s 17.723s - - - -".words().map(it => "{it}")
+    expect status_of(7) is Row { state: "active", speed: "sf7", size: "27", lost: "0/0", .. }
+    expect status_of(7) is Row { hour: "0.277s", reserved: "17.723s", .. }
+    expect status_of(7) is Row { tags: "-", changes: "-", airtime: "-", complete: "-", .. }
   })
 }
 
@@ -959,7 +952,7 @@ test "a gate keeps its reserve when another is retired, through a power loss" {
     expect retire(4) == "SAVED 1\n"
     power_loss()
     start([])
-    expect send("office", "STATUS").contains("share 3.000s") and status_of(3)[6] == "2.000s"
+    expect read_status().share == "3.000s" and status_of(3).reserved == "2.000s"
 
     // These take nearly all of gate 3's 2 seconds, after gate 1 has had all that it can get.
     expect upload(1, flock(1_000)) == "SAVED 1\n"
@@ -986,9 +979,10 @@ test "offices that retire gates and send lists at once leave each gate whole or 
       tasks.map_index(requests.size, i => send("office-{i}", requests[i].line(), 5s))
     })
 
-    expect receipts.all(it => it == "SAVED 5\n") and status_of(3)[7] == "0/6"
-    expect rows() == ["3"]
-      or (rows() == ["2", "3"] and status_of(2)[1] == "unheard" and status_of(2)[7] == "0/4")
+    expect receipts.all(it => it == "SAVED 5\n") and status_of(3).tags == "0/6"
+    expect read_status().gates() == [3]
+      or (read_status().gates() == [2, 3]
+        and status_of(2) is Row { state: "unheard", tags: "0/4", .. })
   })
 }
 
@@ -1004,20 +998,20 @@ fn office_sends(gate: GateId, tags: [Tag]) {
   expect run_command("--port 8090 send {gate} ewes.txt").exit_code == 0
 }
 
-fn first_line() -> Text { "{send("office", "STATUS").lines()[0]}" }
-
 test "retiring one of three gates leaves the others larger shares, even after a crash" {
   with_server(() => {
     for gate in [1, 2, 3] { _ = call(u8(gate)) }
-    expect first_line().contains("share 6.000s")
+    expect read_status().share == "6.000s"
     office_retires(3)
-    expect rows() == ["1", "2"] and status_of(1)[6] == "9.000s" and status_of(2)[6] == "9.000s"
-    expect first_line().ends_with("share 9.000s, spare 18.000s")
+    expect read_status().gates() == [1, 2]
+      and status_of(1).reserved == "9.000s"
+      and status_of(2).reserved == "9.000s"
+    expect read_status() is Status { share: "9.000s", spare: "18.000s", .. }
 
-    report = send("office", "STATUS")
+    before = read_status()
     if each(false, true) { power_loss() } else { kill() }
     start([])
-    expect send("office", "STATUS") == report
+    expect read_status() == before
   })
 }
 
@@ -1025,14 +1019,14 @@ test "a mistyped number's list is retired, and retiring a gate with no row chang
   with_server(() => {
     for gate in [1, 2] { _ = call(u8(gate)) }
     office_sends(9, flock(10))
-    expect status_of(9)[1] == "unheard" and first_line().contains("share 9.000s")
+    expect status_of(9).state == "unheard" and read_status().share == "9.000s"
     office_retires(9)
-    expect rows() == ["1", "2"] and first_line().contains("share 9.000s")
+    expect read_status().gates() == [1, 2] and read_status().share == "9.000s"
 
-    report = send("office", "STATUS")
+    before = read_status()
     for gate in [9, 200] {
       office_retires(u8(gate))
-      expect send("office", "STATUS") == report
+      expect read_status() == before
     }
   })
 }
@@ -1041,8 +1035,8 @@ test "a retired gate that calls again is a new gate" {
   with_server(() => {
     for gate in [1, 2, 3] { _ = call(u8(gate)) }
     office_retires(3)
-    expect call(3) == "" and first_line().contains("share 6.000s")
-    expect status_of(3)[1] == "active" and status_of(3)[4] == "0/0" and status_of(3)[7] == "-"
+    expect call(3) == "" and read_status().share == "6.000s"
+    expect status_of(3) is Row { state: "active", lost: "0/0", tags: "-", .. }
     expect send("gateway", "", 2m) == ""
   })
 }
@@ -1055,7 +1049,7 @@ test "a gate that's retired while a fragment is unanswered is sent nothing more"
     _ = call(1, first.list, first.end())
     expect fragment_in(send("gateway", "", 1s)).offset == first.end()
     office_retires(1)
-    expect send("gateway", "", 5m) == "" and rows().is_empty()
+    expect send("gateway", "", 5m) == "" and read_status().rows.is_empty()
   })
 }
 
@@ -1064,7 +1058,7 @@ fn relay_with_100_tags() -> Relay {
   var relay = Relay {}
   office_sends(1, flock(100))
   relay.catch_up()
-  expect progress() == "100/100 whole yes"
+  expect status_of(1) is Row { tags: "100/100", changes: "whole", complete: "yes", .. }
   relay
 }
 
@@ -1073,10 +1067,12 @@ test "a retired gate is sent the whole of a list that it already sorts by" {
     var relay = relay_with_100_tags()
     office_retires(1)
     office_sends(1, flock(100))
-    expect status_of(1)[1] == "unheard" and progress() == "0/100 whole not until it calls"
+    expect status_of(1).state == "unheard"
+      and status_of(1)
+        is Row { tags: "0/100", changes: "whole", complete: "not until it calls", .. }
 
     relay.catch_up()
-    expect progress() == "100/100 whole yes"
+    expect status_of(1) is Row { tags: "100/100", changes: "whole", complete: "yes", .. }
     expect relay.yard.sorting_by == flock(100) and relay.yard.lists_finished == 2
   })
 }
@@ -1086,11 +1082,12 @@ test "a gate keeps its list when another is retired, and is then sent only its c
     for gate in [1, 2] { _ = call(u8(gate)) }
     var relay = relay_with_100_tags()
     office_retires(2)
-    expect progress() == "100/100 whole yes"
+    expect status_of(1) is Row { tags: "100/100", changes: "whole", complete: "yes", .. }
 
     relay.send_list(flock(101))
     relay.air_all()
-    expect progress() == "101/101 1/1 yes" and relay.yard.sorting_by == flock(101)
+    expect status_of(1) is Row { tags: "101/101", changes: "1/1", complete: "yes", .. }
+    expect relay.yard.sorting_by == flock(101)
   })
 }
 
@@ -1120,8 +1117,8 @@ test "whatever fails, a gate that the office is told is retired is gone, and no 
     ran = simulate(() => run_command("--port 8090 retire 7"))
     power_loss()
     start([])
-    expect rows() == ["1"] or (ran.exit_code != 0 and status_of(7)[7] == "0/100")
-    expect progress() == "100/100 whole yes"
+    expect read_status().gates() == [1] or (ran.exit_code != 0 and status_of(7).tags == "0/100")
+    expect status_of(1) is Row { tags: "100/100", changes: "whole", complete: "yes", .. }
   })
 }
 
@@ -1149,8 +1146,9 @@ test "a gateway that takes up to 5 seconds to start each frame loses nothing" {
     relay.send_list(flock(300))
     while not relay.orders.is_empty() { relay.pass_on(relay.air_late(delay)) }
 
-    expect relay.has_aired_once(flock(300)) and status_of(1)[4] == "0/{relay.aired.size}"
-    expect progress() == "300/300 whole yes" and list_seconds() < 4.0
+    expect relay.has_aired_once(flock(300)) and status_of(1).lost == "0/{relay.aired.size}"
+    expect status_of(1) is Row { tags: "300/300", changes: "whole", complete: "yes", .. }
+    expect seconds_in(status_of(1).airtime) < 4.0
   })
 }
 
@@ -1181,7 +1179,8 @@ test "a fragment that's acknowledged in time never counts as lost" (
       }
     }
 
-    expect status_of(1)[4] == "{lost}/{lost + relay.aired.size}" and progress().ends_with("yes")
+    expect status_of(1).lost == "{lost}/{lost + relay.aired.size}"
+      and status_of(1).complete == "yes"
   })
 }
 
@@ -1208,7 +1207,8 @@ test "an acknowledgment that comes in time counts, even if the server is held up
     wait(20s)
     running.signal(:cont)
     wait(1s)
-    expect status_of(1)[4] == "0/1" and progress() == "5/5 whole yes"
+    expect status_of(1).lost == "0/1"
+      and status_of(1) is Row { tags: "5/5", changes: "whole", complete: "yes", .. }
   })
 }
 
@@ -1217,7 +1217,7 @@ test "no list is forecast for before a lost fragment has been noticed" {
     expect call(1) == "" and call(2) == "" and upload(1, flock(5)) == "SAVED 1\n"
     _ = fragment_in(send("gateway", ""))
     expect upload(2, flock(5)) == "SAVED 1\n"
-    due = min(forecast_of(1), forecast_of(2))
+    due = min(status_of(1).forecast(), status_of(2).forecast())
     _ = fragment_in(send("gateway", "", 1m))
     expect Clock.now() <= due
   })
@@ -1261,13 +1261,14 @@ test "after a short outage a gate is tried at its old speed, and goes on at that
   with_server(() => {
     lost = each(5, 3, 4)
     var relay = relay_after_losing(lost)
-    expect (status_of(1)[1] == "stalled") == (lost == 5) and relay.next_speed() != :sf7
+    expect (status_of(1).state == "stalled") == (lost == 5) and relay.next_speed() != :sf7
     relay.pass_on(if lost == 5 { relay.report() } else { relay.air_late(0s) })
     expect relay.next_speed() == :sf7
 
     relay.air_all()
-    expect progress() == "300/300 whole yes" and list_seconds() < 13.0
-    expect status_of(1)[2] == "sf7" and status_of(1)[4] == "{lost}/{lost + relay.aired.size}"
+    expect status_of(1) is Row { tags: "300/300", changes: "whole", complete: "yes", .. }
+    expect seconds_in(status_of(1).airtime) < 13.0
+    expect status_of(1).speed == "sf7" and status_of(1).lost == "{lost}/{lost + relay.aired.size}"
   })
 }
 
@@ -1287,7 +1288,7 @@ test "a gate whose signal has really faded is tried at its old speed just once" 
     }
 
     expect speeds[..2] == [:sf7, :sf12] and speeds.count(it => it == :sf7) == 1
-    expect progress() == "300/300 whole yes"
+    expect status_of(1) is Row { tags: "300/300", changes: "whole", complete: "yes", .. }
   })
 }
 
@@ -1310,7 +1311,7 @@ test "a gate that calls every 30 minutes gets its list, while another has a long
       listener.listen_until(1m * (minutes + 1))
     }
 
-    expect completion_of(2) == "yes" and listener.tags_at(2) == flock(100)
+    expect status_of(2).complete == "yes" and listener.tags_at(2) == flock(100)
     expect busiest_hour(listener.aired) <= 36_000
   })
 }
@@ -1321,13 +1322,14 @@ test "a silent gate's share isn't spare for two hours, while it has a list comin
     var listener = Listener { began: Clock.monotonic(), calling: [1] }
     _ = call(2)
     listener.listen_until(20m)
-    expect status_of(2)[1] == "silent" and first_line().ends_with("share 9.000s, spare 27.000s")
+    expect status_of(2).state == "silent"
+    expect read_status() is Status { share: "9.000s", spare: "27.000s", .. }
 
     office_sends(2, flock(100))
     for (time, spare) in [(20m, "18.000s"), (119m, "18.000s"), (121m, "27.000s")] {
       listener.listen_until(time)
-      expect first_line().ends_with("spare {spare}") and status_of(1)[6] == "9.000s"
-      expect status_of(2)[1] == "silent" and completion_of(2) == "not until it calls"
+      expect read_status().spare == spare and status_of(1).reserved == "9.000s"
+      expect status_of(2) is Row { state: "silent", complete: "not until it calls", .. }
       expect listener.aired.is_empty()
     }
   })
@@ -1343,7 +1345,7 @@ test "a kept share is lent out as soon as its two hours are up, and is forecast 
     office_sends(2, flock(100))
     office_sends(1, flock(320))
     listener.listen_until(119m + 10s)
-    expect 2_500 < listener.airtime_of(1) <= 3_000 and 0s <= forecast_of(1) - due <= 10s
+    expect 2_500 < listener.airtime_of(1) <= 3_000 and 0s <= status_of(1).forecast() - due <= 10s
 
     _ = fragment_in(send("gateway", "", 2m))
     expect 0s <= Clock.now() - due <= 1s

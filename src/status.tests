@@ -3,6 +3,7 @@ import ./link { Setting }
 import ./radio { hour }
 import ./testing/fixtures { flock }
 import ./testing/station { Station, station_with }
+import ./testing/status_table { Row, parse_status }
 
 const noon = Moment.from_seconds(1_799_323_200)
 
@@ -35,15 +36,15 @@ test "changes are counted as they arrive, and the list's tags only once they all
   state.set_list(1, flock(100), 1)
   state.hear(Report { gate: 1, list: 1, held: 100, sorts_by: 1 }, 0)
   state.set_list(1, flock(165), 2)
-  (held, sorts_by, cells) = each(
-    (0, 1, "0/165 0/65"),
-    (1, 1, "0/165 0/65"),
-    (28, 1, "0/165 27/65"),
-    (66, 2, "165/165 65/65"),
+  (held, sorts_by, tags_shown, changes_shown) = each(
+    (0, 1, "0/165", "0/65"),
+    (1, 1, "0/165", "0/65"),
+    (28, 1, "0/165", "27/65"),
+    (66, 2, "165/165", "65/65"),
   )
   state.hear(Report { gate: 1, list: 2, held, kind: :changes, sorts_by: u32(sorts_by) }, 0)
-  line = report(state, 36_000, 0, noon, has_gateway: true).lines()[2]
-  expect line.words().list()[7..9].join(" ") == cells
+  row = parse_status(report(state, 36_000, 0, noon, has_gateway: true)).row(1)
+  expect row.tags == tags_shown and row.changes == changes_shown
 }
 
 test "a stalled gate's list isn't said to be seconds from complete" {
@@ -53,9 +54,8 @@ test "a stalled gate's list isn't said to be seconds from complete" {
   station.yards[0].distance = 500.0
   station.run_for(10 * minute)
 
-  line = report(station.state, 36_000, station.now, noon, has_gateway: true).lines()[2]
-  expect line.contains(" stalled ")
-  expect line.ends_with("not until it calls")
+  text = report(station.state, 36_000, station.now, noon, has_gateway: true)
+  expect parse_status(text).row(0) is Row { state: "stalled", complete: "not until it calls", .. }
 }
 
 expect forecast_text(1_500, noon) == "in 2s, at 2027-01-07T12:00:02Z"
@@ -65,11 +65,11 @@ expect forecast_text(1 << 60, noon) == "in over a year"
 // ## Small allowances
 
 fn setting_shown(station: Station) -> Setting {
-  line = report(station.state, station.allowance, station.now, noon, has_gateway: false).lines()[2]
-  cells = line.words().list()
+  text = report(station.state, station.allowance, station.now, noon, has_gateway: false)
+  row = parse_status(text).row(1)
   Setting {
-    speed: radio.Speed.from_name(cells[2]) else panic("that isn't a speed"),
-    tags: cells[3].to_int() else panic("that isn't a size"),
+    speed: radio.Speed.from_name(row.speed) else panic("that isn't a speed"),
+    tags: row.size.to_int() else panic("that isn't a size"),
   }
 }
 
