@@ -4,41 +4,19 @@ import server/scenarios {
   checkpoint, kill, move_clock, power_loss, read_file, udp_listen_at, run_command, start_command,
   write_file, send_sigterm, set_disk_fault, start, udp_connect_to, wait, write_bytes,
 }
-import ./assembly { Assembly }
 import ./frames { Fragment, GateId, Report, TagCount }
-import ./ledger { Booking }
 import ./protocol { Request }
 import ./testing/fixtures { busiest_hour, flock }
 import ./testing/status_table { Row, Status, parse_status, seconds_in }
+import ./testing/fake_gateways { Listener, Relay, listener_with_gate_2_distant }
+import ./testing/scene {
+  call, fragment_in, list_text, office_retires, office_sends, read_status, retire, send, status_of,
+  upload, with_server,
+}
 import ./tags { Tag, tag_text }
 import ./radio
 
 with scenarios
-
-fn with_server(allowance: Str = "36s", scenario: fn()) {
-  scenarios.run(main, settings: ["--port", "8090", "serve", "--allowance", allowance], () => {
-    udp_connect_to("gateway", 8090)
-    udp_connect_to("office", 8090)
-    scenario()
-  })
-}
-
-// Sends a datagram, unless it's empty, and returns the next one that arrives within the limit.
-fn send(client: Str, text: Str, limit: Duration = 100ms) -> Text {
-  write_bytes(client, text, limit).bytes().utf8_lossy()
-}
-
-fn call(gate: GateId, list: u32 = 0, held: TagCount = 0) -> Text {
-  send("gateway", Request.heard(Report { gate, list, held }).line())
-}
-
-fn upload(gate: GateId, tags: [Tag], offset: TagCount = 0, size: Size = 1_000) -> Text {
-  send("office", Request.upload(frames.cut(gate, 1, tags, offset, size)).line(), 5s)
-}
-
-fn read_status() -> Status { parse_status(send("office", "STATUS")) }
-
-fn status_of(gate: GateId) -> Row { read_status().row(gate) }
 
 test "a gate is active for 15 minutes after it calls, even across a restart" {
   with_server(() => {
@@ -174,65 +152,13 @@ test "lists that are uploaded at once under one number each reach their own gate
     power_loss()
     start([])
 
-    var listener = Listener { began: Clock.monotonic(), calling: [0, 1, 2] }
+    var listener = Listener([0, 1, 2])
     listener.listen_for(1m)
     for i in 0..3 { expect listener.tags_at(u8(i)) == flock(5, first: 100 * i) }
   })
 }
 
 // ## Transmitting
-
-fn fragment_in(text: Str) -> Fragment {
-  order = protocol.parse_order(text) else panic("that isn't an order")
-  frames.decode_fragment(order.frame) else panic("that isn't a fragment")
-}
-
-// It hears every frame at this speed or a sturdier one, and no other.
-data FakeGate { fastest: radio.Speed = :sf7, held: Assembly = Assembly() }
-
-// The test plays the gateway and its gates, and keeps its own record of what goes on the air.
-data Listener {
-  began: MonotonicTime,
-  calling: List<GateId> = [7],
-  gates: List<FakeGate> = List.filled(8, FakeGate {}),
-  delay: Duration = 0s,  // How long it takes to start each frame.
-  calls: Size = 0,
-  seen: Set<Int> = Set(),
-  aired: List<Booking> = [],
-}
-
-fn Listener.tags_at(self, gate: GateId) -> List<Tag> { @gates[gate].held.tags }
-
-fn Listener.airtime_of(self, gate: GateId) -> Int {
-  @aired.sum(it => if it.gate == gate { it.airtime } else { 0 })
-}
-
-// Returns the gate that heard the order's frame, if one did.
-fn Listener.air(edit self, line: Str) -> GateId? {
-  order = try protocol.parse_order(line)
-  if not @seen.add(order.number) { return none }
-  if @delay > 0s { wait(@delay) }
-  fragment = fragment_in(line)
-  airtime = radio.airtime(order.speed, order.frame.size)
-  @aired.push(Booking { gate: fragment.gate, start: (Clock.monotonic() - @began).ms(), airtime })
-  edit gate = @gates[fragment.gate]
-  if not @calling.has(fragment.gate) or Int(order.speed) < Int(gate.fastest) { return none }
-  gate.held.accept(fragment)
-  fragment.gate
-}
-
-// A gate reports after each fragment that it hears. Otherwise they call in turn, every 20 seconds.
-fn Listener.listen_for(edit self, time: Duration) {
-  until = Clock.monotonic() + time
-  var answering: GateId? = none
-  while Clock.monotonic() < until {
-    if answering is none { @calls += 1 }
-    gate = answering.take() else @calling[@calls % @calling.size]
-    report = Report { gate, list: @gates[gate].held.list, held: @gates[gate].held.tags.size }
-    text = send("gateway", Request.heard(report).line(), 20s)
-    for line in text.lines() { answering = @air(line) }
-  }
-}
 
 test "a list goes out once its gate calls, and is complete only when all of it is acknowledged" {
   with_server(() => {
@@ -253,7 +179,7 @@ test "a list goes out once its gate calls, and is complete only when all of it i
 
 test "a server that has lost its data doesn't take the list that a gate holds for a new one" {
   with_server(() => {
-    var listener = Listener { began: Clock.monotonic() }
+    var listener = Listener([7])
     expect upload(7, flock(5)) == "SAVED 1\n"
     listener.listen_for(1m)
     kill()
@@ -281,7 +207,7 @@ test "neither a power loss nor a change of date gives the radio more airtime" {
   set_time_limit(120s)
   with_server(allowance: "4s", () => {
     expect upload(7, flock(700)) == "SAVED 1\n"
-    var listener = Listener { began: Clock.monotonic() }
+    var listener = Listener([7])
     listener.listen_for(5m)
     sent = listener.aired.size
     expect busiest_hour(listener.aired) > 3_500
@@ -314,7 +240,7 @@ test "whatever fails, the allowance holds and a saved list arrives intact" {
   set_time_limit(120s)
   with_server(allowance: "3s", () => {
     expect upload(7, flock(320)) == "SAVED 1\n"
-    var listener = Listener { began: Clock.monotonic() }
+    var listener = Listener([7])
     simulate(() => listener.listen_for(1s))
     listener.listen_for(1m)
     expect 0 < listener.tags_at(7).size < 320
@@ -331,19 +257,12 @@ test "whatever fails, the allowance holds and a saved list arrives intact" {
 
 // ## Several gates
 
-// Gate 2 is distant, and the others are near.
-fn listener_for(calling: List<GateId>) -> Listener {
-  var listener = Listener { began: Clock.monotonic(), calling }
-  listener.gates[2].fastest = :sf11
-  listener
-}
-
 const longest_near_frame = 400
 
 test "a gate's share is kept for over an hour, while a distant and a near one take the rest" {
   set_time_limit(120s)
   with_server(allowance: "12s", () => {
-    var listener = listener_for(each<List<GateId>>([1, 2, 3], [3, 1, 2]))
+    var listener = listener_with_gate_2_distant(each<List<GateId>>([1, 2, 3], [3, 1, 2]))
     listener.listen_for(1m)
     expect upload(2, flock(1_000)) == "SAVED 1\n" and upload(3, flock(1_000)) == "SAVED 1\n"
     listener.listen_for(40m)
@@ -364,7 +283,7 @@ test "a gate's share is kept for over an hour, while a distant and a near one ta
 test "a gate keeps its reserve while others fall silent, come back and join" {
   set_time_limit(120s)
   with_server(allowance: "24s", () => {
-    var listener = listener_for([5, 1, 2, 3])
+    var listener = listener_with_gate_2_distant([5, 1, 2, 3])
     listener.listen_for(2m)
     listener.calling = [5, 2, 3]
     listener.listen_for(16m)
@@ -403,7 +322,7 @@ test "a gate keeps its reserve while others fall silent, come back and join" {
 test "whatever fails, gates that compete stay within the allowance and out of another's reserve" {
   set_time_limit(120s)
   with_server(allowance: "3s", () => {
-    var listener = listener_for([1, 2, 3])
+    var listener = listener_with_gate_2_distant([1, 2, 3])
     listener.listen_for(1m)
     expect upload(2, flock(400)) == "SAVED 1\n" and upload(3, flock(400)) == "SAVED 1\n"
     simulate(() => listener.listen_for(1s))
@@ -418,8 +337,6 @@ test "whatever fails, gates that compete stay within the allowance and out of an
 
 // ## The office's commands
 
-fn list_text(tags: [Tag]) -> Text { tags.map(tag => "{tag_text(tag)}\n").join("") }
-
 test "the office sends a long list, sees it in the status, and its gate gets it" {
   with_server(() => {
     write_file("ewes.txt", list_text(flock(1_234)))
@@ -427,7 +344,7 @@ test "the office sends a long list, sees it in the status, and its gate gets it"
     expect sent.exit_code == 0 and sent.stdout == "saved 1,234 tags for gate 7\n"
     expect run_command("--port 8090 status").stdout.contains(" 0/1234 ")
 
-    var listener = Listener { began: Clock.monotonic() }
+    var listener = Listener([7])
     listener.listen_for(1m)
     expect listener.tags_at(7) == flock(1_234)
   })
@@ -580,7 +497,7 @@ test "a last fragment that can go now is forecast in seconds" {
 test "airtime that's too little for a fragment is no progress in later hours either" {
   set_time_limit(120s)
   with_server(allowance: "3s", () => {
-    var listener = Listener { began: Clock.monotonic(), calling: [1, 2] }
+    var listener = Listener([1, 2])
     listener.gates[1].fastest = :sf12
     listener.listen_for(1m)
     expect upload(1, flock(22)) == "SAVED 1\n"
@@ -641,50 +558,6 @@ test "whatever came before, a new list has a forecast just when it goes out with
 }
 
 // ## Changes
-
-// The test plays the gateway for a simulated gate 1, and loses only what it means to.
-data Relay {
-  yard: Yard = Yard(1, 1.0, seed: 1),
-  orders: List<Text> = [],  // Those that haven't been aired yet.
-  aired: List<frames.Frame> = [],
-}
-
-fn Relay.pass_on(edit self, report: Report) {
-  for line in send("gateway", Request.heard(report).line(), 500ms).lines() { @orders.push(line) }
-}
-
-fn Relay.report(edit self) -> Report {
-  loop {
-    if @yard.call() is some(report) { return report }
-  }
-}
-
-// Returns the gate's acknowledgment.
-fn Relay.air_next(edit self) -> Report {
-  order = protocol.parse_order(@orders.remove(0)) else panic("that isn't an order")
-  @aired.push(frames.decode_frame(order.frame) else panic("that isn't a frame"))
-  wait(Duration.from_ms(radio.airtime(order.speed, order.frame.size)))
-  loop {
-    if @yard.listen(order.speed, order.frame) is some(report) { return report }
-  }
-}
-
-fn Relay.air_all(edit self) {
-  while not @orders.is_empty() { @pass_on(@air_next()) }
-}
-
-// The gate has missed any orders so far. It calls, and hears all that the server then sends.
-fn Relay.catch_up(edit self) {
-  @orders.clear()
-  @pass_on(@report())
-  if @orders.is_empty() { @orders.push(send("gateway", "", 10s)) }
-  @air_all()
-}
-
-fn Relay.send_list(edit self, tags: [Tag]) {
-  expect upload(1, tags, size: tags.size) == "SAVED 1\n"
-  for line in send("gateway", "").lines() { @orders.push(line) }
-}
 
 fn with_3000_tags(allowance: Str = "1h", scenario: fn(edit Relay)) {
   with_server(allowance, () => {
@@ -824,7 +697,7 @@ test "a gate that sends only short reports is sent whole lists" {
   set_time_limit(120s)
   with_server(allowance: "1h", () => {
     // A listener panics at any frame that isn't a fragment of a whole list.
-    var listener = Listener { began: Clock.monotonic(), calling: [1] }
+    var listener = Listener([1])
     for size in [3_000, 3_001] {
       expect upload(1, flock(size), size: size) == "SAVED 1\n"
       listener.listen_for(2m)
@@ -850,10 +723,6 @@ test "the gateway writes the list that changes lead to, in ascending order" {
 }
 
 // ## Retiring
-
-fn retire(gate: GateId, number: u32 = 1) -> Text {
-  send("office", Request.retire(gate, number).line(), 5s)
-}
 
 test "a gate is retired whether it's active, stalled, silent or unheard" {
   with_server(() => {
@@ -923,7 +792,7 @@ test "a frame that's lost as its gate is retired isn't counted against a new gat
 
 test "retiring a gate gives the allowance nothing back, and frees its reserve at once" {
   with_server(allowance: "4s", () => {
-    var listener = listener_for([1, 3])
+    var listener = Listener([1, 3])
     listener.listen_for(1m)
     expect upload(1, flock(1_000)) == "SAVED 1\n"
     listener.listen_for(2m)
@@ -944,7 +813,7 @@ test "retiring a gate gives the allowance nothing back, and frees its reserve at
 test "a gate keeps its reserve when another is retired, through a power loss" {
   set_time_limit(120s)
   with_server(allowance: "12s", () => {
-    var listener = listener_for([1, 3, 4])
+    var listener = Listener([1, 3, 4])
     for gate in listener.calling { _ = call(gate) }
     expect upload(4, flock(1_000)) == "SAVED 1\n"
     listener.listen_for(2m)
@@ -987,16 +856,6 @@ test "offices that retire gates and send lists at once leave each gate whole or 
 }
 
 // ## The office's `retire`
-
-fn office_retires(gate: GateId) {
-  ran = run_command("--port 8090 retire {gate}")
-  expect ran.exit_code == 0 and ran.stdout == "gate {gate} is retired\n"
-}
-
-fn office_sends(gate: GateId, tags: [Tag]) {
-  write_file("ewes.txt", list_text(tags))
-  expect run_command("--port 8090 send {gate} ewes.txt").exit_code == 0
-}
 
 test "retiring one of three gates leaves the others larger shares, even after a crash" {
   with_server(() => {
@@ -1124,20 +983,6 @@ test "whatever fails, a gate that the office is told is retired is gone, and no 
 
 // ## A gateway that's slow to start its frames
 
-// Returns the gate's acknowledgment when it's due, if the frame starts this long after its order.
-// `send` took 100 ms to return the order.
-fn Relay.air_late(edit self, delay: Duration) -> Report {
-  order = protocol.parse_order(@orders[0]) else panic("that isn't an order")
-  report = @air_next()
-  wait(max(delay + Duration.from_ms(radio.airtime(order.speed, report.encode().size)) - 100ms, 0s))
-  report
-}
-
-// No tag was ordered twice or left out.
-fn Relay.has_aired_once(self, tags: [Tag]) -> Bool {
-  @aired.flat_map(frame => frame.fragment.tags) == tags
-}
-
 test "a gateway that takes up to 5 seconds to start each frame loses nothing" {
   with_server(() => {
     delay = each(0s, 1200ms, 2s, 4900ms)
@@ -1184,14 +1029,6 @@ test "a fragment that's acknowledged in time never counts as lost" (
   })
 }
 
-fn Relay.next_speed(self) -> radio.Speed? { protocol.parse_order(try @orders.first())?.speed }
-
-// The gate calls if none comes.
-fn Relay.wait_for_order(edit self) {
-  for line in send("gateway", "", 20s).lines() { @orders.push(line) }
-  if @orders.is_empty() { @pass_on(@report()) }
-}
-
 test "an acknowledgment that comes in time counts, even if the server is held up until too late" {
   with_server(() => {
     kill()
@@ -1226,7 +1063,7 @@ test "no list is forecast for before a lost fragment has been noticed" {
 test "the allowance and the reserves hold, however late each frame starts" {
   set_time_limit(120s)
   with_server(allowance: "12s", () => {
-    var listener = listener_for([1, 2, 3])
+    var listener = listener_with_gate_2_distant([1, 2, 3])
     listener.listen_for(1m)
     expect upload(2, flock(1_000)) == "SAVED 1\n" and upload(3, flock(1_000)) == "SAVED 1\n"
     for delay in each([4900ms, 0s], [0s, 4900ms], [4900ms, 4900ms]) {
@@ -1294,14 +1131,10 @@ test "a gate whose signal has really faded is tried at its old speed just once" 
 
 // ## Gates that seldom call
 
-fn Listener.listen_until(edit self, time: Duration) {
-  @listen_for(@began + time - Clock.monotonic())
-}
-
 test "a gate that calls every 30 minutes gets its list, while another has a long one" {
   set_time_limit(120s)
   with_server(() => {
-    var listener = Listener { began: Clock.monotonic() }
+    var listener = Listener([7])
     for minutes in 0..125 {
       if minutes == 20 { office_sends(1, flock(100_000)) }
       if minutes == 25 { office_sends(2, flock(100)) }
@@ -1319,7 +1152,7 @@ test "a gate that calls every 30 minutes gets its list, while another has a long
 test "a silent gate's share isn't spare for two hours, while it has a list coming" {
   set_time_limit(120s)
   with_server(() => {
-    var listener = Listener { began: Clock.monotonic(), calling: [1] }
+    var listener = Listener([1])
     _ = call(2)
     listener.listen_until(20m)
     expect status_of(2).state == "silent"
@@ -1338,7 +1171,7 @@ test "a silent gate's share isn't spare for two hours, while it has a list comin
 test "a kept share is lent out as soon as its two hours are up, and is forecast to be" {
   set_time_limit(120s)
   with_server(allowance: "4s", () => {
-    var listener = Listener { began: Clock.monotonic(), calling: [1] }
+    var listener = Listener([1])
     due = Clock.now() + 2h
     _ = call(2)
     wait(100m, jumps: 10)
