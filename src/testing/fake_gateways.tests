@@ -11,7 +11,9 @@ import ../protocol { Request }
 import ../radio { Speed }
 import ../tags { Tag }
 import ../yards { Yard }
-import ./scene { fragment_in, order_in, send, upload }
+import ./fixtures { flock }
+import ./scene { fragment_in, office_sends, order_in, send, status_of, upload }
+import ./status_table { Row }
 
 // ## Listener
 
@@ -84,6 +86,15 @@ pub data Relay {
   yard: Yard = Yard(1, 1.0, seed: 1),
   orders: List<Text> = [],  // Those that haven't been aired yet.
   aired: List<Frame> = [],
+}
+
+// Gate 1 has finished tags 1 to 100.
+pub fn relay_with_100_tags() -> Relay {
+  var relay = Relay {}
+  office_sends(1, flock(100))
+  relay.catch_up()
+  expect status_of(1) is Row { tags: "100/100", changes: "whole", complete: "yes", .. }
+  relay
 }
 
 pub fn Relay.next_speed(self) -> Speed? { protocol.parse_order(try @orders.first())?.speed }
