@@ -96,3 +96,19 @@ test "an allowance that's out of range is refused" {
     expect run_command("serve --allowance {each("2999ms", "61m")}").exit_code == 2
   })
 }
+
+test "a gate that's given to the gateway twice is refused" {
+  with_server(() => {
+    ran = run_command("gateway --gate 1=2 --gate 1=3")
+    expect ran.exit_code == 2 and ran.stderr.contains("give each gate once")
+  })
+}
+
+test "with no server running, the office is told so and gets no status" {
+  with_server(() => {
+    kill()
+    ran = run_command("--port 8090 status")
+    expect ran.exit_code == 1 and ran.stderr.contains("the server didn't answer")
+    expect ran.stdout == ""
+  })
+}

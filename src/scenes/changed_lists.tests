@@ -2,7 +2,7 @@
 import server/scenarios {
   power_loss, read_file, run_command, start, start_command, wait, write_file,
 }
-import ../testing/fake_gateways { Listener, Relay }
+import ../testing/fake_gateways { Listener, Relay, relay_with_100_tags }
 import ../testing/fixtures { flock }
 import ../testing/scene { list_text, send, status_of, upload, with_server }
 import ../testing/status_table { Row, seconds_in }
@@ -127,6 +127,21 @@ test "a late report doesn't confirm a list that the gate has moved on from" {
     relay.catch_up()
     expect status_of(1) is Row { tags: "3000/3000", changes: "whole", complete: "yes", .. }
     expect relay.yard.sorting_by == flock(3_000)
+  })
+}
+
+test "a second correction costs the whole list, if it comes before the first is acknowledged" {
+  with_server(() => {
+    var relay = relay_with_100_tags()
+    relay.send_list(flock(101))
+    report = relay.air_next()
+    relay.send_list(flock(102))
+    expect status_of(1) is Row { tags: "0/102", changes: "0/2", .. }
+
+    relay.pass_on(report)
+    relay.air_all()
+    expect status_of(1) is Row { tags: "102/102", changes: "whole", complete: "yes", .. }
+    expect relay.yard.sorting_by == flock(102)
   })
 }
 

@@ -1,10 +1,10 @@
 // When a fragment counts as lost, and what follows an outage.
-import server/scenarios { kill, start_command, wait }
+import server/scenarios { kill, start, start_command, wait }
 import ../frames
 import ../radio
 import ../testing/fake_gateways { Relay }
 import ../testing/fixtures { flock }
-import ../testing/scene { call, send, status_of, with_server }
+import ../testing/scene { call, fragment_in, send, status_of, with_server }
 import ../testing/status_table { Row, seconds_in }
 
 with scenarios
@@ -90,6 +90,22 @@ test "an acknowledgment that comes in time counts, even if the server is held up
   })
 }
 
+test "an acknowledgment that comes too late counts as lost, and still finishes the list" {
+  with_server(() => {
+    var relay = Relay {}
+    expect call(1) == ""
+    relay.send_list(flock(5))
+    due = Clock.monotonic() + 6900ms  // `send` took 100 ms to return the order.
+    report = relay.air_next()
+    expect fragment_in(send("gateway", "", due - Clock.monotonic())) == relay.aired[0].fragment
+
+    wait(due - Clock.monotonic())
+    relay.pass_on(report)
+    expect relay.orders.is_empty() and send("gateway", "", 1m) == ""
+    expect status_of(1) is Row { lost: "1/2", tags: "5/5", complete: "yes", .. }
+  })
+}
+
 // ## Outages
 
 test "after a short outage a gate is tried at its old speed, and goes on at that" {
@@ -104,6 +120,24 @@ test "after a short outage a gate is tried at its old speed, and goes on at that
     expect status_of(1) is Row { tags: "300/300", changes: "whole", complete: "yes", .. }
     expect seconds_in(status_of(1).airtime) < 13.0
     expect status_of(1).speed == "sf7" and status_of(1).lost == "{lost}/{lost + relay.aired.size}"
+  })
+}
+
+test "the try after an outage outlasts a crash" {
+  with_server(() => {
+    var relay = relay_after_losing(5)
+    expect status_of(1).state == "stalled"
+    kill()
+    start([])
+    relay.pass_on(relay.report())
+    relay.wait_for_order()  // The clock resumes at the last booking, so the radio is still busy.
+    for _ in 0..9 {
+      expect relay.next_speed() == :sf7
+      relay.pass_on(relay.air_next())
+    }
+
+    expect relay.orders.is_empty()
+    expect status_of(1) is Row { lost: "5/14", tags: "300/300", complete: "yes", .. }
   })
 }
 

@@ -4,7 +4,8 @@ import ../frames { GateId }
 import ../testing/fake_gateways { Listener, listener_with_gate_2_distant }
 import ../testing/fixtures { busiest_hour, flock }
 import ../testing/scene {
-  call, fragment_in, office_sends, read_status, send, status_of, upload, with_server,
+  call, fragment_in, office_retires, office_sends, read_status, send, status_of, upload,
+  with_server,
 }
 import ../testing/status_table { Row, Status, seconds_in }
 
@@ -160,5 +161,23 @@ test "a kept share is lent out as soon as its two hours are up, and is forecast 
 
     _ = fragment_in(send("gateway", "", 2m))
     expect 0s <= Clock.now() - due <= 1s
+  })
+}
+
+test "a kept share is lent out as soon as its gate is retired" {
+  set_time_limit(120s)
+  with_server(() => {
+    var listener = Listener([1])
+    _ = call(2)
+    listener.listen_until(20m)
+    office_sends(2, flock(100))
+    office_sends(1, flock(5_000))
+    listener.listen_until(25m)
+    expect listener.airtime_of(1) == 26_866 and status_of(1).hour == "26.866s"
+
+    office_retires(2)
+    listener.listen_for(1m)
+    expect read_status().summary
+      == "spent 35.866s of 36.000s in the last hour, share 18.000s, spare 0.134s"
   })
 }

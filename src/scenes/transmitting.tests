@@ -1,6 +1,8 @@
 // How a list goes out to one gate, within the allowance.
-import server/scenarios { kill, move_clock, power_loss, set_disk_fault, start, start_command, wait }
-import ../testing/fake_gateways { Listener }
+import server/scenarios {
+  kill, move_clock, power_loss, set_disk_fault, start, start_command, udp_connect_to, wait,
+}
+import ../testing/fake_gateways { Listener, Relay }
 import ../testing/fixtures { busiest_hour, flock }
 import ../testing/scene { call, fragment_in, read_status, send, status_of, upload, with_server }
 import ../testing/status_table { Row }
@@ -21,6 +23,15 @@ test "a list goes out once its gate calls, and is complete only when all of it i
     expect call(7, first.list, 30) == ""
       and status_of(7) is Row { tags: "30/30", complete: "yes", .. }
     expect send("gateway", "", 1m) == ""
+  })
+}
+
+test "orders go to whoever passed on the latest report, from any gate" {
+  with_server(() => {
+    udp_connect_to("second gateway", 8090)
+    expect call(1) == "" and send("second gateway", "HEARD 0200000000000000") == ""
+    expect upload(1, flock(5)) == "SAVED 1\n"
+    expect fragment_in(send("second gateway", "")).gate == 1 and send("gateway", "", 1m) == ""
   })
 }
 
@@ -68,6 +79,24 @@ test "neither a power loss nor a change of date gives the radio more airtime" {
 
     listener.listen_for(3m)
     expect listener.tags_at(7) == flock(700) and busiest_hour(listener.aired) <= 4_000
+  })
+}
+
+test "after a restart with a smaller allowance, what was spent still counts" {
+  with_server(() => {
+    var relay = Relay {}
+    relay.send_list(flock(300))
+    relay.catch_up()
+    kill()
+    _ = start_command("--port 8090 serve --allowance 3s")
+    wait(1s)
+
+    relay.pass_on(relay.report())
+    relay.send_list(flock(301))
+    expect relay.orders.is_empty() and send("gateway", "", 10s) == ""
+    expect read_status().summary
+      == "spent 3.005s of 3.000s in the last hour, share 1.500s, spare 0.000s"
+    expect status_of(1) is Row { reserved: "0.000s", tags: "0/301", changes: "0/1", .. }
   })
 }
 

@@ -1,6 +1,6 @@
 // How the server takes lists from the office.
 import tasks
-import server/scenarios { power_loss, set_disk_fault, start, udp_connect_to, wait }
+import server/scenarios { kill, power_loss, set_disk_fault, start, udp_connect_to, wait }
 import ../frames { GateId }
 import ../protocol { Request }
 import ../tags { Tag }
@@ -33,6 +33,17 @@ test "a list is saved once all of it has come, and outlasts a power loss" {
     power_loss()
     start([])
     expect status_of(7) is Row { state: "unheard", tags: "0/5", .. }
+  })
+}
+
+test "an upload that a crash interrupts has to start again" {
+  with_server(() => {
+    (first, second) = ("LIST 7 9 2 0 982000000000001", "LIST 7 9 2 1 982000000000002")
+    expect send("office", first) == "HELD 9 1\n"
+    kill()
+    start([])
+    expect send("office", second) == "HELD 9 0\n" and read_status().rows.is_empty()
+    expect send("office", first) == "HELD 9 1\n" and send("office", second) == "SAVED 9\n"
   })
 }
 
