@@ -248,10 +248,18 @@ test "when most of the time goes in waiting for steady losses, a forecast is wit
 
 // ## Against the simulated station
 
-test "forecasts are within a third of the simulated times, or a factor of two with no limit" {
-  set_time_limit(120s)
-  var station = station_with([2.0, 10.0, 19.0], seed: each(1, 2, 3))
-  station.allowance = each(36_000, 360_000, hour)
+data Outcome { forecast: Int, took: Int }
+
+fn Outcome.is_within_a_third(self) -> Bool { 3 * (@forecast - @took).abs() <= @took }
+
+fn Outcome.is_within_a_factor_of_two(self) -> Bool {
+  @took <= 2 * @forecast and @forecast <= 2 * @took
+}
+
+// Forecasts three gates' long lists, and then sends them.
+fn outcomes_of_run(allowance: Allowance, seed: u32) -> List<Outcome> {
+  var station = station_with([2.0, 10.0, 19.0], seed)
+  station.allowance = allowance
   for id, size in [30_000, 12_000, 2_000] { station.state.set_list(u8(id), flock(size), 1) }
 
   // Most are within a tenth, but 20 attempts can misjudge what a tag costs by a quarter.
@@ -263,19 +271,32 @@ test "forecasts are within a third of the simulated times, or a factor of two wi
   }
 
   began = station.now
-  waits = station.state.forecast(station.allowance, began)
-  for id in [0, 1, 2].sorted_by(id => waits[u8(id)]) {
+  waits = station.state.forecast(allowance, began)
+  [0, 1, 2].sorted_by(id => waits[u8(id)]).map(id => {
     _ = station.finish(u8(id))
-    (wait, took) = (waits[u8(id)], station.now - began)
+    Outcome { forecast: waits[u8(id)], took: station.now - began }
+  })
+}
 
-    // With no wait for airtime, most of the time goes on losses, which come in unforeseeable
-    // spells.
-    if station.allowance == hour {
-      expect took <= 2 * wait and wait <= 2 * took
+// With no wait for airtime, most of the time goes on losses, which come in unforeseeable spells.
+test "forecasts are within a third of the simulated times, or a factor of two with no limit" {
+  set_time_limit(120s)
+  allowance: Allowance = each(36_000, 360_000, hour)
+  for outcome in outcomes_of_run(allowance, seed: each(1, 2, 3)) {
+    expect if allowance == hour {
+      outcome.is_within_a_factor_of_two()
     } else {
-      expect 3 * (wait - took).abs() <= took
+      outcome.is_within_a_third()
     }
   }
+}
+
+// README.md gives the figures.
+test "even with no limit, most forecasts are within a third of the simulated times" {
+  set_time_limit(480s)
+  outcomes = List.filled_by(40, i => outcomes_of_run(hour, seed: u32(i + 1))).flat_map(it => it)
+  expect outcomes.size == 120 and outcomes.count(it => it.is_within_a_third()) >= 84
+  expect outcomes.count(it => it.is_within_a_factor_of_two()) >= 118
 }
 
 type Distance = Int where 1 <= it <= 25

@@ -83,6 +83,9 @@ test "whatever fails, gates that compete stay within the allowance and out of an
     listener.listen_for(2m)
     expect seconds_in(read_status().spent) >= 1.0 and busiest_hour(listener.aired) <= 2_500
 
+    // An order that the network loses is booked and never aired, and all of one gate's may be.
+    expect listener.airtime_of(2) + listener.airtime_of(3) > 0
+
     expect upload(1, flock(40, first: 1_001)) == "SAVED 1\n"
     listener.listen_for(1m)
     expect listener.tags_at(1) == flock(40, first: 1_001) and busiest_hour(listener.aired) <= 3_000
