@@ -5,7 +5,7 @@ import ./link
 import ./radio { minute }
 import ./schedule { Candidate }
 import ./state { State }
-import ./testing/fixtures { flock }
+import ./testing/fixtures { Distance, SmallAllowance, bare_call, flock }
 import ./testing/station { Station, station_with }
 import ./yards { Kilometres }
 
@@ -208,7 +208,7 @@ test "a forecast allows 6 seconds for each fragment that it expects to be lost" 
 ) {
   var state = State()
   for count in 0..40 {
-    state.hear(Report { gate: 1, list: 0, held: 0 }, count * minute)
+    state.hear(bare_call(1), count * minute)
     state.set_list(1, flock(size), 1)
     sent = state.book_next(hour, count * minute) else panic("gate 1 is waiting")
     state.settle(sent, was_acknowledged: count % 2 == 1, hour)
@@ -230,7 +230,7 @@ fn send_with_steady_losses(edit state: State, count: Size, now: Time) -> Time {
 
 test "when most of the time goes in waiting for steady losses, a forecast is within a tenth" {
   var state = State(), now: Time = 0, count = 0
-  state.hear(Report { gate: 1, list: 0, held: 0 }, now)
+  state.hear(bare_call(1), now)
   state.set_list(1, flock(10_000), 1)
   var began = 0, wait = 0
   while state.deliveries.get(1)?.is_complete() == false {
@@ -299,16 +299,14 @@ test "even with no limit, most forecasts are within a third of the simulated tim
   expect outcomes.count(it => it.is_within_a_factor_of_two()) >= 118
 }
 
-type Distance = Int where 1 <= it <= 25
-type FlockSize = Int where 1 <= it <= 3_000
-type SmallAllowance = Int where 3_000 <= it <= 36_000
+type UpTo3000Tags = Int where 1 <= it <= 3_000
 
 // Whether the server would send the gate a fragment at that time, if the same gates stayed active
 // and none of the others needed any more airtime.
 fn could_send(station: Station, gate: GateId, time: Time) -> Bool {
   var state = copy station.state
   for id in state.terms(station.allowance, station.now).active {
-    var report = Report { gate: id, list: 0, held: 0 }
+    var report = bare_call(id)
     if state.deliveries.get(id) is some(it) {
       sorts_by = if id == gate { state.gates.get(id)?.sorts_by } else { some(it.list) }
       report = Report { gate: id, list: it.list, held: it.held, kind: it.kind, sorts_by }
@@ -328,7 +326,7 @@ fn expect_no_early_forecast(station: Station) {
 }
 
 test "no list is forecast to be complete before its next fragment could be sent" (
-  gates: [(Distance, FlockSize); 4],
+  gates: [(Distance, UpTo3000Tags); 4],
   allowance: SmallAllowance,
   seed: u32,
 ) {

@@ -77,7 +77,9 @@ test "whatever has happened, a chance is above 0 and below 1" (attempts: [Attemp
 }
 
 type FewAttempts = List<Attempt> where it.size <= 12
-type SmallAllowance = Int where 3_000 <= it <= 20_000
+
+// Any larger allowance permits every setting.
+type LimitingAllowance = Int where 3_000 <= it <= 20_000
 
 fn Link.tags_for_airtime(self, setting: Setting) -> F64 {
   @chance(setting) * F64(setting.tags) / F64(setting.airtime())
@@ -85,7 +87,7 @@ fn Link.tags_for_airtime(self, setting: Setting) -> F64 {
 
 test "whatever has happened, no setting that the allowance permits is better than the chosen one" (
   attempts: FewAttempts,
-  allowance: SmallAllowance,
+  allowance: LimitingAllowance,
 ) {
   set_time_limit(120s)
   var link = Link()

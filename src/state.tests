@@ -1,7 +1,7 @@
 import random
 import ./radio { hour, minute }
-import ./testing/fixtures { busiest_hour, flock }
-import ./testing/station { Station, station_with }
+import ./testing/fixtures { Distance, SmallAllowance, bare_call, busiest_hour, flock }
+import ./testing/station { Station, station_with, switched_off }
 import ./yards
 
 fn delivery_to(state: State, gate: GateId) -> Delivery {
@@ -19,7 +19,7 @@ test "a list is complete only while its gate says that it holds all of that list
   expect delivery_to(state, 1).is_complete()
 
   // The gate has lost its memory.
-  state.hear(Report { gate: 1, list: 0, held: 0 }, 0)
+  state.hear(bare_call(1), 0)
   expect delivery_to(state, 1).entries_left() == 3
 }
 
@@ -148,7 +148,7 @@ test "a frame that's on its way when its gate is retired counts for no gate" {
   state.set_list(1, [11], random_number: 60)
   sent = state.book_next(36_000, 0) else panic("gate 1 is waiting")
   state.retire(1, 7, 36_000, 0)
-  if each(false, true) { state.hear(Report { gate: 1, list: 0, held: 0 }, 0) }
+  if each(false, true) { state.hear(bare_call(1), 0) }
   gate = state.gates.get(1)
   state.settle(sent, was_acknowledged: each(false, true), 36_000)
   expect state.gates.get(1) == gate
@@ -157,7 +157,7 @@ test "a frame that's on its way when its gate is retired counts for no gate" {
 test "a new gate under a retired number has its own losses counted" {
   var state = state_with_list([10])
   state.retire(1, 7, 36_000, 0)
-  state.hear(Report { gate: 1, list: 0, held: 0 }, 0)
+  state.hear(bare_call(1), 0)
   state.set_list(1, [11], random_number: 60)
   sent = state.book_next(36_000, 0) else panic("gate 1 is waiting")
   state.settle(sent, was_acknowledged: false, 36_000)
@@ -169,7 +169,7 @@ test "a new gate under a retired number has its own losses counted" {
 fn rule_broken_by(change: fn(edit State)) -> Text? {
   var before = State {}
   before.set_list(1, [10, 11, 12], random_number: 50)
-  before.hear(Report { gate: 1, list: 0, held: 0 }, minute)
+  before.hear(bare_call(1), minute)
   expect before.book_next(36_000, minute) is not none
 
   var after = copy before, tx = saved_state.fake_tx("", Moment.epoch())
@@ -202,11 +202,10 @@ test "each rule refuses a change that breaks it" {
 
 // ## Whole transfers
 
-type Distance = Int where 1 <= it <= 25
-type FlockSize = Int where 1 <= it <= 150
+type UpTo150Tags = Int where 1 <= it <= 150
 
 test "near and distant gates all get their lists intact, within the allowance" (
-  gates: [(Distance, FlockSize); 3],
+  gates: [(Distance, UpTo150Tags); 3],
   seed: u32,
 ) {
   var station = station_with(gates.map(((distance, _)) => F64(distance)), seed)
@@ -262,8 +261,6 @@ test "no distant gate goes for a day without a frame while the others get one ea
   served = Set.of(station.aired.filter(it => it.start > 12 * hour).map(it => it.gate))
   expect served.size == 10
 }
-
-type SmallAllowance = Int where 3_000 <= it <= 36_000
 
 // At worst a gate's own airtime has to come back, and then each of the others takes an hour's
 // spare.
@@ -345,7 +342,7 @@ test "a finished list is the one that was sent, whatever the server or its gate 
 test "a gate that stops answering costs five frames, and its list goes on when it's back" {
   var station = station_with([2.0])
   station.run_for(10_000)
-  station.yards[0].distance = 500.0
+  station.yards[0].distance = switched_off
   station.state.set_list(0, flock(100), 1)
   station.run_for(hour)
   expect station.aired.size == 5
@@ -541,7 +538,7 @@ fn reserve_of(state: State, gate: GateId, now: Time) -> Int {
 test "gates rank by how long they've been active, and a silent one's share stays the same size" {
   var state = State {}
   for (gate, minutes) in [(9, 0), (3, 1), (5, 2), (9, 10), (5, 11)] {
-    state.hear(Report { gate: u8(gate), list: 0, held: 0 }, minutes * minute)
+    state.hear(bare_call(u8(gate)), minutes * minute)
   }
 
   expect state.terms(36_000, 15 * minute)
@@ -549,15 +546,13 @@ test "gates rank by how long they've been active, and a silent one's share stays
   expect state.terms(36_000, 16 * minute)
     == Terms { allowance: 36_000, share: 6_000, active: [9, 5] }
 
-  state.hear(Report { gate: 3, list: 0, held: 0 }, 17 * minute)
+  state.hear(bare_call(3), 17 * minute)
   expect state.terms(36_000, 17 * minute).active == [9, 5, 3]
 }
 
 test "a gate doesn't take the reserve of one that came back in the same millisecond" {
   var station = station_with([2.0])
-  for gate in [9, 3] {
-    station.state.hear(Report { gate: u8(gate), list: 0, held: 0 }, 0)
-  }
+  for gate in [9, 3] { station.state.hear(bare_call(u8(gate)), 0) }
 
   // While those two are silent, gate 0 leaves less than one share of the allowance.
   station.run_for(20 * minute)
@@ -565,14 +560,14 @@ test "a gate doesn't take the reserve of one that came back in the same millisec
   _ = station.finish(0)
 
   var state = station.state
-  state.hear(Report { gate: 9, list: 0, held: 0 }, station.now)
+  state.hear(bare_call(9), station.now)
   before = reserve_of(state, 9, station.now)
-  state.hear(Report { gate: 3, list: 0, held: 0 }, station.now)
+  state.hear(bare_call(3), station.now)
   expect 0 < before < 6_000 and reserve_of(state, 9, station.now) == before
 }
 
 test "a gate that first calls after the hour's airtime has gone waits an hour at most" {
-  var station = station_with([24.0, 500.0])
+  var station = station_with([24.0, switched_off])
   station.state.set_list(0, flock(10_000), 1)
   station.state.set_list(1, flock(800), 1)
   station.run_for(10 * minute)
@@ -590,7 +585,7 @@ fn come_and_go(edit station: Station, moves: Moves) {
   distances: [yards.Kilometres; 5] = [24.0, 22.0, 20.0, 17.0, 13.0]
   for (gate, minutes) in moves {
     edit yard = station.yards[gate]
-    yard.distance = if yard.distance > 100.0 { distances[gate] } else { 500.0 }
+    yard.distance = if yard.distance == switched_off { distances[gate] } else { switched_off }
     station.run_for(minutes * minute)
   }
 }
@@ -602,7 +597,10 @@ test "after an hour of being active, a gate gets its whole share at once, whoeve
   later: Moves,
   seed: u32,
 ) {
-  var station = station_with([24.0, 500.0, 500.0, 500.0, 500.0, 500.0], seed)
+  var station = station_with(
+    List.filled_by<yards.Kilometres>(6, id => if id == 0 { 24.0 } else { switched_off }),
+    seed,
+  )
   for id in 0..5 { station.state.set_list(u8(id), flock(5_000), 1) }
 
   come_and_go(edit station, earlier)
@@ -633,7 +631,7 @@ fn station_with_nothing_spare(gates: Size) -> Station {
 }
 
 fn Station.retire(edit self, gate: GateId) {
-  @yards[gate].distance = 500.0
+  @yards[gate].distance = switched_off
   @state.retire(gate, u32(@now), @allowance, @now)
 }
 
@@ -669,12 +667,12 @@ test "a gate that comes back is no longer assured of what it had at a retirement
   var station = station_with([1.0, 1.0, 1.0, 1.0])
   station.run_for(5 * minute)
   station.retire(3)
-  station.yards[0].distance = 500.0
+  station.yards[0].distance = switched_off
   station.run_for(20 * minute)
   station.state.set_list(2, flock(10_000), 1)
   station.run_for(5 * minute)
 
-  station.state.hear(Report { gate: 0, list: 0, held: 0 }, station.now)
+  station.state.hear(bare_call(0), station.now)
   expect reserve_of(station.state, 1, station.now) == 6_000
 }
 
@@ -827,7 +825,7 @@ test "a gate that calls within every two hours is sent its share, whoever else i
   var station = station_with([1.0, F64(distances[0]), F64(distances[1])], seed)
   station.allowance = allowance
   station.quiet = [0]
-  station.state.hear(Report { gate: 0, list: 0, held: 0 }, 0)
+  station.state.hear(bare_call(0), 0)
   for id in 1..3 { station.state.set_list(u8(id), flock(50_000), 1) }
 
   // Its share has been lent out by the time that it has a list, and that takes an hour to come

@@ -1,8 +1,8 @@
 import ./frames { Report }
 import ./link { Setting }
 import ./radio { hour }
-import ./testing/fixtures { flock }
-import ./testing/station { Station, station_with }
+import ./testing/fixtures { bare_call, flock }
+import ./testing/station { Station, station_with, switched_off }
 import ./testing/status_table { Row, parse_status }
 
 const noon = Moment.from_seconds(1_799_323_200)
@@ -10,8 +10,8 @@ const noon = Moment.from_seconds(1_799_323_200)
 test "the report has a line for each gate, whatever state it's in" {
   var state = State()
   now = 20 * minute
-  state.hear(Report { gate: 4, list: 0, held: 0 }, 0)
-  for gate in [1, 2, 30] { state.hear(Report { gate: u8(gate), list: 0, held: 0 }, now) }
+  state.hear(bare_call(4), 0)
+  for gate in [1, 2, 30] { state.hear(bare_call(u8(gate)), now) }
 
   state.set_list(1, flock(20), 1)
   sent = state.book_next(36_000, now) else panic("gate 1 is waiting")
@@ -51,7 +51,7 @@ test "a stalled gate's list isn't said to be seconds from complete" {
   var station = station_with([2.0])
   station.state.set_list(0, flock(1_000), 1)
   station.run_for(10_000)
-  station.yards[0].distance = 500.0
+  station.yards[0].distance = switched_off
   station.run_for(10 * minute)
 
   text = report(station.state, 36_000, station.now, noon, has_gateway: true)
@@ -75,7 +75,7 @@ fn setting_shown(station: Station) -> Setting {
 
 test "with 3 seconds an hour, a gate at 20 km gets a setting that can be sent, and isn't wasteful" {
   set_time_limit(120s)
-  var station = station_with([500.0, 20.0], seed: each(1, 2, 3))  // Gate 0 is never heard.
+  var station = station_with([switched_off, 20.0], seed: each(1, 2, 3))
   station.allowance = 3_000
   station.state.set_list(1, flock(1_000), 1)
   while station.state.deliveries.get(1)?.is_complete() == false {

@@ -2,8 +2,9 @@
 import server/scenarios {
   kill, move_clock, power_loss, set_disk_fault, start, start_command, udp_connect_to, wait,
 }
+import ../protocol { Request }
 import ../testing/fake_gateways { Listener, Relay }
-import ../testing/fixtures { busiest_hour, flock }
+import ../testing/fixtures { bare_call, busiest_hour, flock }
 import ../testing/scene { call, fragment_in, read_status, send, status_of, upload, with_server }
 import ../testing/status_table { Row }
 
@@ -29,7 +30,7 @@ test "a list goes out once its gate calls, and is complete only when all of it i
 test "orders go to whoever passed on the latest report, from any gate" {
   with_server(() => {
     udp_connect_to("second gateway", 8090)
-    expect call(1) == "" and send("second gateway", "HEARD 0200000000000000") == ""
+    expect call(1) == "" and send("second gateway", Request.heard(bare_call(2)).line()) == ""
     expect upload(1, flock(5)) == "SAVED 1\n"
     expect fragment_in(send("second gateway", "")).gate == 1 and send("gateway", "", 1m) == ""
   })

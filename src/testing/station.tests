@@ -5,6 +5,9 @@ import ../radio { Time, hour, minute }
 import ../state { State }
 import ../yards { Kilometres, Yard }
 
+// A gate this far away hears nothing and is never heard, as if it were switched off.
+pub const switched_off: Kilometres = 500.0
+
 pub data Station {
   allowance: Allowance = 36_000,
   state: State = State(),
