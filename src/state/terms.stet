@@ -37,55 +37,53 @@ pub fn State.terms(self, allowance: Allowance, now: Time) -> Terms {
   claim every it in result.silent { now < it.kept_until }
 
   gates = @gates.all().to_list()
+
+  // There are at most 256 gates, so a share is never rounded down to 0.
   proof pigeonhole_in_range(gates, row => Int(row.0), 0, 256)
-  active = gates.filter(((_, gate)) => gate.is_active(now))
-  prove every id: GateId {
-    if @is_active(id, now) {
-      any row in gates { row.0 == id and row.1.is_active(now) }
-    }
-  }
-
-  prove every id: GateId {
-    if @is_active(id, now) {
-      any row in active { row.0 == id }
-    }
-  }
-
-  ranked = active.sorted_by(((id, gate)) => (gate.active_since, id))
-  prove every id: GateId {
-    if @is_active(id, now) {
-      any row in ranked { row.0 == id }
-    }
-  }
-
-  ids = ranked.map(((id, _)) => id)
-  prove every id in ids { @is_active(id, now) }
-  prove every id: GateId { ids.has(id) == @is_active(id, now) }
-  silent = @silent_gates(gates, now)
-  prove ids.size + gates.count(((_, gate)) => not gate.is_active(now)) == gates.size
-  prove every id: GateId {
-    if @keeps_share_of(id, now) {
-      any row in gates { row.0 == id }
-    }
-  }
-
+  active = @active_gates(gates, now)
   Terms {
     allowance,
     share: shares.share_of(allowance, @gates.size()),
-    active: ids,
-    assured: @assured_to(ids),
-    silent,
+    active,
+    assured: @assured_to(active),
+    silent: @silent_gates(gates, now),
   }
+}
+
+// These are the rows of all the gates, in order of their numbers.
+spec fn State.has_rows(self, gates: [(GateId, Gate)]) -> Bool {
+  gates.all(row => @gates.row(row.0) == row.1)
+    and every id: GateId {
+      if @gates.has(id) {
+        any row in gates { row.0 == id }
+      }
+    }
+    and every at, row in gates {
+      every earlier in 0..at { gates[earlier].0 < row.0 }
+    }
+}
+
+// Returns the active gates, starting with the one that has been active for longest.
+fn State.active_gates(self, gates: [(GateId, Gate)], now: Time) -> List<GateId> {
+  proved require @has_rows(gates)
+  claim result.size + gates.count(((_, gate)) => not gate.is_active(now)) == gates.size
+  claim every id: GateId { result.has(id) == @is_active(id, now) }
+  claim every rank, id in result {
+    every ahead in 0..rank { @is_senior(result[ahead], id) }
+  }
+
+  active = gates.filter(((_, gate)) => gate.is_active(now))
+  active.sorted_by(((id, gate)) => (gate.active_since, id)).map(((id, _)) => id)
 }
 
 // Picks out the gates whose shares are kept, from among these rows.
 fn State.silent_gates(self, gates: [(GateId, Gate)], now: Time) -> List<SilentGate> {
-  proved require every row in gates { @gates.row(row.0) == row.1 }
+  proved require @has_rows(gates)
   claim result.size <= gates.count(((_, gate)) => not gate.is_active(now))
   claim every it in result { @keeps_share_of(it.gate, now) and now < it.kept_until }
-  claim every row in gates {
-    if @keeps_share_of(row.0, now) {
-      any it in result { it.gate == row.0 }
+  claim every id: GateId {
+    if @keeps_share_of(id, now) {
+      any it in result { it.gate == id }
     }
   }
 
