@@ -27,7 +27,7 @@ const turns_in_stretch = 2_000
 pub data Need {
   tags: TagCount,
   best: Setting,
-  next: Setting,  // If this isn't the best, it's a probe, which is taken to be lost.
+  next: Setting,  // Any but the best is a probe or the try after an outage, and is taken as lost.
   outlook: Outlook,
   served_at: Time,
   is_stalled: Bool,

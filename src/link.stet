@@ -2,6 +2,10 @@
 //
 // The gate's conditions are unknown, so this weighs many guesses at them by how well each explains
 // the latest attempts. It then takes the setting that should deliver the most tags for its airtime.
+//
+// An outage looks like a fade, and would leave a near gate at a slow speed. So once enough losses
+// in a row have slowed a gate and it's heard again, it gets one try at the setting from before
+// them. If that gets through, they're put down to an outage and no longer count.
 import bytes { Bytes }
 import ./frames { FragmentTags }
 import ./ledger { Allowance }
@@ -42,8 +46,10 @@ pub fn Setting.trimmed(self, limit: Int) -> Setting? {
   none
 }
 
-// A loss that's excused was put down to an outage, and says nothing of the gate's signal.
-pub data Attempt { setting: Setting, was_acknowledged: Bool, is_excused: Bool = false }
+// A loss in an outage says nothing of the gate's signal.
+pub data Attempt { setting: Setting, was_acknowledged: Bool, was_in_outage: Bool = false }
+
+pub Attempt is Bytes { was_in_outage as "is_excused" }
 
 // ## Guesses
 
@@ -113,24 +119,32 @@ fn choices_after(attempts: [Attempt]) -> List<Setting> {
   choices.reversed()
 }
 
-// The latest losses in a row, which may be an outage or a fade. If enough of them have slowed the
-// gate and it's then heard, its next fragment is a comeback: one try at the setting from before.
-data Setback {
+// The latest losses in a row. Only the try after them shows whether they really were an outage.
+data Outage {
   before: Setting,
   losses: Size = 0,
   has_slowed: Bool = false,
-  is_comeback_due: Bool = false,
+  is_try_due: Bool = false,
 }
+
+pub Outage is Bytes { is_try_due as "is_comeback_due" }
+
+// How a gate's next fragment should go. It's handed back to `Link.record`, since a call can make a
+// try due while an ordinary fragment is still out.
+pub type Plan { pub readonly setting: Setting, try_after: Outage? = none }
+
+pub fn Plan.new(setting: Setting) -> Plan { Plan { setting } }
 
 // The choices are slow to work out, so they're saved. They serve for any allowance, since the
 // server may be restarted with another.
 pub type Link {
   pub readonly attempts: List<Attempt>,
   choices: List<Setting>,
-  setback: Setback? = none,
+  outage: Outage? = none,
 }
 
 pub Link is Bytes {
+  outage as "setback"
   version = 2
   fn upgrade(take old: LinkV1) -> Link {
     Link { attempts: old.attempts, choices: choices_after(old.attempts) }
@@ -143,48 +157,48 @@ pub LinkV1 is Bytes
 
 pub fn Link.new() -> Link { Link { attempts: [], choices: choices_after([]) } }
 
-fn Link.counted(self) -> List<Attempt> { @attempts.filter(it => not it.is_excused) }
+fn Link.counted(self) -> List<Attempt> { @attempts.filter(it => not it.was_in_outage) }
 
 fn Link.remember(edit self, attempt: Attempt) {
   @attempts = @attempts.last_items(remembered_attempts - 1) + [attempt]
   @choices = choices_after(@counted())
 }
 
-// Learns from any attempt but a comeback.
-pub fn Link.record(edit self, attempt: Attempt, allowance: Allowance) {
-  var setback = @setback else Setback { before: @best(allowance) }
+fn Link.put_down_to_outage(edit self, latest_losses: Size) {
+  var left = latest_losses
+  for at in reverse 0..@attempts.size {
+    if left > 0 and not @attempts[at].was_acknowledged {
+      @attempts[at].was_in_outage = true
+      left -= 1
+    }
+  }
+}
+
+// Learns from the attempt that followed a plan. Its fragment may have been smaller than planned.
+pub fn Link.record(edit self, plan: Plan, attempt: Attempt, allowance: Allowance) {
+  if plan.try_after is some(outage) {
+    if attempt.was_acknowledged { @put_down_to_outage(outage.losses) }
+    @outage = none  // There's only one try.
+    return @remember(attempt)
+  }
+
+  var outage = @outage else Outage { before: @best(allowance) }
   @remember(attempt)
   if attempt.was_acknowledged {
     @hear()
-    if not @is_comeback_due() { @setback = none }
+    if @outage?.is_try_due == false { @outage = none }
   } else {
-    setback.losses += 1
-    setback.has_slowed = Int(@best(allowance).speed) > Int(setback.before.speed)
-    @setback = setback
+    outage.losses += 1
+    outage.has_slowed = Int(@best(allowance).speed) > Int(outage.before.speed)
+    @outage = outage
   }
 }
 
 // The gate has called or acknowledged, so whatever caused its losses may be over.
 pub fn Link.hear(edit self) {
-  if edit @setback is some(it) and it.losses >= losses_in_outage and it.has_slowed {
-    it.is_comeback_due = true
+  if edit @outage is some(it) and it.losses >= losses_in_outage and it.has_slowed {
+    it.is_try_due = true
   }
-}
-
-pub fn Link.is_comeback_due(self) -> Bool { @setback?.is_comeback_due == true }
-
-// If the comeback got through, the losses before it were an outage. Either way there's no other.
-pub fn Link.record_comeback(edit self, attempt: Attempt) {
-  setback = @setback.take() else panic("a comeback follows a setback")
-  var to_excuse = if attempt.was_acknowledged { setback.losses } else { 0 }
-  for at in reverse 0..@attempts.size {
-    if to_excuse > 0 and not @attempts[at].was_acknowledged {
-      @attempts[at].is_excused = true
-      to_excuse -= 1
-    }
-  }
-
-  @remember(attempt)
 }
 
 // The best of the settings that the allowance permits.
@@ -197,14 +211,18 @@ pub fn Link.best(self, allowance: Allowance) -> Setting {
 
 // The best setting, or now and then the next faster speed. Only trying that shows whether the
 // signal has improved, or whether the losses at this speed have nothing to do with the signal.
-pub fn Link.next_setting(self, allowance: Allowance) -> Setting {
-  if @setback is some(it) and it.is_comeback_due { return it.before }
+fn Link.best_or_probe(self, allowance: Allowance) -> Setting {
   best = @best(allowance)
   faster = Speed.all.get(Int(best.speed) - 1) else return best
   attempts = @counted()
   is_probe_due = attempts.size >= attempts_between_probes
     and attempts.last_items(attempts_between_probes).all(it => it.setting.speed != faster)
   if is_probe_due { Setting { ..best, speed: faster } } else { best }
+}
+
+pub fn Link.plan(self, allowance: Allowance) -> Plan {
+  if @outage is some(it) and it.is_try_due { return Plan { setting: it.before, try_after: it } }
+  Plan(@best_or_probe(allowance))
 }
 
 // The chance that a fragment will be acknowledged.

@@ -14,13 +14,9 @@ fn tags_a_minute(attempts: [Attempt]) -> Int {
 
 fn adapt(edit link: Link, edit yard: Yard, count: Size) -> List<Attempt> {
   List.filled_by(count, _ => {
-    attempt = try_setting(edit yard, link.next_setting(36_000))
-    if link.is_comeback_due() {
-      link.record_comeback(attempt)
-    } else {
-      link.record(attempt, 36_000)
-    }
-
+    plan = link.plan(36_000)
+    attempt = try_setting(edit yard, plan.setting)
+    link.record(plan, attempt, 36_000)
     attempt
   })
 }
@@ -63,8 +59,9 @@ test "it slows down and shrinks fragments as the signal fades, and recovers when
 test "losses that no setting would cure don't drive a near gate to a slow speed" {
   var link = Link(), attempts = List<Attempt>()
   for count in 0..200 {
-    attempts.push(Attempt { setting: link.next_setting(36_000), was_acknowledged: count % 3 != 0 })
-    link.record(attempts[count], 36_000)
+    plan = link.plan(36_000)
+    attempts.push(Attempt { setting: plan.setting, was_acknowledged: count % 3 != 0 })
+    link.record(plan, attempts[count], 36_000)
   }
 
   expect tags_a_minute(attempts) >= 3_400  // The fastest setting would deliver 4,000.
@@ -91,7 +88,7 @@ test "whatever has happened, no setting that the allowance permits is better tha
 ) {
   set_time_limit(120s)
   var link = Link()
-  for attempt in attempts { link.record(attempt, allowance) }
+  for attempt in attempts { link.record(Plan(attempt.setting), attempt, allowance) }
 
   chosen = link.best(allowance)
   best = link.tags_for_airtime(chosen)

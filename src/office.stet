@@ -11,7 +11,7 @@ const max_tries = 10
 const reply_timeout = 1s
 
 // A server that restarts forgets an unfinished upload, which then has to start again.
-const max_setbacks = 5
+const max_fresh_starts = 5
 
 pub type Problem =
   | bad_line(Int)
@@ -87,8 +87,8 @@ pub fn send_list(port: net.Port, gate: GateId, file: Path) {
   tags = parse_list(io.read_text(file))
   socket = connect(port)
   upload = u32(Random.below(1 << 32))
-  var offset: TagCount = 0, setbacks = 0
-  while setbacks <= max_setbacks {
+  var offset: TagCount = 0, fresh_starts = 0
+  while fresh_starts <= max_fresh_starts {
     piece = frames.cut(gate, upload, tags, offset, tags_per_datagram)
 
     // A receipt for just what's before this piece is a late copy of the last one.
@@ -101,7 +101,7 @@ pub fn send_list(port: net.Port, gate: GateId, file: Path) {
         return Console.print("saved {tags.size.with_noun("tag", "tags")} for gate {gate}")
       some(:repeated(tag)) => fail Problem.repeated(tag)
       some(:held(count)) if count < tags.size => {
-        if count <= offset { setbacks += 1 }
+        if count <= offset { fresh_starts += 1 }
         offset = count
       }
       else => fail Problem.unsure

@@ -8,7 +8,9 @@ import ./shares { Terms, reserve }
 // An active gate that's ready for a fragment, the setting that it would like, and its last turn.
 pub data Candidate { rank: Size, setting: Setting, served_at: Time = 0 }
 
-// Shrinks a fragment that's too long for the allowance.
+// Shrinks a fragment that's too long for the allowance. A link's best setting and its probes always
+// fit, so only the try after an outage needs this. That goes at a setting which was saved earlier,
+// and the server may since have been restarted with a smaller allowance.
 pub fn within_allowance(setting: Setting, terms: Terms) -> Setting {
   setting.trimmed(ledger.longest_frame(terms.allowance))
     else panic("one tag fits in half of any allowance")

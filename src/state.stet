@@ -11,7 +11,7 @@ import ./forecast { Need }
 import ./frames { Frame, GateId, Kind, Report, TagCount }
 import ./history { History }
 import ./ledger { Allowance, Booking, Ledger }
-import ./link { Attempt, Link, Setting }
+import ./link { Attempt, Link, Plan, Setting }
 import ./radio { Time }
 import ./reserves { reserved_for }
 import ./schedule { Candidate }

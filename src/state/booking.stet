@@ -9,9 +9,8 @@ pub data Transmission {
   list: u32,
   kind: Kind,
   end: TagCount,
-  setting: Setting,
-  // The gate may be heard while a frame is out, so this is noted as it's booked.
-  is_comeback: Bool,
+  plan: Plan,
+  setting: Setting,  // The plan's, cut down to what's left to send or to what can be afforded.
   frame: List<u8>,
   booked_at: Time,
 }
@@ -35,7 +34,7 @@ fn State.wanted_setting(self, id: GateId, allowance: Allowance) -> Setting? {
   gate = try @gates.get(id)
   left = (try @deliveries.get(id)).entries_left()
   if left == 0 or not gate.is_answering() { return none }
-  setting = gate.link.next_setting(allowance)
+  setting = gate.link.plan(allowance).setting
   Setting { ..setting, tags: min(setting.tags, left) }
 }
 
@@ -175,8 +174,8 @@ pub fn State.book_next(edit self, allowance: Allowance, now: Time) -> Transmissi
     list: frame.fragment.list,
     kind: frame.kind,
     end: frame.fragment.end(),
+    plan: @gates.read(gate, it => it.link.plan(allowance)) else panic("a candidate has called"),
     setting,
-    is_comeback: @gates.read(gate, it => it.link.is_comeback_due()) == true,
     frame: frame.encode(),
     booked_at: now,
   }

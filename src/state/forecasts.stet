@@ -8,7 +8,7 @@ fn State.need_of(self, id: GateId, allowance: Allowance) -> Need? {
   Need {
     tags,
     best: gate.link.best(allowance),
-    next: gate.link.next_setting(allowance),
+    next: gate.link.plan(allowance).setting,
     outlook: gate.link.outlook(allowance),
     served_at: gate.served_at,
     is_stalled: not gate.is_answering(),

@@ -36,13 +36,7 @@ pub fn State.settle(edit self, sent: Transmission, was_acknowledged: Bool, allow
   if @times_retired(sent.gate) != sent.times_retired { return }
   var gate = @gates.get(sent.gate) else panic("only a gate that has called is sent a frame")
   gate.served_at = sent.booked_at
-  attempt = Attempt { setting: sent.setting, was_acknowledged }
-  if sent.is_comeback {
-    gate.link.record_comeback(attempt)
-  } else {
-    gate.link.record(attempt, allowance)
-  }
-
+  gate.link.record(sent.plan, Attempt { setting: sent.setting, was_acknowledged }, allowance)
   if not was_acknowledged { gate.misses += 1 }
   @gates.put(sent.gate, gate)
 }

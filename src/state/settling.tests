@@ -39,13 +39,13 @@ fn Patchy.send(edit self, was_acknowledged: Bool) -> radio.Speed {
 // It's as if the gate had only ever been sent the fragments that count.
 fn Patchy.expect_counted(self) {
   var plain = Link()
-  for attempt in @counted { plain.record(attempt, @allowance) }
+  for attempt in @counted { plain.record(Plan(attempt.setting), attempt, @allowance) }
 
   expect @link().best(@allowance) == plain.best(@allowance)
   expect @link().outlook(@allowance) == plain.outlook(@allowance)
 
   // No try is left over, though a probe at the next faster speed may be due.
-  faster_by = Int(plain.best(@allowance).speed) - Int(@link().next_setting(@allowance).speed)
+  faster_by = Int(plain.best(@allowance).speed) - Int(@link().plan(@allowance).setting.speed)
   expect faster_by == 0 or (faster_by == 1 and @counted.size >= 12)
 }
 
@@ -93,4 +93,23 @@ test "losses that slow a gate are forgotten just when its one try at the old spe
     _ = patchy.send(true)
     patchy.expect_counted()
   }
+}
+
+test "the try after an outage is shrunk to fit an allowance that has been lowered since" {
+  var patchy = Patchy { allowance: 36_000 }
+  patchy.state.set_list(1, flock(2_000), 1)
+  patchy.call()
+  for _ in 0..7 {
+    sent = patchy.book()
+    _ = patchy.settle(sent, was_acknowledged: sent.setting.speed is :sf11 | :sf12)
+  }
+
+  before = patchy.link().best(36_000)
+  for _ in 0..4 { _ = patchy.send(false) }
+
+  patchy.call()
+  patchy.allowance = 3_000
+  sent = patchy.book()
+  expect sent.plan.setting == before and before.airtime() > 1_500
+  expect sent.setting == Setting { speed: :sf11, tags: 8 }
 }
