@@ -106,7 +106,7 @@ data Rehearsal {
   bookings: Deque<Booking>,
   spent: Int,
   spending: [Int; 256],
-  first_parts: Int,
+  still_assured: Int,
   jobs: List<Job?>,  // By rank.
   lists_left: Size,
   waits: Map<GateId, Int> = Map(),
@@ -116,17 +116,17 @@ fn Rehearsal.elapsed(self) -> Int { @now - @began + @skipped }
 
 // The airtime is negative when it comes back.
 fn Rehearsal.charge(edit self, gate: GateId, airtime: Int) {
-  before = @terms.first_part(gate, @spending[gate])
+  before = @terms.still_assured(gate, @spending[gate])
   @spent += airtime
   @spending[gate] += airtime
-  @first_parts += @terms.first_part(gate, @spending[gate]) - before
+  @still_assured += @terms.still_assured(gate, @spending[gate]) - before
 }
 
 // A waiting gate's place in line, and the airtime that it may use.
 data Turn { rank: Size, place: (Int, Int), limit: Int, longest: Int }
 
 fn Rehearsal.next_turn(self) -> Turn? {
-  var pool = Pool(@terms, @spent, @first_parts)
+  var pool = Pool(@terms, @spent, @still_assured)
   var first: Turn? = none, first_covered: Turn? = none
   for rank, gate in @terms.active {
     reserved = pool.reserve(@terms, gate, @spending[gate])
@@ -244,7 +244,7 @@ pub fn time_to_finish(
     bookings: Deque.of(ledger.bookings.filter(booking => now < booking.expires())),
     spent: ledger.spent(now),
     spending,
-    first_parts: terms.first_parts(spending),
+    still_assured: terms.all_still_assured(spending),
     jobs: needs.map(it => it.map(need => Job(need, terms))),
     lists_left: needs.count(it => it is not none),
   }

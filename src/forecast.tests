@@ -162,8 +162,8 @@ test "with no losses, each list is forecast for just when the scheduler finishes
     for rank, amount in amounts { terms.assured[terms.active[rank]] = amount }
   }
 
-  terms.silent = List.filled_by(silent_gates % 4, i => {
-    shares.SilentGate { gate: u8(20 + i), kept_until: now + kept_minutes[i] * minute }
+  terms.kept_shares = List.filled_by(silent_gates % 4, i => {
+    shares.KeptShare { gate: u8(20 + i), kept_until: now + kept_minutes[i] * minute }
   })
 
   waits = time_to_finish(ledger, terms, needs_of(senders), now)

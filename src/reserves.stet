@@ -14,13 +14,13 @@ pub spec fn unspent(state: State, gate: GateId, allowance: Allowance, now: Time)
 }
 
 // The part of that which the gate had when another was last retired.
-pub spec fn assured(state: State, gate: GateId, allowance: Allowance, now: Time) -> Int {
+pub spec fn still_assured(state: State, gate: GateId, allowance: Allowance, now: Time) -> Int {
   level = min(state.gates.row(gate)?.assured else 0, state.share(allowance))
   max(level - state.ledger.spent_by(gate, now), 0)
 }
 
 // What a gate's active seniors are assured of, among the gates whose numbers are below `count`.
-spec fn owed_first(
+spec fn assured_ahead(
   state: State,
   gate: GateId,
   allowance: Allowance,
@@ -30,8 +30,8 @@ spec fn owed_first(
   if count == 0 { return 0 }
   other = u8(count - 1)
   is_ahead = state.is_active(other, now) and state.is_senior(other, gate)
-  owed_first(state, gate, allowance, now, count - 1)
-    + if is_ahead { assured(state, other, allowance, now) } else { 0 }
+  assured_ahead(state, gate, allowance, now, count - 1)
+    + if is_ahead { still_assured(state, other, allowance, now) } else { 0 }
 }
 
 // Those seniors' unspent shares, and what the gate's active juniors are assured of.
@@ -44,7 +44,7 @@ spec fn owed(state: State, gate: GateId, allowance: Allowance, now: Time, count:
     } else if state.is_senior(other, gate) {
       unspent(state, other, allowance, now)
     } else {
-      assured(state, other, allowance, now)
+      still_assured(state, other, allowance, now)
     }
 }
 
@@ -53,8 +53,10 @@ spec fn owed(state: State, gate: GateId, allowance: Allowance, now: Time, count:
 pub spec fn reserved_for(state: State, gate: GateId, allowance: Allowance, now: Time) -> Int {
   if not state.is_active(gate, now) { return 0 }
   left = allowance - state.ledger.spent(now)
-  first =
-    min(assured(state, gate, allowance, now), left - owed_first(state, gate, allowance, now, 256))
+  first = min(
+    still_assured(state, gate, allowance, now),
+    left - assured_ahead(state, gate, allowance, now, 256),
+  )
   covered = max(first, left - owed(state, gate, allowance, now, 256))
   min(unspent(state, gate, allowance, now), max(covered, 0))
 }
@@ -69,12 +71,13 @@ pub proof fn terms_agree(state: State, terms: Terms, now: Time) {
   } by {
     seniors_are_ahead(state, terms, rank, now, 256)
     prove every id in terms.active {
-      assured(state, id, terms.allowance, now) == shares.assured(state.ledger, terms, id, now)
+      still_assured(state, id, terms.allowance, now)
+        == shares.still_assured(state.ledger, terms, id, now)
     }
 
-    prove terms.active[..rank].sum(id => assured(state, id, terms.allowance, now))
+    prove terms.active[..rank].sum(id => still_assured(state, id, terms.allowance, now))
       == shares.assured_ahead(state.ledger, terms, rank, now)
-    prove terms.active[rank + 1..].sum(id => assured(state, id, terms.allowance, now))
+    prove terms.active[rank + 1..].sum(id => still_assured(state, id, terms.allowance, now))
       == shares.assured_from(state.ledger, terms, rank + 1, now)
   }
 }
@@ -88,14 +91,14 @@ proof fn seniors_are_ahead(state: State, terms: Terms, rank: Size, now: Time, co
       0
     })
       + terms.active[rank + 1..].sum(id => if id < count {
-        assured(state, id, terms.allowance, now)
+        still_assured(state, id, terms.allowance, now)
       } else {
         0
       })
 
-  claim owed_first(state, terms.active[rank], terms.allowance, now, count)
+  claim assured_ahead(state, terms.active[rank], terms.allowance, now, count)
     == terms.active[..rank].sum(id => if id < count {
-      assured(state, id, terms.allowance, now)
+      still_assured(state, id, terms.allowance, now)
     } else {
       0
     })
@@ -143,8 +146,8 @@ proof fn seniors_gain_only_their_own(
 
   claim owed(state, gate, allowance, later, count) - owed(state, gate, allowance, now, count)
     <= freed
-  claim owed_first(state, gate, allowance, later, count)
-      - owed_first(state, gate, allowance, now, count)
+  claim assured_ahead(state, gate, allowance, later, count)
+      - assured_ahead(state, gate, allowance, now, count)
     <= freed
 
   if count > 0 {
@@ -189,7 +192,7 @@ pub proof fn a_budget_adds_up(state: State, terms: Terms, reserved: [Int], now: 
 pub spec fn are_assured(before: State, after: State, allowance: Allowance, now: Time) -> Bool {
   identical(after.ledger, before.ledger) and every id: GateId {
     if after.is_active(id, now) {
-      assured(after, id, allowance, now) == reserved_for(before, id, allowance, now)
+      still_assured(after, id, allowance, now) == reserved_for(before, id, allowance, now)
     }
   }
 }
@@ -222,7 +225,7 @@ proof fn seniors_take_what_they_had(
   require are_assured(before, after, allowance, now)
 
   spec own = if gate < count { reserved_for(before, gate, allowance, now) } else { 0 }
-  claim owed_first(after, gate, allowance, now, count) + own
+  claim assured_ahead(after, gate, allowance, now, count) + own
     <= all_reserved(before, allowance, now, count)
 
   if count > 0 {

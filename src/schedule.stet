@@ -66,7 +66,7 @@ pub fn book_turn(
   }
 
   // What's kept for the silent gates isn't lent out.
-  claim if result is some(turn) and not terms.is_silent(terms.active[turn.rank]) {
+  claim if result is some(turn) and not terms.keeps_share_of(terms.active[turn.rank]) {
     shares.kept(ledger, terms, now) >= shares.kept(old ledger, terms, now)
   }
 

@@ -15,7 +15,7 @@ import ./link { Attempt, Link, Plan, Setting }
 import ./radio { Time }
 import ./reserves { reserved_for }
 import ./schedule { Candidate }
-import ./shares { SilentGate, Terms }
+import ./shares { KeptShare, Terms }
 import ./tags { Tag, differences }
 
 pub data Gate {

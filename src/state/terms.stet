@@ -31,10 +31,10 @@ spec fn State.keeps_share_of(self, id: GateId, now: Time) -> Bool {
 
 pub fn State.terms(self, allowance: Allowance, now: Time) -> Terms {
   claim result.allowance == allowance and result.share > 0
-  claim 2 * result.share * (result.active.size + result.silent.size) <= allowance
+  claim 2 * result.share * (result.active.size + result.kept_shares.size) <= allowance
   claim @has_terms(result, now)
-  claim every id: GateId { result.is_silent(id) == @keeps_share_of(id, now) }
-  claim every it in result.silent { now < it.kept_until }
+  claim every id: GateId { result.keeps_share_of(id) == @keeps_share_of(id, now) }
+  claim every it in result.kept_shares { now < it.kept_until }
 
   gates = @gates.all().to_list()
 
@@ -46,7 +46,7 @@ pub fn State.terms(self, allowance: Allowance, now: Time) -> Terms {
     share: shares.share_of(allowance, @gates.size()),
     active,
     assured: @assured_to(active),
-    silent: @silent_gates(gates, now),
+    kept_shares: @kept_shares(gates, now),
   }
 }
 
@@ -77,7 +77,7 @@ fn State.active_gates(self, gates: [(GateId, Gate)], now: Time) -> List<GateId> 
 }
 
 // Picks out the gates whose shares are kept, from among these rows.
-fn State.silent_gates(self, gates: [(GateId, Gate)], now: Time) -> List<SilentGate> {
+fn State.kept_shares(self, gates: [(GateId, Gate)], now: Time) -> List<KeptShare> {
   proved require @has_rows(gates)
   claim result.size <= gates.count(((_, gate)) => not gate.is_active(now))
   claim every it in result { @keeps_share_of(it.gate, now) and now < it.kept_until }
@@ -87,16 +87,14 @@ fn State.silent_gates(self, gates: [(GateId, Gate)], now: Time) -> List<SilentGa
     }
   }
 
-  var silent = List<SilentGate>()
+  var kept = List<KeptShare>()
   for (id, gate) in gates {
     kept_until = gate.heard_at + kept_for
     if gate.is_active(now) or now >= kept_until { continue }
-    if @deliveries.get(id)?.is_complete() == false {
-      silent.push(SilentGate { gate: id, kept_until })
-    }
+    if @deliveries.get(id)?.is_complete() == false { kept.push(KeptShare { gate: id, kept_until }) }
   }
 
-  silent
+  kept
 }
 
 fn State.assured_to(self, active: [GateId]) -> [Size; 256] {
