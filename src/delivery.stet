@@ -1,7 +1,7 @@
 // How far a list has got, and whether it goes whole or as changes. Only what its gate reports can
 // move it on.
 import server/store
-import ./frames { Kind, Report, TagCount }
+import ./frames { Kind, Report, EntryCount }
 import ./radio { Airtime }
 
 // A gate that sorts by list `base` can be sent this many changes in place of the whole list.
@@ -9,9 +9,9 @@ pub data Shortcut { base: u32, changes: Size }
 
 pub type Delivery {
   pub readonly list: u32,  // The list's number on the air.
-  pub readonly total: TagCount,
-  pub readonly held: TagCount = 0,  // Entries, of whichever kind are being sent.
-  pub readonly airtime: Size = 0,   // All that has been booked for it.
+  pub readonly total: EntryCount,
+  pub readonly held: EntryCount = 0,  // Entries, of whichever kind are being sent.
+  pub readonly airtime: Size = 0,     // All that has been booked for it.
   pub readonly shortcut: Shortcut? = none,
   pub readonly kind: Kind = :whole,
 }
@@ -29,7 +29,7 @@ fn kind_for(shortcut: Shortcut?, sorts_by: u32?) -> Kind {
 // `sorts_by` is what the gate last said.
 pub fn Delivery.new(
   list: u32,
-  total: TagCount,
+  total: EntryCount,
   shortcut: Shortcut? = none,
   sorts_by: u32? = none,
 ) -> Delivery {
@@ -40,18 +40,18 @@ pub fn Delivery.new(
 }
 
 // Returns none if the list goes whole.
-pub fn Delivery.total_changes(self) -> TagCount? {
+pub fn Delivery.total_changes(self) -> EntryCount? {
   if @kind is :changes { @shortcut?.changes } else { none }
 }
 
-pub fn Delivery.entries(self) -> TagCount { (@total_changes() else return @total) + 1 }
+pub fn Delivery.entries(self) -> EntryCount { (@total_changes() else return @total) + 1 }
 
-pub fn Delivery.entries_left(self) -> TagCount { @entries() - @held }
+pub fn Delivery.entries_left(self) -> EntryCount { @entries() - @held }
 
 pub fn Delivery.is_complete(self) -> Bool { @held == @entries() }
 
 // A gate takes all of the changes at once, so until then it has nothing of the new list.
-pub fn Delivery.tags_held(self) -> TagCount {
+pub fn Delivery.tags_held(self) -> EntryCount {
   if @kind is :whole { @held } else if @is_complete() { @total } else { 0 }
 }
 

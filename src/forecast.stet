@@ -3,7 +3,7 @@
 // It rehearses the server's turns, one whole fragment at a time. `schedule.book_turn` reads the
 // whole ledger for each turn, which is too slow for that, so this follows the same rules with
 // running totals. A test holds the two to the same times.
-import ./frames { GateId, TagCount }
+import ./frames { GateId, EntryCount }
 import ./ledger { Booking, Ledger }
 import ./link { Outlook, Setting }
 import ./radio { Time, hour, minute }
@@ -23,24 +23,24 @@ const stall_time = minute
 // longest lists are quick to forecast, a stretch may stand for some that follow it.
 const turns_in_stretch = 2_000
 
-// The rest of an active gate's list, and how it's being sent. An entry of changes counts as a tag.
+// The rest of an active gate's list, and how it's being sent.
 pub data Need {
-  tags: TagCount,
+  entries: EntryCount,
   best: Setting,
   next: Setting,  // Any but the best is a probe or the try after an outage, and is taken as lost.
   outlook: Outlook,
   served_at: Time,
   is_stalled: Bool,
-  report_size: radio.FrameSize = frames.report_size,
+  report_size: radio.FrameSize = frames.short_report_size,
 }
 
 // A list as the rehearsal has it.
 data Job {
   need: Need,
-  longest: Int = 0,     // The airtime of its next fragment,
-  shortest: Int = 0,    // and what that's shrunk to if it has to fit in a share.
-  luck: F64,            // Each fragment adds the success rate, and arrives if that takes this to 1.
-  tags_aired: Int = 0,  // In this stretch, with retries.
+  longest: Int = 0,  // The airtime of its next fragment,
+  shortest: Int = 0,  // and what that's shrunk to if it has to fit in a share.
+  luck: F64,  // Each fragment adds the success rate, and arrives if that takes this to 1.
+  entries_aired: Int = 0,  // In this stretch, with retries.
 }
 
 fn Job.new(need: Need, terms: Terms) -> Job {
@@ -53,15 +53,15 @@ fn Job.new(need: Need, terms: Terms) -> Job {
 // The fragment that the gate is sent if it may use this much. It may be too long all the same.
 fn Job.fragment(self, terms: Terms, limit: Int) -> Setting {
   wanted = schedule.within_allowance(
-    Setting { ..@need.next, tags: min(@need.next.tags, @need.tags) },
+    Setting { ..@need.next, entries: min(@need.next.entries, @need.entries) },
     terms,
   )
   if wanted.airtime() <= limit { wanted } else { wanted.trimmed(terms.share) else wanted }
 }
 
-fn Job.deliver(edit self, tags: TagCount, terms: Terms) {
-  @need.tags -= tags
-  if @need.tags == 0 { return }
+fn Job.deliver(edit self, entries: EntryCount, terms: Terms) {
+  @need.entries -= entries
+  if @need.entries == 0 { return }
   @longest = @fragment(terms, terms.allowance).airtime()
   @shortest = @fragment(terms, 0).airtime()
 }
@@ -72,14 +72,14 @@ fn Job.send(edit self, fragment: Setting, terms: Terms, now: Time) -> Int {
   is_probe = @need.next != @need.best
   if not is_probe {
     @luck += @need.outlook.success_rate
-    @tags_aired += fragment.tags
+    @entries_aired += fragment.entries
   }
 
   arrives = @luck >= 1.0
   if arrives { @luck -= 1.0 }
   @need.next = @need.best
   @need.served_at = now
-  @deliver(if arrives { fragment.tags } else { 0 }, terms)
+  @deliver(if arrives { fragment.entries } else { 0 }, terms)
   if is_probe { return fragment.timeout() }
 
   // A short fragment's loss takes as long to notice as a full one's.
@@ -87,15 +87,15 @@ fn Job.send(edit self, fragment: Setting, terms: Terms, now: Time) -> Int {
   fragment.round_trip(@need.report_size) + (waiting.to_int() else panic("a wait is finite"))
 }
 
-// How many tags would arrive in so many more stretches like this one.
-fn Job.tags_in(self, repeats: Int) -> Int {
-  (F64(repeats * @tags_aired) * @need.outlook.success_rate).to_int()
+// How many entries would arrive in so many more stretches like this one.
+fn Job.entries_in(self, repeats: Int) -> Int {
+  (F64(repeats * @entries_aired) * @need.outlook.success_rate).to_int()
     else panic("a rate is from 0 to 1")
 }
 
 fn Job.repeats_before_end(self, limit: Int) -> Int {
-  tags = @tags_in(limit)
-  if tags < @need.tags { limit } else { limit * @need.tags / (tags + 1) }
+  entries = @entries_in(limit)
+  if entries < @need.entries { limit } else { limit * @need.entries / (entries + 1) }
 }
 
 data Rehearsal {
@@ -163,7 +163,7 @@ fn Rehearsal.take_turn(edit self, turn: Turn) {
   booking = Booking { gate: @terms.active[turn.rank], start: @now, airtime: fragment.airtime() }
   @bookings.push_back(booking)
   @now += job.send(fragment, @terms, @now)
-  if job.need.tags == 0 { @finish(turn.rank, @elapsed()) }
+  if job.need.entries == 0 { @finish(turn.rank, @elapsed()) }
   @charge(booking.gate, booking.airtime)
 }
 
@@ -212,12 +212,12 @@ fn Rehearsal.safe_repeats(self, length: Int, lists: Size) -> Int {
 fn Rehearsal.repeat_stretch(edit self, length: Int, repeats: Int) {
   for rank in 0..@jobs.size {
     edit job = @jobs[rank] else continue
-    tags = job.tags_in(repeats)
-    job.tags_aired = 0
-    if tags < job.need.tags {
-      job.deliver(tags, @terms)
+    entries = job.entries_in(repeats)
+    job.entries_aired = 0
+    if entries < job.need.entries {
+      job.deliver(entries, @terms)
     } else {
-      rest = repeats * length * job.need.tags / tags
+      rest = repeats * length * job.need.entries / entries
       @finish(rank, @elapsed() + rest)
     }
   }

@@ -12,18 +12,22 @@ import ./yards { Kilometres }
 const two_gates = Terms { allowance: 36_000, share: 9_000, active: [4, 5] }
 
 // These take 0.985 and 8.692 seconds.
-const near = Setting { speed: :sf9, tags: 31 }
-const distant = Setting { speed: :sf12, tags: 39 }
+const near = Setting { speed: :sf9, entries: 31 }
+const distant = Setting { speed: :sf12, entries: 39 }
 
-fn need(tags: TagCount, setting: Setting, success_rate: F64 = 1.0) -> Need {
+fn need(entries: EntryCount, setting: Setting, success_rate: F64 = 1.0) -> Need {
   outlook = Outlook { success_rate, waiting: 0.0 }
-  Need { tags, best: setting, next: setting, outlook, served_at: 0, is_stalled: false }
+  Need { entries: entries, best: setting, next: setting, outlook, served_at: 0, is_stalled: false }
 }
 
 test "a list waits for the hours that it needs, and speeds up once another is finished" {
   // Each gets 18 fragments an hour, and then the second gets 27.
-  waits =
-    time_to_finish(Ledger(), two_gates, [need(36 * near.tags, near), need(91 * near.tags, near)], 0)
+  waits = time_to_finish(
+    Ledger(),
+    two_gates,
+    [need(36 * near.entries, near), need(91 * near.entries, near)],
+    0,
+  )
   expect waits[4] == period + near.airtime() + 35 * near.round_trip()
   expect waits[5] == 4 * (period + near.airtime()) + near.round_trip()
 }
@@ -41,21 +45,21 @@ fn ledger_with(bookings: Size) -> Ledger {
 test "a list that its reserve covers goes now, and any other waits for airtime to come back" {
   ledger = ledger_with(3)
   now = 30 * minute
-  expect time_to_finish(ledger, two_gates, [need(9 * near.tags, near), none], now)[4]
+  expect time_to_finish(ledger, two_gates, [need(9 * near.entries, near), none], now)[4]
     == 9 * near.round_trip()
-  expect time_to_finish(ledger, two_gates, [none, need(10 * near.tags, near)], now)[5]
+  expect time_to_finish(ledger, two_gates, [none, need(10 * near.entries, near)], now)[5]
     == 40 * minute + 19_000 + near.round_trip()
 }
 
 test "a lost fragment or a probe costs a whole fragment's airtime" {
   // A gate that's alone in sending gets three of these an hour.
-  tags = 3 * distant.tags
+  entries = 3 * distant.entries
   (list, hours) = each(
-    (need(tags, distant, success_rate: 0.9), 0),
-    (need(tags, distant, success_rate: 0.5), 1),
-    (need(tags, distant, success_rate: 0.2), 4),
-    (need(distant.tags, distant, success_rate: 0.25), 1),
-    (Need { ..need(tags, distant), next: Setting { ..distant, speed: :sf11 } }, 1),
+    (need(entries, distant, success_rate: 0.9), 0),
+    (need(entries, distant, success_rate: 0.5), 1),
+    (need(entries, distant, success_rate: 0.2), 4),
+    (need(distant.entries, distant, success_rate: 0.25), 1),
+    (Need { ..need(entries, distant), next: Setting { ..distant, speed: :sf11 } }, 1),
   )
   expect time_to_finish(Ledger(), two_gates, [list, none], 0)[4] / period == hours
 }
@@ -63,8 +67,12 @@ test "a lost fragment or a probe costs a whole fragment's airtime" {
 test "a stalled gate holds up no list that can go now, but is allowed for in later hours" {
   stalled = Need { ..need(10_000, near), is_stalled: true }
   (fragments, hours) = each((18, 0), (18 + 5 * 18, 5))
-  waits =
-    time_to_finish(ledger_with(1), two_gates, [stalled, need(fragments * near.tags, near)], minute)
+  waits = time_to_finish(
+    ledger_with(1),
+    two_gates,
+    [stalled, need(fragments * near.entries, near)],
+    minute,
+  )
   expect waits[5] / period == hours
 }
 
@@ -75,17 +83,17 @@ test "no list is promised sooner than the allowance could carry it" (
   allowance: Allowance,
 ) {
   terms = Terms { allowance, share: shares.share_of(allowance, 6), active: [0, 1, 2, 3, 4] }
-  needs = List.filled_by(5, i => lists.get(i).map(((tags, setting)) => need(tags, setting)))
+  needs = List.filled_by(5, i => lists.get(i).map(((entries, setting)) => need(entries, setting)))
   waits = time_to_finish(Ledger(), terms, needs, 0)
-  for gate, (tags, setting) in lists {
-    airtime = tags / setting.tags * setting.airtime()
+  for gate, (entries, setting) in lists {
+    airtime = entries / setting.entries * setting.airtime()
     expect waits[u8(gate)] > min((airtime - 1) / allowance * hour, horizon)
   }
 }
 
 // ## Against the server's own scheduler
 
-data Sender { tags: TagCount, setting: Setting, served_at: Time = 0 }
+data Sender { entries: EntryCount, setting: Setting, served_at: Time = 0 }
 
 // Sends the lists with no losses, and returns when each one was finished.
 fn send_until(
@@ -96,13 +104,13 @@ fn send_until(
   until: Time,
 ) -> Map<GateId, Int> {
   var now = from, finished = Map<GateId, Int>()
-  while now < until and senders.any(it => it.tags > 0) {
+  while now < until and senders.any(it => it.entries > 0) {
     var candidates = List<Candidate>()
-    for rank, Sender { tags, setting, served_at } in senders {
-      if tags == 0 { continue }
+    for rank, Sender { entries, setting, served_at } in senders {
+      if entries == 0 { continue }
       candidates.push(Candidate {
         rank,
-        setting: Setting { ..setting, tags: min(setting.tags, tags) },
+        setting: Setting { ..setting, entries: min(setting.entries, entries) },
         served_at,
       })
     }
@@ -115,17 +123,17 @@ fn send_until(
 
     edit sender = senders[turn.rank]
     sender.served_at = now
-    sender.tags -= turn.setting.tags
+    sender.entries -= turn.setting.entries
     now += turn.setting.round_trip()
-    if sender.tags == 0 { finished[terms.active[turn.rank]] = now - from }
+    if sender.entries == 0 { finished[terms.active[turn.rank]] = now - from }
   }
 
   finished
 }
 
 fn needs_of(senders: [Sender]) -> List<Need?> {
-  senders.map(it => if it.tags > 0 {
-    some(Need { ..need(it.tags, it.setting), served_at: it.served_at })
+  senders.map(it => if it.entries > 0 {
+    some(Need { ..need(it.entries, it.setting), served_at: it.served_at })
   } else {
     none
   })
@@ -144,7 +152,7 @@ test "with no losses, each list is forecast for just when the scheduler finishes
 ) {
   set_time_limit(120s)
   share = shares.share_of(allowance, 5 + silent_gates % 4)
-  var ledger = Ledger(), senders = gates.map(((setting, tags, _)) => Sender { tags, setting })
+  var ledger = Ledger(), senders = gates.map(((setting, entries, _)) => Sender { entries, setting })
 
   // The last two gates are silent at first, so their shares may have been lent out.
   now = Int(minutes) * minute
@@ -155,7 +163,7 @@ test "with no losses, each list is forecast for just when the scheduler finishes
     0,
     now,
   )
-  for rank, (_, _, more) in gates { senders[rank].tags += more }
+  for rank, (_, _, more) in gates { senders[rank].entries += more }
 
   var terms = Terms { allowance, share, active: [9, 3, 5, 0, 7] }
   if assured is some(amounts) {
@@ -176,10 +184,10 @@ test "lists that are too long to rehearse in full are forecast to within a twent
   terms = Terms { allowance, share: shares.share_of(allowance, 4), active: [0, 1, 2, 3] }
   var ledger = Ledger()
   var senders = [
-    Sender { tags: 100_000, setting: Setting { speed: :sf7, tags: 5 } },
-    Sender { tags: 40_000, setting: Setting { speed: :sf9, tags: 8 } },
-    Sender { tags: 8_000, setting: Setting { speed: :sf12, tags: 2 } },
-    Sender { tags: 0, setting: near },
+    Sender { entries: 100_000, setting: Setting { speed: :sf7, entries: 5 } },
+    Sender { entries: 40_000, setting: Setting { speed: :sf9, entries: 8 } },
+    Sender { entries: 8_000, setting: Setting { speed: :sf12, entries: 2 } },
+    Sender { entries: 0, setting: near },
   ]
   waits = time_to_finish(ledger, terms, needs_of(senders), 0)
   times = send_until(edit ledger, terms, edit senders, 0, horizon)
@@ -204,7 +212,7 @@ test "changes are forecast by those that are left, and the longer reports that a
 
 // The gate is left with every other fragment lost, whatever their size.
 test "a forecast allows 6 seconds for each fragment that it expects to be lost" (
-  size: frames.FragmentTags,
+  size: frames.FragmentEntries,
 ) {
   var state = State()
   for count in 0..40 {
@@ -369,7 +377,7 @@ test "a lone list isn't forecast sooner than it would be complete with no more l
   // No frame is settled from here on, so the gate's setting stays as it is.
   var state = station.state, now: Time = 2 * hour, due: Int? = none
   state.set_list(0, flock(size, first: 1_001), 2)
-  var held: frames.TagCount = 0
+  var held: frames.EntryCount = 0
   while held < size {
     for id in 0..=idle_gates % 4 { state.hear(Report { gate: id, list: 2, held }, now) }
 

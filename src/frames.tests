@@ -7,8 +7,8 @@ expect decode_report([7, 0, 0, 1, 2, 0, 0]) is none
 expect cut(7, 258, [1, 2, 0x0a0b_0c0d_0e0f], 2, 40).encode()
   == [7, 0, 0, 1, 2, 0, 0, 3, 0, 0, 2, 10, 11, 12, 13, 14, 15]
 
-expect fragment_size(max_fragment_tags) <= radio.max_frame_size
-expect fragment_size(max_fragment_tags) + tag_size > radio.max_frame_size
+expect fragment_size(max_fragment_entries) <= radio.max_frame_size
+expect fragment_size(max_fragment_entries) + entry_size > radio.max_frame_size
 
 test "a changed byte is refused, or read as it stands" (fragment: Fragment, at: Size, byte: u8) {
   var bytes = fragment.encode()

@@ -7,7 +7,7 @@ import ./tags { Tag }
 const remembered_uploads = 64
 const remembered_retirements = 64
 
-data Finished { number: u32, checksum: u64 }
+data FinishedUpload { number: u32, checksum: u64 }
 
 fn checksum_of(tags: [Tag]) -> u64 {
   var hash = xxh.Xxh64()
@@ -17,27 +17,29 @@ fn checksum_of(tags: [Tag]) -> u64 {
 }
 
 pub type History {
-  latest: List<Finished> = [],
+  uploads: List<FinishedUpload> = [],
   pub readonly retirements: List<u32> = [],  // The numbers of the office's latest requests.
   pub readonly times_retired: Size = 0,
 }
 
-pub History is store.Row
+pub History is store.Row { uploads as "latest" }
 
 pub fn History.new() -> History { History {} }
 
-pub spec fn History.has_number(self, number: u32) -> Bool { @latest.any(it => it.number == number) }
+pub spec fn History.has_upload(self, number: u32) -> Bool {
+  @uploads.any(it => it.number == number)
+}
 
 // Returns false if it's a copy. Other tags under an old number are a new upload, since an office
 // that used a number twice would otherwise be told of a list that wasn't saved.
-pub fn History.add(edit self, number: u32, tags: [Tag]) -> Bool {
-  claim result or (old self).has_number(number)
-  claim @has_number(number)
+pub fn History.add_upload(edit self, number: u32, tags: [Tag]) -> Bool {
+  claim result or (old self).has_upload(number)
+  claim @has_upload(number)
 
-  upload = Finished { number, checksum: checksum_of(tags) }
-  if @latest.has(upload) { return false }
-  @latest.retain(it => it.number != number)
-  @latest = @latest.last_items(remembered_uploads - 1) + [upload]
+  upload = FinishedUpload { number, checksum: checksum_of(tags) }
+  if @uploads.has(upload) { return false }
+  @uploads.retain(it => it.number != number)
+  @uploads = @uploads.last_items(remembered_uploads - 1) + [upload]
   true
 }
 
@@ -57,15 +59,19 @@ test "a copy of a retirement is known until 64 more have come" {
   expect not history.add_retirement(1) and history.add_retirement(0)
 }
 
-test "a copy is known until 64 more uploads have come" {
+test "a copy of an upload is known until 64 more have come" {
   var history = History()
-  for number in 0..64 { expect history.add(u32(number), [7]) }
+  for number in 0..64 { expect history.add_upload(u32(number), [7]) }
 
-  expect not history.add(0, [7])
-  expect history.add(64, [7]) and not history.add(1, [7]) and history.add(0, [7])
+  expect not history.add_upload(0, [7])
+  expect history.add_upload(64, [7])
+    and not history.add_upload(1, [7])
+    and history.add_upload(0, [7])
 }
 
 test "an office that always uses the same number can go back to an earlier list" {
   var history = History()
-  expect history.add(1, [7, 8]) and history.add(1, [8, 7]) and history.add(1, [7, 8])
+  expect history.add_upload(1, [7, 8])
+    and history.add_upload(1, [8, 7])
+    and history.add_upload(1, [7, 8])
 }

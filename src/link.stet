@@ -7,7 +7,7 @@
 // in a row have slowed a gate and it's heard again, it gets one try at the setting from before
 // them. If that gets through, they're put down to an outage and no longer count.
 import bytes { Bytes }
-import ./frames { FragmentTags }
+import ./frames { FragmentEntries }
 import ./ledger { Allowance }
 import ./protocol
 import ./radio { Airtime, Speed }
@@ -17,12 +17,14 @@ const fading = 0.95  // What an attempt counts for, compared with the one after 
 const attempts_between_probes = 12
 const losses_in_outage = 3
 
-pub data Setting { speed: Speed, tags: FragmentTags }
+pub data Setting { speed: Speed, entries: FragmentEntries }
 
-pub fn Setting.airtime(self) -> Airtime { radio.airtime(@speed, frames.fragment_size(@tags)) }
+pub Setting is Bytes { entries as "tags" }
+
+pub fn Setting.airtime(self) -> Airtime { radio.airtime(@speed, frames.fragment_size(@entries)) }
 
 // From the start of a fragment to the end of its acknowledgment.
-pub fn Setting.round_trip(self, report_size: radio.FrameSize = frames.report_size) -> Int {
+pub fn Setting.round_trip(self, report_size: radio.FrameSize = frames.short_report_size) -> Int {
   @airtime() + radio.airtime(@speed, report_size)
 }
 
@@ -34,12 +36,12 @@ pub fn Setting.timeout(self) -> Int {
 
 // Returns the largest fragment that's no larger than this one, and takes no longer than `limit`.
 pub fn Setting.trimmed(self, limit: Int) -> Setting? {
-  claim if result is some(setting) { setting.airtime() <= limit and setting.tags <= @tags }
+  claim if result is some(setting) { setting.airtime() <= limit and setting.entries <= @entries }
   claim if result is some(setting) { setting.speed == @speed }
   claim if @airtime() <= limit { result == self }
 
-  for tags in reverse 1..=@tags {
-    setting = Setting { speed: @speed, tags }
+  for entries in reverse 1..=@entries {
+    setting = Setting { speed: @speed, entries }
     if setting.airtime() <= limit { return setting }
   }
 
@@ -60,7 +62,7 @@ data Guess { noise: F64, clear: F64, weight: F64 }
 const noise_steps: [F64; 6] = [1.0, 8.0, 64.0, 512.0, 4_096.0, 32_768.0]  // By speed.
 
 // Errors can also hit the acknowledgment, and the radio's own header on each of the two frames.
-const exposed_bytes = frames.report_size + 2 * 8
+const exposed_bytes = frames.short_report_size + 2 * 8
 
 // From a gate that never loses a fragment at sf7, to one that rarely gets one at sf12.
 const first_guesses: List<Guess> = [(0.98, 0.7), (0.85, 0.2), (0.65, 0.07), (0.4, 0.03)].flat_map(
@@ -70,7 +72,7 @@ const first_guesses: List<Guess> = [(0.98, 0.7), (0.85, 0.2), (0.65, 0.07), (0.4
 )
 
 fn Guess.chance(self, setting: Setting) -> F64 {
-  size = F64(frames.fragment_size(setting.tags) + exposed_bytes)
+  size = F64(frames.fragment_size(setting.entries) + exposed_bytes)
   @clear * (-size * @noise / noise_steps[Int(setting.speed)]).exp()
 }
 
@@ -101,7 +103,9 @@ fn expected_chance(guesses: [Guess], setting: Setting) -> F64 {
 // ## A gate's link
 
 const shortest_first: List<Setting> = Speed.all
-  .flat_map(speed => List.filled_by(frames.max_fragment_tags, i => Setting { speed, tags: i + 1 }))
+  .flat_map(speed => {
+    List.filled_by(frames.max_fragment_entries, i => Setting { speed, entries: i + 1 })
+  })
   .sorted_by(it => it.airtime())
 
 // Each setting that's better than every shorter one, with the best first.
@@ -109,7 +113,7 @@ fn choices_after(attempts: [Attempt]) -> List<Setting> {
   guesses = weigh_guesses(attempts)
   var choices = List<Setting>(), to_beat = 0.0
   for setting in shortest_first {
-    rating = expected_chance(guesses, setting) * F64(setting.tags) / F64(setting.airtime())
+    rating = expected_chance(guesses, setting) * F64(setting.entries) / F64(setting.airtime())
     if choices.is_empty() or rating > to_beat {
       choices.push(setting)
       to_beat = rating

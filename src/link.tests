@@ -3,12 +3,12 @@ import ./tags { Tag }
 import ./yards { Kilometres, Yard }
 
 fn try_setting(edit yard: Yard, setting: Setting) -> Attempt {
-  frame = frames.cut(1, 5, List.filled_by<Tag>(40, i => i), 0, setting.tags).encode()
+  frame = frames.cut(1, 5, List.filled_by<Tag>(40, i => i), 0, setting.entries).encode()
   Attempt { setting, was_acknowledged: yard.listen(setting.speed, frame) is not none }
 }
 
 fn tags_a_minute(attempts: [Attempt]) -> Int {
-  delivered = attempts.sum(it => if it.was_acknowledged { it.setting.tags } else { 0 })
+  delivered = attempts.sum(it => if it.was_acknowledged { it.setting.entries } else { 0 })
   60_000 * delivered / attempts.sum(it => it.setting.airtime())
 }
 
@@ -25,8 +25,8 @@ fn adapt(edit link: Link, edit yard: Yard, count: Size) -> List<Attempt> {
 fn best_in_hindsight(distance: Kilometres) -> Int {
   var yard = Yard(1, distance, seed: 2), best = 0
   for speed in Speed.all {
-    for tags in 4..=40 by 6 {
-      attempts = List.filled_by(300, _ => try_setting(edit yard, Setting { speed, tags }))
+    for entries in 4..=40 by 6 {
+      attempts = List.filled_by(300, _ => try_setting(edit yard, Setting { speed, entries }))
       best = max(best, tags_a_minute(attempts))
     }
   }
@@ -45,15 +45,15 @@ test "it slows down and shrinks fragments as the signal fades, and recovers when
   _ = adapt(edit link, edit yard, 100)
 
   // 38 tags fill their last symbols best.
-  expect link.best(36_000) == Setting { speed: :sf7, tags: 38 }
+  expect link.best(36_000) == Setting { speed: :sf7, entries: 38 }
 
   yard.distance = 26.0
   _ = adapt(edit link, edit yard, 60)
-  expect link.best(36_000).speed == :sf12 and link.best(36_000).tags < 20
+  expect link.best(36_000).speed == :sf12 and link.best(36_000).entries < 20
 
   yard.distance = 2.0
   _ = adapt(edit link, edit yard, 60)
-  expect link.best(36_000) == Setting { speed: :sf7, tags: 38 }
+  expect link.best(36_000) == Setting { speed: :sf7, entries: 38 }
 }
 
 test "losses that no setting would cure don't drive a near gate to a slow speed" {
@@ -79,7 +79,7 @@ type FewAttempts = List<Attempt> where it.size <= 12
 type LimitingAllowance = Int where 3_000 <= it <= 20_000
 
 fn Link.tags_for_airtime(self, setting: Setting) -> F64 {
-  @chance(setting) * F64(setting.tags) / F64(setting.airtime())
+  @chance(setting) * F64(setting.entries) / F64(setting.airtime())
 }
 
 test "whatever has happened, no setting that the allowance permits is better than the chosen one" (
@@ -94,8 +94,8 @@ test "whatever has happened, no setting that the allowance permits is better tha
   best = link.tags_for_airtime(chosen)
   expect 2 * chosen.airtime() <= allowance
   for speed in Speed.all {
-    for tags in 1..=frames.max_fragment_tags {
-      other = Setting { speed, tags }
+    for entries in 1..=frames.max_fragment_entries {
+      other = Setting { speed, entries }
       expect 2 * other.airtime() > allowance or link.tags_for_airtime(other) <= best
     }
   }
@@ -111,5 +111,5 @@ test "a link that was saved with just one best setting gets the best for any all
   for allowance in [3_000, 36_000] { expect opened.best(allowance) == link.best(allowance) }
 }
 
-expect Setting { speed: :sf12, tags: 40 }.trimmed(2_794) == Setting { speed: :sf12, tags: 9 }
-expect Setting { speed: :sf12, tags: 40 }.trimmed(1_000) is none
+expect Setting { speed: :sf12, entries: 40 }.trimmed(2_794) == Setting { speed: :sf12, entries: 9 }
+expect Setting { speed: :sf12, entries: 40 }.trimmed(1_000) is none

@@ -2,7 +2,7 @@
 import io
 import net
 import tasks
-import ./frames { GateId, TagCount }
+import ./frames { GateId, EntryCount }
 import ./protocol { Request }
 import ./tags { Tag, parse_tag, tag_text }
 
@@ -87,7 +87,7 @@ pub fn send_list(port: net.Port, gate: GateId, file: Path) {
   tags = parse_list(io.read_text(file))
   socket = connect(port)
   upload = u32(Random.below(1 << 32))
-  var offset: TagCount = 0, fresh_starts = 0
+  var offset: EntryCount = 0, fresh_starts = 0
   while fresh_starts <= max_fresh_starts {
     piece = frames.cut(gate, upload, tags, offset, tags_per_datagram)
 

@@ -1,6 +1,6 @@
 // The datagrams that the server takes and sends. Each is text, and README.md lists them.
 import codec
-import ./frames { Fragment, GateId, Report, TagCount }
+import ./frames { Fragment, GateId, Report, EntryCount }
 import ./radio { Speed }
 import ./tags { Tag, parse_tag, tag_text }
 
@@ -12,7 +12,7 @@ pub const max_datagram_size = 65_507
 pub type Request = heard(Report) | upload(Fragment) | retire(gate: GateId, number: u32) | status
 
 // The answer to a piece of an upload, or to a retirement, which is only ever `saved` or `unsure`.
-pub type Receipt = held(TagCount) | saved | repeated(Tag) | unsure
+pub type Receipt = held(EntryCount) | saved | repeated(Tag) | unsure
 
 // Tells the gateway to put a frame on the air. The network may deliver an order twice, and only one
 // was paid for, so the gateway has to ignore a `number` that it has seen.
@@ -21,7 +21,7 @@ pub data Order { number: Int, speed: Speed, frame: List<u8> }
 // The gateway has to drop an order that it can't start within this many milliseconds of its coming.
 pub const transmit_within = 5_000
 
-fn parse_count(word: Str) -> TagCount? { TagCount.of(try word.parse_digits(10)) }
+fn parse_count(word: Str) -> EntryCount? { EntryCount.of(try word.parse_digits(10)) }
 
 fn parse_gate(word: Str) -> GateId? { GateId.of(try word.parse_digits(10)) }
 
@@ -37,7 +37,7 @@ fn parse_upload(words: [Str]) -> Fragment? {
     list: try parse_number(upload),
     total: try parse_count(total),
     offset: try parse_count(offset),
-    tags,
+    entries: tags,
   }
 }
 
@@ -55,7 +55,7 @@ pub fn parse_request(datagram: [u8]) -> Request? {
 pub fn Request.line(self) -> Text {
   match self {
     :heard(report) => "HEARD {codec.hex(report.encode())}\n"
-    :upload(Fragment { gate, list, total, offset, tags }) =>
+    :upload(Fragment { gate, list, total, offset, entries: tags }) =>
       "LIST {gate} {list} {total} {offset} {tags.map(tag => tag_text(tag)).join(" ")}\n"
     :retire(gate, number) => "RETIRE {gate} {number}\n"
     :status => "STATUS\n"
@@ -94,7 +94,7 @@ pub fn parse_order(datagram: [u8]) -> Order? {
 }
 
 test "a request reads back, unless it's an upload with no tags" (request: Request) {
-  is_empty = request is :upload(piece) and piece.tags.is_empty()
+  is_empty = request is :upload(piece) and piece.entries.is_empty()
   expect parse_request(request.line()) == if is_empty { none } else { request }
 }
 

@@ -13,7 +13,7 @@ pub data Candidate { rank: Size, setting: Setting, served_at: Time = 0 }
 // and the server may since have been restarted with a smaller allowance.
 pub fn within_allowance(setting: Setting, terms: Terms) -> Setting {
   setting.trimmed(ledger.longest_frame(terms.allowance))
-    else panic("one tag fits in half of any allowance")
+    else panic("one entry fits in half of any allowance")
 }
 
 // Books a fragment for the gate that has had the least airtime, among those that can afford one.
@@ -41,12 +41,12 @@ pub fn book_turn(
     (old ledger).with_booking(booking, terms.allowance) == ledger
   }
 
-  // The turn goes to a candidate, at its own speed, and for no more tags than it wanted.
+  // The turn goes to a candidate, at its own speed, and for no more entries than it wanted.
   claim if result is some(turn) {
     any it in candidates {
       it.rank == turn.rank
         and it.setting.speed == turn.setting.speed
-        and it.setting.tags >= turn.setting.tags
+        and it.setting.entries >= turn.setting.entries
     }
   }
 

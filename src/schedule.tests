@@ -1,8 +1,8 @@
 import ./frames { GateId }
 import ./ledger { Booking }
 
-const near = Candidate { rank: 0, setting: Setting { speed: :sf7, tags: 40 } }      // 395 ms
-const distant = Candidate { rank: 1, setting: Setting { speed: :sf12, tags: 40 } }  // 9,020 ms
+const near = Candidate { rank: 0, setting: Setting { speed: :sf7, entries: 40 } }      // 395 ms
+const distant = Candidate { rank: 1, setting: Setting { speed: :sf12, entries: 40 } }  // 9,020 ms
 
 fn terms_with(share: Size) -> Terms { Terms { allowance: 36_000, share, active: [4, 5] } }
 
@@ -31,11 +31,12 @@ test "spare airtime is saved up for the first in line" {
 test "a fragment is shrunk so that a small share can still be used" {
   var ledger = ledger_with([(4, 10_000), (4, 10_000), (4, 10_000), (4, 3_000)])
   expect book_turn(edit ledger, terms_with(3_000), [near, distant], 60_000)?.setting
-    == Setting { speed: :sf12, tags: 9 }
+    == Setting { speed: :sf12, entries: 9 }
 }
 
 test "the smallest allowance has room for the sturdiest speed" {
   var ledger = Ledger()
   terms = Terms { allowance: 3_000, share: 750, active: [4, 5] }
-  expect book_turn(edit ledger, terms, [distant], 0)?.setting == Setting { speed: :sf12, tags: 2 }
+  expect book_turn(edit ledger, terms, [distant], 0)?.setting
+    == Setting { speed: :sf12, entries: 2 }
 }

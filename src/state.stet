@@ -8,7 +8,7 @@ import server/store
 import ./changes { Changes }
 import ./delivery { Delivery, Shortcut }
 import ./forecast { Need }
-import ./frames { Frame, GateId, Kind, Report, TagCount }
+import ./frames { Frame, GateId, Kind, Report, EntryCount }
 import ./history { History }
 import ./ledger { Allowance, Booking, Ledger }
 import ./link { Attempt, Link, Plan, Setting }

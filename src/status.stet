@@ -41,7 +41,7 @@ fn link_cells(gate: Gate, allowance: Allowance, now: Time) -> List<Text> {
       "stalled"
     },
     best.speed.name,
-    "{best.tags}",
+    "{best.entries}",
     "{attempts.count(it => not it.was_acknowledged)}/{attempts.size}",
   ]
 }

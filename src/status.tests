@@ -69,7 +69,7 @@ fn setting_shown(station: Station) -> Setting {
   row = parse_status(text).row(1)
   Setting {
     speed: radio.Speed.from_name(row.speed) else panic("that isn't a speed"),
-    tags: row.size.to_int() else panic("that isn't a size"),
+    entries: row.size.to_int() else panic("that isn't a size"),
   }
 }
 

@@ -3,7 +3,7 @@
 must not panic
 
 import ./assembly { Assembly }
-import ./frames { Fragment, GateId, TagCount }
+import ./frames { Fragment, GateId, EntryCount }
 import ./tags { Tag }
 
 // Beyond this, a new upload displaces the one that has been quiet for longest.
@@ -18,15 +18,15 @@ pub type Uploads { unfinished: List<Upload> = [] }
 
 pub fn new() -> Uploads { Uploads {} }
 
-pub type Progress = partial(TagCount) | whole(List<Tag>)
+pub type Progress = partial(EntryCount) | whole(List<Tag>)
 
 pub fn Uploads.accept(edit self, piece: Fragment) -> Progress {
   found = @unfinished.find_where(it => it.gate == piece.gate and it.assembly.list == piece.list)
   var assembly = if found is some(at) { @unfinished.remove(at).assembly } else { Assembly() }
   assembly.accept(piece)
-  if assembly.is_complete() { return :whole(assembly.tags) }
+  if assembly.is_complete() { return :whole(assembly.entries) }
 
-  held = assembly.tags.size
+  held = assembly.entries.size
   if held > 0 {
     if @unfinished.size == max_uploads { _ = @unfinished.remove(0) }
     @unfinished.push(Upload { gate: piece.gate, assembly })

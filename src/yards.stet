@@ -3,7 +3,7 @@
 import random
 import ./assembly { Assembly }
 import ./changes { Changes }
-import ./frames { Frame, GateId, Kind, Report, TagCount }
+import ./frames { Frame, GateId, Kind, Report, EntryCount }
 import ./radio { Speed }
 import ./tags { Tag, has_no_repeats }
 
@@ -23,8 +23,8 @@ pub type Yard {
   rng: random.Rng,
 }
   // Unfinished changes are always for the list that the gate sorts by.
-  claim if @kind is :changes and @incoming.tags.size > 0 and @list_number != @incoming.list {
-    changes.are_counted_from(@incoming.tags, @list_number)
+  claim if @kind is :changes and @incoming.entries.size > 0 and @list_number != @incoming.list {
+    changes.are_counted_from(@incoming.entries, @list_number)
   }
 
 pub fn Yard.new(gate: GateId, distance: Kilometres, seed: u32) -> Yard {
@@ -45,7 +45,7 @@ fn Yard.report(edit self, speed: Speed) -> Report? {
   Report {
     gate: @gate,
     list: @incoming.list,
-    held: @incoming.tags.size,
+    held: @incoming.entries.size,
     kind: @kind,
     sorts_by: @list_number,
   }
@@ -58,7 +58,9 @@ fn Yard.accept(edit self, frame: Frame) {
   Frame { kind, fragment } = frame
   if @list_number == fragment.list { return }
   is_start = fragment.offset == 0
-  if is_start and kind is :changes and not changes.are_counted_from(fragment.tags, @list_number) {
+  if is_start
+      and kind is :changes
+      and not changes.are_counted_from(fragment.entries, @list_number) {
     return
   }
 
@@ -72,8 +74,8 @@ fn Yard.accept(edit self, frame: Frame) {
   @incoming.accept(fragment)
   if not @incoming.is_complete() or @list_number == @incoming.list { return }
   @sorting_by = match kind {
-    :whole => @incoming.tags.sorted()
-    :changes => changes.apply(@incoming.tags, @sorting_by)
+    :whole => @incoming.entries.sorted()
+    :changes => changes.apply(@incoming.entries, @sorting_by)
   }
 
   @list_number = @incoming.list
@@ -86,9 +88,9 @@ pub fn Yard.listen(edit self, speed: Speed, bytes: [u8]) -> Report? {
   // those to no list but the one that they were counted from.
   claim @sorting_by == old @sorting_by
     or (@incoming.is_complete() and match @kind {
-      :whole => @sorting_by == @incoming.tags.sorted()
-      :changes => changes.are_counted_from(@incoming.tags, old @list_number)
-        and @sorting_by == changes.apply(@incoming.tags, old @sorting_by)
+      :whole => @sorting_by == @incoming.entries.sorted()
+      :changes => changes.are_counted_from(@incoming.entries, old @list_number)
+        and @sorting_by == changes.apply(@incoming.entries, old @sorting_by)
     })
 
   frame = try frames.decode_frame(bytes)
@@ -135,7 +137,7 @@ spec fn Yard.holds_the_start_of_one_of(self, lists: Map<u32, Sent>) -> Bool {
     list: @incoming.list,
     total: @incoming.total,
     offset: 0,
-    tags: @incoming.tags,
+    entries: @incoming.entries,
   }
 
   @incoming.total == 0 or is_cut_from(Frame { kind: @kind, fragment }, lists)

@@ -30,7 +30,7 @@ fn Yard.hear(
   kind: Kind,
   list: u32,
   entries: [Tag],
-  offset: frames.TagCount,
+  offset: frames.EntryCount,
   size: Size,
 ) {
   @accept(Frame { kind, fragment: frames.cut(1, list, entries, offset, size) })

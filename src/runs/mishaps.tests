@@ -62,7 +62,7 @@ type Fate = arrives | frame_lost | answer_lost
 type Event =
   | list(mobs: u8)
   | swap_mob(u8)
-  | frame(Fate, entries: frames.FragmentTags)
+  | frame(Fate, entries: frames.FragmentEntries)
   | late_report(u8)
   | calls
   | catches_up
@@ -111,7 +111,7 @@ fn Trial.pass_on(edit self, report: Report?, is_lost: Bool = false) {
 fn Trial.send_frame(edit self, fate: Fate, entries: Size) {
   @now += 1_000
   var frame = next_frame(edit @state, @now, allowance: hour) else return
-  frame.fragment.tags.truncate(entries)
+  frame.fragment.entries.truncate(entries)
   if fate is not :frame_lost {
     @pass_on(@yard.listen(:sf7, frame.encode()), fate is :answer_lost)
   }

@@ -26,7 +26,7 @@ fn with_3000_tags(allowance: Str = "1h", scenario: fn(edit Relay)) {
 fn begin_200_changes(edit relay: Relay) -> Int {
   relay.send_list(flock(3_200))
   relay.pass_on(relay.air_next())
-  relay.aired[0].fragment.tags.size - 1
+  relay.aired[0].fragment.entries.size - 1
 }
 
 test "one more tag takes one short fragment" {
@@ -100,7 +100,7 @@ test "going back to the list that the gate sorts by puts no tag on the air, but 
     expect status_of(1).has_forecast()
 
     relay.catch_up()
-    expect relay.aired.size == 2 and relay.aired[1].fragment.tags == [Int(base)]
+    expect relay.aired.size == 2 and relay.aired[1].fragment.entries == [Int(base)]
     expect status_of(1) is Row { tags: "3000/3000", changes: "0/0", complete: "yes", .. }
     expect relay.yard.sorting_by == flock(3_000)
   })

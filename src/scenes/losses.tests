@@ -58,7 +58,7 @@ test "a fragment that's acknowledged in time never counts as lost" (
     while relay.yard.sorting_by != flock(90) {
       if relay.next_speed() is some(speed) and Int(speed) >= Int(fastest) {
         relay.pass_on(relay.air_late(Duration.from_ms(delays[relay.aired.size % 4])))
-        expect relay.has_aired_once(flock(relay.aired.sum(frame => frame.fragment.tags.size)))
+        expect relay.has_aired_once(flock(relay.aired.sum(frame => frame.fragment.entries.size)))
       } else {
         if relay.orders.pop() is not none { lost += 1 }
         relay.wait_for_order()

@@ -14,7 +14,7 @@ test "a list goes out once its gate calls, and is complete only when all of it i
   with_server(() => {
     expect upload(7, flock(30)) == "SAVED 1\n"
     first = fragment_in(call(7))
-    expect first.offset == 0 and first.total == 30 and first.tags == flock(first.tags.size)
+    expect first.offset == 0 and first.total == 30 and first.entries == flock(first.entries.size)
 
     _ = call(7, first.list, first.end())
     second = fragment_in(send("gateway", "", 1s))
@@ -58,7 +58,7 @@ test "a fragment that isn't acknowledged is sent again, smaller and at a sturdie
     second = send("gateway", "", 7s)
     expect first.contains(" sf7 ") and second.contains(" sf8 ")
     expect fragment_in(second).offset == 0
-    expect fragment_in(second).tags.size < fragment_in(first).tags.size
+    expect fragment_in(second).entries.size < fragment_in(first).entries.size
   })
 }
 

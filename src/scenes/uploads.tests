@@ -101,7 +101,7 @@ test "a gate's list is the one that was uploaded last, whichever datagrams come 
       }
     }
 
-    expect fragment_in(call(7)).tags == tags
+    expect fragment_in(call(7)).entries == tags
   })
 }
 
@@ -113,7 +113,7 @@ test "lists that are uploaded for one gate at once aren't mixed" {
     upload_at_once(List.filled_by(3, i => (u8(7), u32(i), lists[i])))
 
     sent = fragment_in(call(7))
-    expect lists.has(sent.tags) and status_of(7).tags == "0/{sent.tags.size}"
+    expect lists.has(sent.entries) and status_of(7).tags == "0/{sent.entries.size}"
   })
 }
 

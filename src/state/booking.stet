@@ -8,7 +8,7 @@ pub data Transmission {
   times_retired: Size,  // How often that gate's number had been retired.
   list: u32,
   kind: Kind,
-  end: TagCount,
+  end: EntryCount,
   plan: Plan,
   setting: Setting,  // The plan's, cut down to what's left to send or to what can be afforded.
   frame: List<u8>,
@@ -35,7 +35,7 @@ fn State.wanted_setting(self, id: GateId, allowance: Allowance) -> Setting? {
   left = (try @deliveries.get(id)).entries_left()
   if left == 0 or not gate.is_answering() { return none }
   setting = gate.link.plan(allowance).setting
-  Setting { ..setting, tags: min(setting.tags, left) }
+  Setting { ..setting, entries: min(setting.entries, left) }
 }
 
 fn State.candidates(self, terms: Terms) -> List<Candidate> {
@@ -60,7 +60,7 @@ fn State.candidates(self, terms: Terms) -> List<Candidate> {
   candidates
 }
 
-fn TagList.cut(self, gate: GateId, kind: Kind, offset: TagCount, size: Size) -> Frame {
+fn TagList.cut(self, gate: GateId, kind: Kind, offset: EntryCount, size: Size) -> Frame {
   fragment = match kind {
     :whole => frames.cut(gate, @number, @tags, offset, size)
     :changes => {
@@ -72,7 +72,7 @@ fn TagList.cut(self, gate: GateId, kind: Kind, offset: TagCount, size: Size) -> 
   Frame { kind, fragment }
 }
 
-spec fn State.progress(self, gate: GateId) -> (u32, Kind, TagCount, TagCount, Shortcut?)? {
+spec fn State.progress(self, gate: GateId) -> (u32, Kind, EntryCount, EntryCount, Shortcut?)? {
   delivery = @deliveries.row(gate) else return none
   (delivery.list, delivery.kind, delivery.held, delivery.total, delivery.shortcut)
 }
@@ -165,7 +165,7 @@ pub fn State.book_next(edit self, allowance: Allowance, now: Time) -> Transmissi
   delivery.charge(setting.airtime())
   @deliveries.put(gate, delivery)
   proof reserves.terms_agree(self, terms, now)
-  frame = @lists.read(gate, list => list.cut(gate, delivery.kind, delivery.held, setting.tags))
+  frame = @lists.read(gate, list => list.cut(gate, delivery.kind, delivery.held, setting.entries))
     else panic("a delivery has a list")
   proof frames.a_frame_reads_back(frame)
   Transmission {

@@ -36,6 +36,6 @@ test "the gate's last report decides between changes and the whole list" {
   for index, (report, kind, entries) in steps {
     state.hear(report, index * minute)
     frame = next_frame(edit state, index * minute) else panic("the list isn't complete")
-    expect frame.kind == kind and frame.fragment.tags == entries
+    expect frame.kind == kind and frame.fragment.entries == entries
   }
 }

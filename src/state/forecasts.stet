@@ -3,10 +3,10 @@ part of state
 
 fn State.need_of(self, id: GateId, allowance: Allowance) -> Need? {
   gate = try @gates.get(id)
-  tags = (try @deliveries.get(id)).entries_left()
-  if tags == 0 { return none }
+  entries = (try @deliveries.get(id)).entries_left()
+  if entries == 0 { return none }
   Need {
-    tags,
+    entries,
     best: gate.link.best(allowance),
     next: gate.link.plan(allowance).setting,
     outlook: gate.link.outlook(allowance),

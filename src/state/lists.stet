@@ -104,13 +104,13 @@ pub fn State.take_upload(edit self, gate: GateId, upload: u32, tags: [Tag], rand
 
   // Either it becomes the list, or its number has been used before and nothing changes.
   claim (@lists.row(gate) is some(list) and list.has_just(tags))
-    or (identical(self, old self) and @histories.row(gate) is some(it) and it.has_number(upload))
+    or (identical(self, old self) and @histories.row(gate) is some(it) and it.has_upload(upload))
   claim @lists.differs_only_at(old @lists, gate)
   claim @deliveries.differs_only_at(old @deliveries, gate)
   claim identical(@gates, old @gates) and identical(@ledger, old @ledger)
 
   var history = @histories.get(gate) else History()
-  if not history.add(upload, tags) { return }
+  if not history.add_upload(upload, tags) { return }
   @histories.put(gate, history)
   @set_list(gate, tags, random_number)
 }

@@ -51,10 +51,10 @@ test "an older list carries on in its own order, or has changes counted from it 
   state.deliveries.put(1, Delivery(50, 3))
   state.hear(Report { gate: 1, list: 50, held: 1 }, 0)
   state.set_list(1, [10, 11, 12], random_number: 60)
-  expect next_frame(edit state, 0)?.fragment.tags == [11, 10]
+  expect next_frame(edit state, 0)?.fragment.entries == [11, 10]
 
   state.hear(Report { gate: 1, list: 50, held: 3 }, minute)
   state.set_list(1, [10, 11], random_number: 60)
   state.hear(Report { gate: 1, list: 50, held: 3, sorts_by: 50 }, minute)
-  expect next_frame(edit state, minute)?.fragment.tags == [50, 12]
+  expect next_frame(edit state, minute)?.fragment.entries == [50, 12]
 }

@@ -6,7 +6,7 @@ data Patchy {
   allowance: Allowance,
   state: State = State(),
   now: Time = 0,
-  held: TagCount = 0,
+  held: EntryCount = 0,
   counted: List<Attempt> = [],
 }
 
@@ -111,5 +111,5 @@ test "the try after an outage is shrunk to fit an allowance that has been lowere
   patchy.allowance = 3_000
   sent = patchy.book()
   expect sent.plan.setting == before and before.airtime() > 1_500
-  expect sent.setting == Setting { speed: :sf11, tags: 8 }
+  expect sent.setting == Setting { speed: :sf11, entries: 8 }
 }

@@ -42,7 +42,7 @@ pub fn listener_with_gate_2_distant(calling: [GateId]) -> Listener {
   listener
 }
 
-pub fn Listener.tags_at(self, gate: GateId) -> List<Tag> { @gates[gate].held.tags }
+pub fn Listener.tags_at(self, gate: GateId) -> List<Tag> { @gates[gate].held.entries }
 
 pub fn Listener.airtime_of(self, gate: GateId) -> Int {
   @aired.sum(it => if it.gate == gate { it.airtime } else { 0 })
@@ -69,7 +69,7 @@ pub fn Listener.listen_for(edit self, time: Duration) {
   while Clock.monotonic() < until {
     if answering is none { @calls += 1 }
     gate = answering.take() else @calling[@calls % @calling.size]
-    report = Report { gate, list: @gates[gate].held.list, held: @gates[gate].held.tags.size }
+    report = Report { gate, list: @gates[gate].held.list, held: @gates[gate].held.entries.size }
     text = send("gateway", Request.heard(report).line(), 20s)
     for line in text.lines() { answering = @air(line) }
   }
@@ -101,7 +101,7 @@ pub fn Relay.next_speed(self) -> Speed? { protocol.parse_order(try @orders.first
 
 // No tag was ordered twice or left out.
 pub fn Relay.has_aired_once(self, tags: [Tag]) -> Bool {
-  @aired.flat_map(frame => frame.fragment.tags) == tags
+  @aired.flat_map(frame => frame.fragment.entries) == tags
 }
 
 pub fn Relay.report(edit self) -> Report {

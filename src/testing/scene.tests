@@ -1,7 +1,7 @@
 // A scene runs the real main on a simulated disk, network and clock. These are the steps that it
 // takes as the office and as the gateway. For a gateway with gates, see fake_gateways.tests.
 import server/scenarios { run_command, udp_connect_to, write_bytes, write_file }
-import ../frames { Fragment, GateId, Report, TagCount }
+import ../frames { Fragment, GateId, Report, EntryCount }
 import ../main
 import ../protocol { Order, Request }
 import ../tags { Tag, tag_text }
@@ -22,7 +22,7 @@ pub fn send(client: Str, text: Str, limit: Duration = 100ms) -> Text {
 
 // ## As the gateway
 
-pub fn call(gate: GateId, list: u32 = 0, held: TagCount = 0) -> Text {
+pub fn call(gate: GateId, list: u32 = 0, held: EntryCount = 0) -> Text {
   send("gateway", Request.heard(Report { gate, list, held }).line())
 }
 
@@ -34,7 +34,7 @@ pub fn fragment_in(text: Str) -> Fragment {
 
 // ## The office's datagrams
 
-pub fn upload(gate: GateId, tags: [Tag], offset: TagCount = 0, size: Size = 1_000) -> Text {
+pub fn upload(gate: GateId, tags: [Tag], offset: EntryCount = 0, size: Size = 1_000) -> Text {
   send("office", Request.upload(frames.cut(gate, 1, tags, offset, size)).line(), 5s)
 }
 
