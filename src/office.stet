@@ -5,6 +5,7 @@ import tasks
 import ./frames { GateId, EntryCount }
 import ./protocol { Request }
 import ./tags { Tag, parse_tag, tag_text }
+import ./uploads
 
 const tags_per_datagram = 500
 const max_tries = 10
@@ -89,7 +90,7 @@ pub fn send_list(port: net.Port, gate: GateId, file: Path) {
   upload = u32(Random.below(1 << 32))
   var offset: EntryCount = 0, fresh_starts = 0
   while fresh_starts <= max_fresh_starts {
-    piece = frames.cut(gate, upload, tags, offset, tags_per_datagram)
+    piece = uploads.cut(gate, upload, tags, offset, tags_per_datagram)
 
     // A receipt for just what's before this piece is a late copy of the last one.
     reply = ask(socket, :upload(piece), bytes => {

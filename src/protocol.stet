@@ -1,15 +1,15 @@
 // The datagrams that the server takes and sends. Each is text, and README.md lists them.
 import codec
-import ./frames { Fragment, GateId, Report, EntryCount }
+import ./frames { GateId, Report, EntryCount }
 import ./radio { Speed }
 import ./tags { Tag, parse_tag, tag_text }
+import ./uploads { Piece }
 
 pub const host: Host = "127.0.0.1"
 pub const max_datagram_size = 65_507
 
-// In an upload, the fragment's `list` is a number that the office picks for that upload. It picks
-// one for each retirement too.
-pub type Request = heard(Report) | upload(Fragment) | retire(gate: GateId, number: u32) | status
+// The office picks a number for each upload and each retirement, and a receipt gives it back.
+pub type Request = heard(Report) | upload(Piece) | retire(gate: GateId, number: u32) | status
 
 // The answer to a piece of an upload, or to a retirement, which is only ever `saved` or `unsure`.
 pub type Receipt = held(EntryCount) | saved | repeated(Tag) | unsure
@@ -27,17 +27,17 @@ fn parse_gate(word: Str) -> GateId? { GateId.of(try word.parse_digits(10)) }
 
 fn parse_number(word: Str) -> u32? { u32.of(try word.parse_digits(10)) }
 
-fn parse_upload(words: [Str]) -> Fragment? {
+fn parse_piece(words: [Str]) -> Piece? {
   [gate, upload, total, offset, _, ..] = words else return none
   var tags = List<Tag>()
   for word in words[4..] { tags.push(try parse_tag(word)) }
 
-  Fragment {
+  Piece {
     gate: try parse_gate(gate),
-    list: try parse_number(upload),
+    upload: try parse_number(upload),
     total: try parse_count(total),
     offset: try parse_count(offset),
-    entries: tags,
+    tags,
   }
 }
 
@@ -45,7 +45,7 @@ pub fn parse_request(datagram: [u8]) -> Request? {
   words = (try datagram.utf8()).words().list()
   match words {
     ["HEARD", frame] => :heard(try frames.decode_report(try codec.from_hex(frame)))
-    ["LIST", ..] => :upload(try parse_upload(words[1..]))
+    ["LIST", ..] => :upload(try parse_piece(words[1..]))
     ["RETIRE", gate, number] => :retire(try parse_gate(gate), try parse_number(number))
     ["STATUS"] => :status
     else => none
@@ -55,26 +55,26 @@ pub fn parse_request(datagram: [u8]) -> Request? {
 pub fn Request.line(self) -> Text {
   match self {
     :heard(report) => "HEARD {codec.hex(report.encode())}\n"
-    :upload(Fragment { gate, list, total, offset, entries: tags }) =>
-      "LIST {gate} {list} {total} {offset} {tags.map(tag => tag_text(tag)).join(" ")}\n"
+    :upload(Piece { gate, upload, total, offset, tags }) =>
+      "LIST {gate} {upload} {total} {offset} {tags.map(tag => tag_text(tag)).join(" ")}\n"
     :retire(gate, number) => "RETIRE {gate} {number}\n"
     :status => "STATUS\n"
   }
 }
 
-pub fn Receipt.line(self, upload: u32) -> Text {
+pub fn Receipt.line(self, number: u32) -> Text {
   match self {
-    :held(count) => "HELD {upload} {count}\n"
-    :saved => "SAVED {upload}\n"
-    :repeated(tag) => "REPEATED {upload} {tag_text(tag)}\n"
-    :unsure => "UNSURE {upload}\n"
+    :held(count) => "HELD {number} {count}\n"
+    :saved => "SAVED {number}\n"
+    :repeated(tag) => "REPEATED {number} {tag_text(tag)}\n"
+    :unsure => "UNSURE {number}\n"
   }
 }
 
-// Returns none if it's the receipt for another upload.
-pub fn parse_receipt(datagram: [u8], upload: u32) -> Receipt? {
+// Returns none if it's the receipt for another upload or retirement.
+pub fn parse_receipt(datagram: [u8], number: u32) -> Receipt? {
   words = (try datagram.utf8()).words().list()
-  if words.get(1) != "{upload}" { return none }
+  if words.get(1) != "{number}" { return none }
   match words {
     ["HELD", _, count] => :held(try parse_count(count))
     ["SAVED", _] => :saved
@@ -94,11 +94,11 @@ pub fn parse_order(datagram: [u8]) -> Order? {
 }
 
 test "a request reads back, unless it's an upload with no tags" (request: Request) {
-  is_empty = request is :upload(piece) and piece.entries.is_empty()
+  is_empty = request is :upload(piece) and piece.tags.is_empty()
   expect parse_request(request.line()) == if is_empty { none } else { request }
 }
 
-test "a receipt reads back, for its own upload only" (receipt: Receipt, upload: u32) {
-  expect parse_receipt(receipt.line(upload), upload) == receipt
-  expect parse_receipt(receipt.line(upload), upload +% 1) is none
+test "a receipt reads back, for its own number only" (receipt: Receipt, number: u32) {
+  expect parse_receipt(receipt.line(number), number) == receipt
+  expect parse_receipt(receipt.line(number), number +% 1) is none
 }

@@ -2,14 +2,14 @@
 import net
 import tasks
 import server/rules
-import ./frames { Fragment, GateId }
+import ./frames { GateId }
 import ./ledger { Allowance }
 import ./protocol { Receipt }
 import ./state { database }
 import ./status
 import ./tags { first_repeat }
 import ./transmitter { Hearing, RadioClock, Receiver, Transmitter, news }
-import ./uploads { Uploading }
+import ./uploads { Piece, Uploading }
 
 const max_requests_at_once = 256
 
@@ -20,7 +20,7 @@ type Server { socket: read net.Socket, clock: RadioClock, allowance: Allowance }
 // If a reply is lost, the sender asks again.
 fn Server.reply(self, to: net.Peer, text: Str) { _ = Udp.reply(@socket, to, text) }
 
-fn accept_upload(piece: Fragment) -> Receipt {
+fn accept_upload(piece: Piece) -> Receipt {
   tags = match Uploading.accept(piece) {
     :partial(count) => return :held(count)
     :whole(whole) => whole
@@ -30,7 +30,7 @@ fn accept_upload(piece: Fragment) -> Receipt {
   number = u32(Random.below(1 << 32))
   database.change(
     rules.no_caller(),
-    (state, _) => state.take_upload(piece.gate, piece.list, tags, number),
+    (state, _) => state.take_upload(piece.gate, piece.upload, tags, number),
   ) catch e {
     Log.line("couldn't save gate {piece.gate}'s list: {e}")
     return :unsure
@@ -66,7 +66,7 @@ fn Server.handle(self, datagram: Datagram) {
 
       news.wake_all()
     }
-    :upload(piece) => @reply(datagram.sender, accept_upload(piece).line(piece.list))
+    :upload(piece) => @reply(datagram.sender, accept_upload(piece).line(piece.upload))
     :retire(gate, number) => @reply(datagram.sender, @retire(gate, number).line(number))
     :status => {
       has_gateway = Hearing.gateway() is not none

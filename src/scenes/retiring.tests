@@ -12,6 +12,7 @@ import ../testing/scene {
   with_server,
 }
 import ../testing/status_table { Row, Status }
+import ../uploads
 
 with scenarios
 
@@ -130,8 +131,8 @@ test "offices that retire gates and send lists at once leave each gate whole or 
       :retire(1, 5),
       :retire(1, 5),
       :retire(2, 5),
-      :upload(frames.cut(2, 5, flock(4), 0, 4)),
-      :upload(frames.cut(3, 5, flock(6), 0, 6)),
+      :upload(uploads.cut(2, 5, flock(4), 0, 4)),
+      :upload(uploads.cut(3, 5, flock(6), 0, 6)),
     ]
     for i in 0..requests.size { udp_connect_to("office-{i}", 8090) }
 

@@ -8,6 +8,7 @@ import ../testing/fake_gateways { Listener }
 import ../testing/fixtures { flock }
 import ../testing/scene { call, fragment_in, read_status, send, status_of, upload, with_server }
 import ../testing/status_table { Row }
+import ../uploads
 
 with scenarios
 
@@ -17,7 +18,7 @@ fn upload_at_once(lists: [(GateId, u32, List<Tag>)]) {
 
   receipts = simulate(only: [], () => tasks.map_index(lists.size, i => {
     (gate, number, tags) = lists[i]
-    pieces = [0, 2].map(offset => frames.cut(gate, number, tags, offset, 2 + offset))
+    pieces = [0, 2].map(offset => uploads.cut(gate, number, tags, offset, 2 + offset))
     pieces.map(piece => send("office-{i}", Request.upload(piece).line(), 5s)).join("")
   }))
 
@@ -85,7 +86,7 @@ test "a gate's list is the one that was uploaded last, whichever datagrams come 
       size = each(1, 2, 3)
       tags = flock(size, first: 10 * size)
       for offset in 0..size by 2 {
-        line = Request.upload(frames.cut(7, u32(number), tags, offset, 2)).line()
+        line = Request.upload(uploads.cut(7, u32(number), tags, offset, 2)).line()
         expect send("office", line).starts_with("SAVED") == (offset + 2 >= size)
         lines.push(line)
       }

@@ -5,6 +5,7 @@ import ../frames { Fragment, GateId, Report, EntryCount }
 import ../main
 import ../protocol { Order, Request }
 import ../tags { Tag, tag_text }
+import ../uploads
 import ./status_table { Row, Status, parse_status }
 
 pub fn with_server(allowance: Str = "36s", scenario: fn()) {
@@ -35,7 +36,7 @@ pub fn fragment_in(text: Str) -> Fragment {
 // ## The office's datagrams
 
 pub fn upload(gate: GateId, tags: [Tag], offset: EntryCount = 0, size: Size = 1_000) -> Text {
-  send("office", Request.upload(frames.cut(gate, 1, tags, offset, size)).line(), 5s)
+  send("office", Request.upload(uploads.cut(gate, 1, tags, offset, size)).line(), 5s)
 }
 
 pub fn retire(gate: GateId, number: u32 = 1) -> Text {
