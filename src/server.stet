@@ -2,10 +2,10 @@
 import net
 import tasks
 import server/rules
-import ./frames { GateId }
+import ./frames { GateId, Report }
 import ./ledger { Allowance }
 import ./protocol { Receipt }
-import ./state { database }
+import ./state { State, database }
 import ./status
 import ./tags { first_repeat }
 import ./transmitter { Hearing, RadioClock, Receiver, Transmitter, news }
@@ -20,6 +20,17 @@ type Server { socket: read net.Socket, clock: RadioClock, allowance: Allowance }
 // If a reply is lost, the sender asks again.
 fn Server.reply(self, to: net.Peer, text: Str) { _ = Udp.reply(@socket, to, text) }
 
+// Saves a change that the office asked for. `what` names it in the log.
+fn save_for_office(gate: GateId, what: Str, change: fn(edit State)) -> Receipt {
+  database.change(rules.no_caller(), (state, _) => change(edit state)) catch e {
+    Log.line("couldn't save gate {gate}'s {what}: {e}")
+    return :unsure
+  }
+
+  news.wake_all()
+  :saved
+}
+
 fn accept_upload(piece: Piece) -> Receipt {
   tags = match Uploading.accept(piece) {
     :partial(count) => return :held(count)
@@ -28,44 +39,39 @@ fn accept_upload(piece: Piece) -> Receipt {
 
   if first_repeat(tags) is some(tag) { return :repeated(tag) }
   number = u32(Random.below(1 << 32))
-  database.change(
-    rules.no_caller(),
-    (state, _) => state.take_upload(piece.gate, piece.upload, tags, number),
-  ) catch e {
-    Log.line("couldn't save gate {piece.gate}'s list: {e}")
-    return :unsure
-  }
-
-  news.wake_all()
-  :saved
+  save_for_office(
+    piece.gate,
+    "list",
+    (edit state) => state.take_upload(piece.gate, piece.upload, tags, number),
+  )
 }
 
 fn Server.retire(self, gate: GateId, number: u32) -> Receipt {
-  database.change(
-    rules.no_caller(),
-    (state, _) => state.retire(gate, number, @allowance, @clock.now()),
-  ) catch e {
-    Log.line("couldn't save gate {gate}'s retirement: {e}")
-    return :unsure
+  save_for_office(
+    gate,
+    "retirement",
+    (edit state) => state.retire(gate, number, @allowance, @clock.now()),
+  )
+}
+
+fn Server.hear(self, report: Report, gateway: net.Peer) {
+  // The transmitter may be waiting for this acknowledgment, and needn't wait for the disk too.
+  Hearing.note(report, gateway)
+  news.wake_all()
+
+  database.change(rules.no_caller(), (state, _) => state.hear(report, @clock.now())) catch e {
+    Log.line("couldn't save gate {report.gate}'s report: {e}")
   }
 
+  // It books frames from the saved state, which may only now have a gate that's waiting.
   news.wake_all()
-  :saved
 }
 
 fn Server.handle(self, datagram: Datagram) {
   // Anything else gets no reply, so that two servers can't keep each other talking.
   request = protocol.parse_request(datagram.bytes) else return
   match request {
-    :heard(report) => {
-      Hearing.note(report, datagram.sender)
-      news.wake_all()
-      database.change(rules.no_caller(), (state, _) => state.hear(report, @clock.now())) catch e {
-        Log.line("couldn't save gate {report.gate}'s report: {e}")
-      }
-
-      news.wake_all()
-    }
+    :heard(report) => @hear(report, datagram.sender)
     :upload(piece) => @reply(datagram.sender, accept_upload(piece).line(piece.upload))
     :retire(gate, number) => @reply(datagram.sender, @retire(gate, number).line(number))
     :status => {
